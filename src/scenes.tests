@@ -1,9 +1,36 @@
 // Helpers for the tests that run the whole server on a simulated network, disk and clock.
-import server/scenarios { TestClient, anonymous, as_user }
+import json
+import server/scenarios { Reply, TestClient, anonymous, as_user }
 import ./main
 
 pub fn with_server(scene: fn()) { scenarios.run(main.main, scene) }
 
 pub fn sign_up(name: Str) -> TestClient {
   as_user(name).with_login(anonymous().post("/join", "name={name}&password={name}+password", :form))
+}
+
+// Someone with a seat on a board. Their calls take the part of a path that follows the board's.
+pub data Seated { client: TestClient, board: Text }
+
+pub fn Seated.get(self, path: Str) -> Reply { @client.get("/boards/{@board}{path}") }
+pub fn Seated.delete(self, path: Str) -> Reply { @client.delete("/boards/{@board}{path}") }
+
+pub fn Seated.post(self, path: Str, body: Str = "") -> Reply {
+  @client.post("/boards/{@board}{path}", body)
+}
+
+pub fn Seated.set_favors(self, favors: Int) -> Reply {
+  @client.put("/boards/{@board}/favors", json.object().put("favors_per_month", favors).finish())
+}
+
+pub fn email_of(name: Str) -> Text { "{name}@example.test" }
+
+pub fn found_board(name: Str) -> Seated {
+  client = sign_up(name)
+  body = json.object()
+    .put("title", "{name}'s board")
+    .put("name", name)
+    .put("email", email_of(name))
+    .finish()
+  Seated { board: client.post("/boards", body).text_at("id"), client }
 }

@@ -1,20 +1,44 @@
-// The stored data, and the rules that every change to it has to pass.
-import unicode
+// The stored data. rules.stet has the rules that every change to it has to pass.
+part rules
+
 import server/saved_state { Tx }
-import server/store
+import server/store { InMemory, Index, Table }
+import ./people { Name, PersonId }
 
-pub type Name = Text
-  where not unicode.trim(it).is_empty() and it.char_count() <= 200, "must be 1 to 200 characters"
+// Nearly every key begins with a board's id.
+pub type State {
+  pub boards: Table<Text, Board> = Table(),
+  pub seats: Table<(Text, PersonId), Seat, InMemory, SeatIndexes> = Table(),
+}
 
-pub data Board { title: Name }
-
-pub type State { pub boards: store.Table<Text, Board> = store.Table() }
 pub State is store.Tables
 
 pub const database = saved_state.Database<State>.new()
 
-pub State is saved_state.Stored {
-  keeps_members = true
+// ## Boards and seats
 
-  fn rules(_before: State, _after: State, edit _tx: Tx) {}
+pub data Board { title: Name }
+
+// An adviser was invited by the founder. A supporter was invited by someone else, so the founder
+// may not know them, and their seat has no name for her to see.
+pub type Role = founder(Name) | adviser(Name) | supporter
+
+pub fn Role.title(self) -> Str {
+  match self {
+    :founder(_) => "founder"
+    :adviser(_) => "adviser"
+    :supporter => "supporter"
+  }
+}
+
+pub type Favors = Int where 0 <= it <= 100
+
+// A person's membership of a board. Others know it by `id`, which says nothing of who they are.
+pub data Seat { id: Text, account: Text, role: Role, favors_per_month: Favors }
+pub data SeatIndexes { account: Index<(Text, Text)> }
+
+pub SeatIndexes is store.Indexes<(Text, PersonId), Seat> {
+  fn add_keys(edit self, key: (Text, PersonId), seat: Seat) {
+    @account.add_unique((seat.account, key.0))
+  }
 }

@@ -1,0 +1,40 @@
+// What every change has to pass, whichever route or timer made it. One that breaks a rule saves
+// nothing. The rules read the tables for themselves, and don't ask the code that they judge.
+part of state
+
+pub State is saved_state.Stored {
+  keeps_members = true
+
+  fn rules(before: State, after: State, edit tx: Tx) {
+    own_seat = only_own_seat(before, after, tx.user_id)
+    kept_own_seat = tx.keeps_rule("only a member says how many favors they offer", own_seat)
+    proved require kept_own_seat
+
+    check_quotas(before, after, edit tx)
+  }
+}
+
+fn only_own_seat(before: State, after: State, account: Str) -> Bool {
+  after.seats.all_changes(before.seats, (_, _, new) => {
+    if new is some(seat) { seat.account == account } else { true }
+  })
+}
+
+// A request may break these, so each has a message, which is sent with a 409.
+fn check_quotas(before: State, after: State, edit tx: Tx) {
+  few_members = after.seats.all_changes(before.seats, ((board, _), _, _) => {
+    after.seats.count_under(board) <= 100
+  })
+
+  tx.guard_rule("member quota", few_members, message: "A board has room for 100 members.")
+
+  few_boards = after.seats.all_new_values(
+    before.seats,
+    seat => seat.account,
+    account => {
+      after.seats.all_by(it => it.account).under(account).count() <= 20
+    },
+  )
+
+  tx.guard_rule("board quota", few_boards, message: "You can be on 20 boards at most.")
+}
