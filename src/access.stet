@@ -2,8 +2,8 @@
 import error
 import server/http
 import server/saved_state { Tx }
-import ./people { PersonId }
-import ./state { Seat, State }
+import ./people { Name, PersonId }
+import ./state { PairKey, Role, Seat, State }
 
 // A caller who has a seat on `board`.
 pub check Member {
@@ -23,4 +23,12 @@ pub fn writer(state: State, tx: Tx, board: Str) -> Member { admit(state, tx.user
 fn admit(state: State, account: Str, board: Str) -> Member {
   ((_, person), seat) = error.found(state.seats.find(it => it.account, (account, board)))
   Member { board, person, seat }
+}
+
+// The key of the member's own row about `other`.
+pub fn Member.key(self, other: PersonId) -> PairKey { (@board, @person, other) }
+
+pub fn Member.role_for_invitee(self, name: Name?) -> Role {
+  if @seat.role is not :founder(_) { return :supporter }
+  :adviser(error.check_field("name", name, "is needed"))
 }

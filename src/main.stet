@@ -10,11 +10,13 @@ import server/members
 import server/saved_state
 import ./accounts
 import ./boards
+import ./invitations
 import ./state { database }
 
 fn add_routes(edit router: http.Router<Text>) {
   accounts.add_routes(edit router)
   boards.add_routes(edit router)
+  invitations.add_routes(edit router)
   router.health("/healthz", () => true)
 }
 

@@ -28,6 +28,13 @@ fn check_quotas(before: State, after: State, edit tx: Tx) {
 
   tx.guard_rule("member quota", few_members, message: "A board has room for 100 members.")
 
+  few_invitations = after.invitations.all_changes(
+    before.invitations,
+    ((board, member, _), _, _) => { after.invitations.count_under((board, member)) <= 100 },
+  )
+
+  tx.guard_rule("invitation quota", few_invitations, message: "You have 100 invitations out.")
+
   few_boards = after.seats.all_new_values(
     before.seats,
     seat => seat.account,

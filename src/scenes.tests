@@ -34,3 +34,19 @@ pub fn found_board(name: Str) -> Seated {
     .finish()
   Seated { board: client.post("/boards", body).text_at("id"), client }
 }
+
+pub fn Seated.invite(self, name: Str) -> Reply {
+  @post("/invitations", json.object().put("name", name).put("email", email_of(name)).finish())
+}
+
+pub fn use_code(client: TestClient, code: Str, favors: Int = 5) -> Reply {
+  body = json.object().put("code", code).put("favors_per_month", favors).finish()
+  client.post("/invitations/accept", body)
+}
+
+// Invites someone, who signs up and accepts.
+pub fn Seated.bring_in(self, name: Str, favors: Int = 5) -> Seated {
+  client = sign_up(name)
+  expect use_code(client, @invite(name).text_at("code"), favors).status() == 201
+  Seated { client, board: @board }
+}

@@ -9,11 +9,15 @@ import ./people { Name, PersonId }
 pub type State {
   pub boards: Table<Text, Board> = Table(),
   pub seats: Table<(Text, PersonId), Seat, InMemory, SeatIndexes> = Table(),
+  pub invitations: Table<PairKey, Invitation, InMemory, InvitationIndexes> = Table(),
 }
 
 pub State is store.Tables
 
 pub const database = saved_state.Database<State>.new()
+
+// A board, a member, and someone whom that member knows.
+pub type PairKey = (Text, PersonId, PersonId)
 
 // ## Boards and seats
 
@@ -40,5 +44,17 @@ pub data SeatIndexes { account: Index<(Text, Text)> }
 pub SeatIndexes is store.Indexes<(Text, PersonId), Seat> {
   fn add_keys(edit self, key: (Text, PersonId), seat: Seat) {
     @account.add_unique((seat.account, key.0))
+  }
+}
+
+// ## Invitations
+
+pub data Invitation { code_hash: Text, role: Role, expires: Moment }
+pub data InvitationIndexes { code_hash: Index<Text>, expires: store.Due }
+
+pub InvitationIndexes is store.Indexes<PairKey, Invitation> {
+  fn add_keys(edit self, _key: PairKey, invitation: Invitation) {
+    @code_hash.add_unique(invitation.code_hash)
+    @expires.add(invitation.expires)
   }
 }

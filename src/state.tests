@@ -33,3 +33,15 @@ test "an account can be on 20 boards" {
 
   expect (broken is none) == (count == 20)
 }
+
+test "a member can have 100 invitations out" {
+  count = each(100, 101)
+  broken = broken_rule(State {}, "ann", state => {
+    for n in 0..count {
+      invitation = Invitation { code_hash: "{n}", role: :supporter, expires: Moment.epoch() }
+      state.invitations.put((board, PersonId("ann"), PersonId("{n}")), invitation)
+    }
+  })
+
+  expect (broken is none) == (count == 100)
+}
