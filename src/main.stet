@@ -7,16 +7,24 @@ import server/auth
 import server/config
 import server/http
 import server/members
+import server/private_rows
 import server/saved_state
+import ./access
 import ./accounts
 import ./boards
+import ./contacts
 import ./invitations
 import ./state { database }
+
+// A contact's name and address can only be read for the member who listed them. That takes this
+// claim and those in access.stet.
+claim never uses private_rows.read_as except [access.viewer, access.writer]
 
 fn add_routes(edit router: http.Router<Text>) {
   accounts.add_routes(edit router)
   boards.add_routes(edit router)
   invitations.add_routes(edit router)
+  contacts.add_routes(edit router)
   router.health("/healthz", () => true)
 }
 

@@ -22,3 +22,13 @@ pub type PersonId = distinct Text
 pub fn person_id(board: Str, email: Email) -> PersonId {
   PersonId(codec.hex(sha256.sha256("{board} {email.lower_ascii()}")[..16]))
 }
+
+// Who a contact is, as one member wrote it.
+pub data Card { name: Name, email: Email, company: Name? }
+
+// How well a member knows a contact.
+pub type Warmth = close | warm | cool
+
+pub type CompanyKey = distinct Text
+
+pub fn company_key(name: Name) -> CompanyKey { CompanyKey(unicode.name_key(name)) }

@@ -7,3 +7,5 @@ test "an address is one person however it's capitalized, but only on one board" 
 test "other spellings of an address are refused" {
   expect not is_email(each("", "pat", " pat@acme.test", "pat@acme.test.", "Pat <pat@acme.test>"))
 }
+
+expect company_key(" Émile & Co ") == company_key("émile & co")

@@ -10,6 +10,10 @@ pub State is saved_state.Stored {
     kept_own_seat = tx.keeps_rule("only a member says how many favors they offer", own_seat)
     proved require kept_own_seat
 
+    own_contacts = only_own_contacts(before, after, tx.user_id)
+    kept_own_contacts = tx.keeps_rule("only a member changes their contacts", own_contacts)
+    proved require kept_own_contacts
+
     check_quotas(before, after, edit tx)
   }
 }
@@ -17,6 +21,13 @@ pub State is saved_state.Stored {
 fn only_own_seat(before: State, after: State, account: Str) -> Bool {
   after.seats.all_changes(before.seats, (_, _, new) => {
     if new is some(seat) { seat.account == account } else { true }
+  })
+}
+
+fn only_own_contacts(before: State, after: State, account: Str) -> Bool {
+  after.contacts.all_changes(before.contacts, ((board, member, _), _, new) => {
+    is_own_card = if new is some(contact) { contact.card.owner == account } else { true }
+    is_own_card and after.seats.get((board, member)) is some(seat) and seat.account == account
   })
 }
 
@@ -34,6 +45,12 @@ fn check_quotas(before: State, after: State, edit tx: Tx) {
   )
 
   tx.guard_rule("invitation quota", few_invitations, message: "You have 100 invitations out.")
+
+  few_contacts = after.contacts.all_changes(before.contacts, ((board, member, _), _, _) => {
+    after.contacts.count_under((board, member)) <= 1_000
+  })
+
+  tx.guard_rule("contact quota", few_contacts, message: "You can list 1,000 contacts at most.")
 
   few_boards = after.seats.all_new_values(
     before.seats,

@@ -50,3 +50,14 @@ pub fn Seated.bring_in(self, name: Str, favors: Int = 5) -> Seated {
   expect use_code(client, @invite(name).text_at("code"), favors).status() == 201
   Seated { client, board: @board }
 }
+
+// Lists a contact, and returns their id.
+pub fn Seated.knows(self, name: Str, at: Str = "Elsewhere", warmth: Str = "warm") -> Text {
+  body = json.object()
+    .put("name", name)
+    .put("email", email_of(name))
+    .put("company", at)
+    .put("warmth", warmth)
+    .finish()
+  @post("/contacts", body).text_at("id")
+}

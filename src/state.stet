@@ -1,15 +1,17 @@
 // The stored data. rules.stet has the rules that every change to it has to pass.
 part rules
 
+import server/private_rows { Private }
 import server/saved_state { Tx }
 import server/store { InMemory, Index, Table }
-import ./people { Name, PersonId }
+import ./people { Card, CompanyKey, Name, PersonId, Warmth }
 
 // Nearly every key begins with a board's id.
 pub type State {
   pub boards: Table<Text, Board> = Table(),
   pub seats: Table<(Text, PersonId), Seat, InMemory, SeatIndexes> = Table(),
   pub invitations: Table<PairKey, Invitation, InMemory, InvitationIndexes> = Table(),
+  pub contacts: Table<PairKey, Contact, InMemory, ContactIndexes> = Table(),
 }
 
 pub State is store.Tables
@@ -56,5 +58,19 @@ pub InvitationIndexes is store.Indexes<PairKey, Invitation> {
   fn add_keys(edit self, _key: PairKey, invitation: Invitation) {
     @code_hash.add_unique(invitation.code_hash)
     @expires.add(invitation.expires)
+  }
+}
+
+// ## Contacts
+
+// Routes are planned without the card, which only the member who wrote it can read.
+pub data Contact { warmth: Warmth, company: CompanyKey?, card: Private<Card> }
+pub data ContactIndexes { person: Index<(Text, PersonId)>, company: Index<(Text, CompanyKey)> }
+
+pub ContactIndexes is store.Indexes<PairKey, Contact> {
+  fn add_keys(edit self, key: PairKey, contact: Contact) {
+    (board, _, person) = key
+    @person.add((board, person))
+    if contact.company is some(company) { @company.add((board, company)) }
   }
 }
