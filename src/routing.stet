@@ -1,0 +1,49 @@
+// Finds the cheapest chain of introductions to a company. It's given the hops that may be used and
+// their costs, and knows nothing else about the board.
+import graph
+import ./people { PersonId }
+
+// The member `from` could approach `to`.
+pub data Hop { from: PersonId, to: PersonId, cost: u32 }
+
+// Someone whom the founder knows, and then each person to be approached in turn.
+pub type Chain = List<PersonId> where it.size >= 2
+
+// The cheapest way to each member. Only members can pass an introduction on, so every chain is one
+// of these ways and at most one more hop, and one search serves for all the targets.
+pub type Reach { nodes: Map<PersonId, Size>, paths: graph.ShortestPaths }
+
+// `known` is the members whom the founder knows, and `links` is the hops to the others.
+pub fn Reach.new(known: [PersonId], links: [Hop]) -> Reach {
+  var nodes = Map<PersonId, Size>()
+  starts = known.map(person => node_of(edit nodes, person))
+  edges = links.map(link => (node_of(edit nodes, link.from), node_of(edit nodes, link.to)))
+  network = graph.Network.from_edges(nodes.size, edges) else panic("each edge's ends are numbered")
+  Reach { paths: network.shortest_paths(starts, links.map(link => link.cost)), nodes }
+}
+
+fn node_of(edit nodes: Map<PersonId, Size>, person: PersonId) -> Int {
+  next = nodes.size
+  nodes.get_or_insert(person, next)
+}
+
+// `arrivals` is the hops to people at the company, none of whom the founder may know already. If
+// two chains cost the same, the earlier arrival wins.
+pub fn Reach.cheapest_chain(self, arrivals: [Hop]) -> Chain? {
+  priced = arrivals.filter_map(hop => (try @total_cost(hop), hop))
+  (_, hop) = try priced.min_by(((cost, _)) => cost)
+  @way_to(hop.to) else ((try @way_to(hop.from)) + [hop.to])
+}
+
+// Someone at the company may be a member too, and then the cheapest way to them is known.
+fn Reach.total_cost(self, arrival: Hop) -> Int? {
+  @cost_to(arrival.to) else ((try @cost_to(arrival.from)) + arrival.cost)
+}
+
+fn Reach.cost_to(self, member: PersonId) -> Int? { @paths.cost(try @nodes.get(member)) }
+
+fn Reach.way_to(self, member: PersonId) -> List<PersonId>? {
+  path = try @paths.path(try @nodes.get(member))
+  members = @nodes.keys()
+  path.nodes.map(node => members[node])
+}
