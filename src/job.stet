@@ -1,0 +1,81 @@
+// A job is one hop of a chain: a member is asked to approach one of their contacts.
+import time
+import ./people { CompanyKey, Name, PersonId }
+
+pub data Job {
+  introducer: PersonId,
+  account: Text,  // the introducer's
+  contact: PersonId,
+  company: CompanyKey?,  // where the contact works
+  target: Name,          // the company that the chain leads to
+  offered_at: Moment,
+  status: Status,
+  since: Moment,  // when it got that status
+}
+
+pub type Status =
+  | offered
+  | passed  // The member turned the offer down.
+  | lapsed  // The member didn't claim it in time.
+  | claimed
+  | silent        // The contact didn't answer.
+  | called_off    // It was claimed, but other news has made it needless or unwelcome.
+  | agreed(Name)  // This is the only copy of a contact's name outside their private card.
+  | refused
+
+pub fn Status.title(self) -> Str {
+  match self {
+    :offered => "offered"
+    :passed => "passed"
+    :lapsed => "lapsed"
+    :claimed => "claimed"
+    :silent => "silent"
+    :called_off => "called_off"
+    :agreed(_) => "agreed"
+    :refused => "refused"
+  }
+}
+
+pub type Event = take_on | pass | time_out | give_up | agree(Name) | refuse
+
+// Returns none if the event can't happen to a job with this status.
+pub fn Status.after(self, event: Event) -> Status? {
+  claim if self is :refused { result is none }
+
+  // Someone who was approached can say no, however late, and even after saying yes.
+  claim if event is :refuse and @was_approached() and self is not :refused { result == :refused }
+
+  // Nothing but a yes gives a name away, and a job that has ended never starts again.
+  claim if result is some(:agreed(name)) { event == :agree(name) }
+  claim if result is some(next) and next.is_under_way() { self is :offered }
+
+  match (self, event) {
+    (:offered, :take_on) => :claimed
+    (:offered, :pass) => :passed
+    (:offered, :time_out) => :lapsed
+    (:claimed, :time_out | :give_up) => :silent
+    (:claimed | :silent | :called_off, :agree(name)) => :agreed(name)
+    (:claimed | :silent | :called_off | :agreed(_), :refuse) => :refused
+    else => none
+  }
+}
+
+// An offer counts, since it may be claimed at any moment.
+pub fn Status.is_under_way(self) -> Bool { self is :offered | :claimed }
+
+pub fn Status.was_approached(self) -> Bool { not (self is :offered | :passed | :lapsed) }
+
+// When the job times out, if it's under way.
+pub fn Job.deadline(self) -> Moment? {
+  match @status {
+    :offered => @since + 24h * 3
+    :claimed => @since + 24h * 7
+    else => none
+  }
+}
+
+// Favors are counted by calendar month in UTC. This is the month's first day.
+pub fn month_of(moment: Moment) -> time.Date { time.date(moment).year_month().first_day() }
+
+// The month whose favors this job uses one of.
+pub fn Job.month(self) -> time.Date { month_of(@offered_at) }

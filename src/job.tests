@@ -1,0 +1,12 @@
+test "an offer has to be claimed before it has an answer" {
+  expect Status.offered.after(each(:give_up, :agree("Pat"), :refuse)) is none
+}
+
+test "a late yes counts" {
+  expect each(Status.silent, Status.called_off).after(:agree("Pat")) == :agreed("Pat")
+}
+
+fn month(moment: Str) -> Text { "{month_of(time.parse(moment) else panic("not a time"))}" }
+
+expect month("2027-12-31T23:59:59Z") == "2027-12-01"
+expect month("2028-01-01T00:00:00Z") == "2028-01-01"
