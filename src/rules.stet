@@ -1,11 +1,22 @@
 // What every change has to pass, whichever route or timer made it. One that breaks a rule saves
-// nothing. The rules read the tables for themselves, and don't ask the code that they judge.
+// nothing. The rules go by the tables and their indexes, and never ask the planner.
 part of state
 
 pub State is saved_state.Stored {
   keeps_members = true
 
   fn rules(before: State, after: State, edit tx: Tx) {
+    tx.guard_rule("only one approach to a person is under way", one_approach_each(before, after))
+    tx.guard_rule("a refusal closes every route", refusals_close_routes(before, after))
+    tx.guard_rule("nobody is asked for more than they offered", within_favors(before, after))
+
+    kept_refusals = tx.keeps_rule("a refusal is never forgotten", refusals_last(before, after))
+    proved require kept_refusals
+
+    own_yes = only_introducer_reports_yes(before, after, tx.user_id)
+    kept_own_yes = tx.keeps_rule("only the introducer says that a contact agreed", own_yes)
+    proved require kept_own_yes
+
     own_seat = only_own_seat(before, after, tx.user_id)
     kept_own_seat = tx.keeps_rule("only a member says how many favors they offer", own_seat)
     proved require kept_own_seat
@@ -16,6 +27,46 @@ pub State is saved_state.Stored {
 
     check_quotas(before, after, edit tx)
   }
+}
+
+fn one_approach_each(before: State, after: State) -> Bool {
+  after.jobs.all_changes(before.jobs, ((board, _), _, new) => {
+    job = new else return true
+    after.jobs.count_by(it => it.under_way_to, (board, job.contact)) <= 1
+  })
+}
+
+fn refusals_close_routes(before: State, after: State) -> Bool {
+  after.jobs.all_changes(before.jobs, ((board, _), _, new) => {
+    job = new else return true
+    [job.introducer, job.contact].all(person => {
+      under_way = after.jobs.count_by(it => it.under_way_to, (board, person))
+        + after.jobs.count_by(it => it.under_way_from, (board, person))
+      under_way == 0 or not after.has_refused(board, person)
+    })
+  })
+}
+
+fn within_favors(before: State, after: State) -> Bool {
+  after.jobs.all_changes(before.jobs, ((board, _), earlier, new) => {
+    job = new else return true
+
+    // A member who has since offered fewer may still finish what they began.
+    if earlier is not none and not job.status.is_under_way() { return true }
+    seat = after.seats.get((board, job.introducer)) else return false
+    after.favors_asked(board, job.introducer, job.month()) <= seat.favors_per_month
+  })
+}
+
+fn refusals_last(before: State, after: State) -> Bool {
+  after.jobs.all_old_rows(before.jobs, job => job.status is not :refused)
+}
+
+fn only_introducer_reports_yes(before: State, after: State, account: Str) -> Bool {
+  after.jobs.all_changes(before.jobs, (_, _, new) => {
+    job = new else return true
+    job.status is not :agreed(_) or job.account == account
+  })
 }
 
 fn only_own_seat(before: State, after: State, account: Str) -> Bool {

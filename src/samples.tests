@@ -1,11 +1,39 @@
 // Helpers for the tests that work on a plain State. There's one board, and a person's name is also
 // their id and their account.
-import ./people { PersonId }
-import ./state { Favors, Role, Seat, State }
+import server/private_rows { Private }
+import ./job { Job, Status }
+import ./people { Card, Name, PersonId, Warmth }
+import ./state { Contact, Favors, Role, Seat, State }
 
 pub const board = "board"
 
 pub fn seat(edit state: State, name: Str, role: Role, favors: Favors = 5) {
   row = Seat { id: name, account: name, role, favors_per_month: favors }
   state.seats.put((board, PersonId(name)), row)
+}
+
+pub fn know(
+  edit state: State,
+  member: Str,
+  name: Name,
+  at: Name = "Elsewhere",
+  warmth: Warmth = :warm,
+) {
+  card = Private(member, Card { name, email: "{name}@example.test", company: at })
+  contact = Contact { warmth, company: people.company_key(at), card }
+  state.contacts.put((board, PersonId(member), PersonId(name)), contact)
+}
+
+// Saves a job, or replaces the one between the same two people.
+pub fn put_job(edit state: State, from: Str, to: Str, status: Status, at: Moment = Moment.epoch()) {
+  state.jobs.put((board, "{from} {to}"), Job {
+    introducer: PersonId(from),
+    account: from,
+    contact: PersonId(to),
+    company: none,
+    target: "Initech",
+    offered_at: at,
+    status,
+    since: at,
+  })
 }

@@ -1,9 +1,11 @@
 // The stored data. rules.stet has the rules that every change to it has to pass.
 part rules
 
+import time
 import server/private_rows { Private }
 import server/saved_state { Tx }
 import server/store { InMemory, Index, Table }
+import ./job { Job }
 import ./people { Card, CompanyKey, Name, PersonId, Warmth }
 
 // Nearly every key begins with a board's id.
@@ -12,6 +14,7 @@ pub type State {
   pub seats: Table<(Text, PersonId), Seat, InMemory, SeatIndexes> = Table(),
   pub invitations: Table<PairKey, Invitation, InMemory, InvitationIndexes> = Table(),
   pub contacts: Table<PairKey, Contact, InMemory, ContactIndexes> = Table(),
+  pub jobs: Table<(Text, Text), Job, InMemory, JobIndexes> = Table(),
 }
 
 pub State is store.Tables
@@ -73,4 +76,47 @@ pub ContactIndexes is store.Indexes<PairKey, Contact> {
     @person.add((board, person))
     if contact.company is some(company) { @company.add((board, company)) }
   }
+}
+
+// ## Jobs
+// They're also the board's memory: of who agreed, who refused, and how often each person was asked.
+
+pub data JobIndexes {
+  account: Index<(Text, Text)>,
+  target: Index<(Text, CompanyKey)>,
+  favors: Index<(Text, PersonId, time.Date)>,
+  under_way_from: Index<(Text, PersonId)>,
+  under_way_to: Index<(Text, PersonId)>,
+  agreed: Index<(Text, PersonId)>,
+  agreed_at: Index<(Text, CompanyKey)>,
+  refused: Index<(Text, PersonId)>,
+}
+
+pub JobIndexes is store.Indexes<(Text, Text), Job> {
+  fn add_keys(edit self, key: (Text, Text), job: Job) {
+    (board, _) = key
+    @account.add((board, job.account))
+    @target.add((board, people.company_key(job.target)))
+    @favors.add((board, job.introducer, job.month()))
+    match job.status {
+      :offered | :claimed => {
+        @under_way_from.add((board, job.introducer))
+        @under_way_to.add((board, job.contact))
+      }
+      :agreed(_) => {
+        @agreed.add((board, job.contact))
+        if job.company is some(company) { @agreed_at.add((board, company)) }
+      }
+      :refused => @refused.add((board, job.contact))
+      :passed | :lapsed | :silent | :called_off => {}
+    }
+  }
+}
+
+pub fn State.has_refused(self, board: Str, person: PersonId) -> Bool {
+  @jobs.count_by(it => it.refused, (board, person)) > 0
+}
+
+pub fn State.favors_asked(self, board: Str, member: PersonId, month: time.Date) -> Int {
+  @jobs.count_by(it => it.favors, (board, member, month))
 }

@@ -1,6 +1,6 @@
 // These break each rule on purpose. The routes never do, so nothing else would notice if a rule
 // were weakened.
-import ./samples { board, seat }
+import ./samples { board, know, put_job, seat }
 
 // Returns the name or message of the rule that stops `account` from making this edit, if any does.
 fn broken_rule(before: State, account: Str, make_edit: fn(edit State)) -> Text? {
@@ -8,6 +8,67 @@ fn broken_rule(before: State, account: Str, make_edit: fn(edit State)) -> Text? 
   make_edit(edit after)
   saved_state.run_rules(before, after, edit tx)
   tx.broken_rule.map(rule => "{rule.text()}")
+}
+
+// Ann and Bo each offer one favor a month, and Ann's has gone on a job about Pat.
+fn with_job(status: job.Status) -> State {
+  var state = State {}
+  state.boards.put(board, Board { title: "Loom" })
+  for name in ["ann", "bo", "pat"] { seat(edit state, name, :supporter, favors: 1) }
+  put_job(edit state, "ann", "pat", status)
+  state
+}
+
+test "only one approach to a person is under way" {
+  before = with_job(each(:offered, :claimed))
+  expect broken_rule(before, "", state => put_job(edit state, "bo", "quin", :offered)) is none
+  expect broken_rule(before, "", state => put_job(edit state, "bo", "pat", :offered))
+    == "only one approach to a person is under way"
+}
+
+test "no job to or through a person starts after their refusal, or outlasts it" {
+  (from, to) = each(("bo", "pat"), ("pat", "quin"))
+  expect broken_rule(with_job(:refused), "", state => put_job(edit state, from, to, :offered))
+    == "a refusal closes every route"
+
+  var before = with_job(:silent)
+  put_job(edit before, from, to, :claimed)
+  expect broken_rule(before, "ann", state => put_job(edit state, "ann", "pat", :refused))
+    == "a refusal closes every route"
+}
+
+test "a refusal is never forgotten" {
+  expect broken_rule(with_job(:refused), "ann", state => state.jobs.remove((board, "ann pat")))
+    == "a refusal is never forgotten"
+}
+
+test "nobody is asked for more in a month than they offered" {
+  before = with_job(each(:offered, :passed, :agreed("Pat")))
+  expect broken_rule(before, "", state => put_job(edit state, "ann", "quin", :offered))
+    == "nobody is asked for more than they offered"
+
+  february = Moment.epoch() + 24h * 31
+  expect broken_rule(before, "", state => put_job(edit state, "ann", "quin", :offered, february))
+    is none
+}
+
+test "only the introducer says that a contact agreed" {
+  account = each("ann", "fay", "")
+  broken = broken_rule(
+    with_job(:claimed),
+    account,
+    state => put_job(edit state, "ann", "pat", :agreed("Pat")),
+  )
+  expect (broken is none) == (account == "ann")
+}
+
+test "only a member changes their contacts, and has 1,000 at most" {
+  (account, count) = (each("ann", "bo"), each(1_000, 1_001))
+  broken = broken_rule(with_job(:silent), account, state => {
+    for n in 0..count { know(edit state, "ann", "c{n}") }
+  })
+
+  expect (broken is none) == (account == "ann" and count == 1_000)
 }
 
 test "only a member says how many favors they offer" {
