@@ -1,0 +1,118 @@
+// What the planner needs to know about a board at one moment: which hops may be used, and what each
+// costs. A hop is *open* if it's worth waiting for, and *ready* if it could be offered right now.
+import ./job { Job, month_of }
+import ./people { CompanyKey, PersonId, Warmth }
+import ./routing { Hop, Reach }
+import ./state { Contact, PairKey, State }
+
+// How long an ask counts against asking the same person again.
+const memory = 24h * 90
+
+// How long someone is left in peace after they haven't answered.
+const rest = 24h * 14
+
+// What each recent ask of the person at either end adds to a hop's cost.
+const cost_per_ask = 2
+
+table base_cost(warmth: Warmth) -> Int {
+  :close => 4
+  :warm  => 7
+  :cool  => 12
+}
+
+// An entry in a member's contact list.
+pub data Tie { from: PersonId, to: PersonId, warmth: Warmth }
+
+pub type Need = open | ready
+
+pub type Survey {
+  now: Moment,
+  favors_left: Map<PersonId, Int> = Map(),  // of each member who offers any
+  recent_asks: Map<PersonId, Int> = Map(),  // as an introducer or as a contact
+  known: Set<PersonId> = Set(),             // to the founder
+  refused: Set<PersonId> = Set(),
+  busy: Set<PersonId> = Set(),               // being approached, or resting
+  tried: Set<(PersonId, PersonId)> = Set(),  // hops that lately came to nothing
+  links: List<Tie> = [],                     // the ties to members whom the founder doesn't know
+}
+
+pub fn Survey.new(state: State, board: Str, now: Moment) -> Survey {
+  var survey = Survey { now }
+  seats = state.seats.all().under(board).to_list()
+  for ((_, member), seat) in seats {
+    if seat.favors_per_month > 0 { survey.favors_left[member] = seat.favors_per_month }
+    if seat.role is not :supporter { survey.known.add(member) }
+  }
+
+  for row in state.jobs.all().under(board) { survey.add_job(row.value()) }
+
+  for ((_, member), _) in seats {
+    if survey.known.has(member) { continue }
+    for row in state.contacts.all_with_key(it => it.person, (board, member)) {
+      survey.links.push(tie_of(row.key(), row.value()))
+    }
+  }
+
+  survey
+}
+
+fn tie_of(key: PairKey, contact: Contact) -> Tie {
+  (_, from, to) = key
+  Tie { from, to, warmth: contact.warmth }
+}
+
+pub fn ties_at(state: State, board: Str, company: CompanyKey) -> List<Tie> {
+  state.contacts
+    .all_with_key(it => it.company, (board, company))
+    .map(row => tie_of(row.key(), row.value()))
+}
+
+pub fn Survey.add_job(edit self, job: Job) {
+  if job.month() == month_of(@now) and edit @favors_left.get(job.introducer) is some(left) {
+    left -= 1
+  }
+
+  if @now - job.offered_at < memory {
+    @recent_asks.increment(job.introducer)
+    if job.status.was_approached() { @recent_asks.increment(job.contact) }
+  }
+
+  age = @now - job.since
+  match job.status {
+    :offered | :claimed => @busy.add(job.contact)
+    :passed => if age < memory { @tried.add((job.introducer, job.contact)) }
+    :lapsed => if age < rest { @tried.add((job.introducer, job.contact)) }
+    :silent => {
+      if age < memory { @tried.add((job.introducer, job.contact)) }
+      if age < rest { @busy.add(job.contact) }
+    }
+    :called_off => if age < rest { @busy.add(job.contact) }
+    :agreed(_) => @known.add(job.contact)
+    :refused => @refused.add(job.contact)
+  }
+}
+
+// Nobody is approached after saying no, or introduced to the founder twice.
+pub fn Survey.may_approach(self, person: PersonId) -> Bool {
+  not @refused.has(person) and not @known.has(person)
+}
+
+pub fn Survey.is_known(self, person: PersonId) -> Bool { @known.has(person) }
+
+pub fn Survey.allows(self, from: PersonId, to: PersonId, need: Need) -> Bool {
+  favors_left = @favors_left.get(from) else return false
+  if need is :ready and (favors_left <= 0 or @busy.has(to)) { return false }
+  not @refused.has(from) and @may_approach(to) and not @tried.has((from, to))
+}
+
+pub fn Survey.hops(self, ties: [Tie], need: Need) -> List<Hop> {
+  ties.filter_map(tie => {
+    if not @allows(tie.from, tie.to, need) { return none }
+    asks = (@recent_asks.get(tie.from) else 0) + (@recent_asks.get(tie.to) else 0)
+    Hop { from: tie.from, to: tie.to, cost: u32(base_cost(tie.warmth) + cost_per_ask * asks) }
+  })
+}
+
+pub fn Survey.reach(self, need: Need) -> Reach {
+  Reach(@favors_left.keys().filter(member => @known.has(member)), @hops(@links, need))
+}
