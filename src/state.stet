@@ -7,6 +7,7 @@ import server/saved_state { Tx }
 import server/store { InMemory, Index, Table }
 import ./job { Job }
 import ./people { Card, CompanyKey, Name, PersonId, Warmth }
+import ./routing { Chain }
 
 // Nearly every key begins with a board's id.
 pub type State {
@@ -15,6 +16,7 @@ pub type State {
   pub invitations: Table<PairKey, Invitation, InMemory, InvitationIndexes> = Table(),
   pub contacts: Table<PairKey, Contact, InMemory, ContactIndexes> = Table(),
   pub jobs: Table<(Text, Text), Job, InMemory, JobIndexes> = Table(),
+  pub targets: Table<(Text, Text), Target, InMemory, TargetIndexes> = Table(),
 }
 
 pub State is store.Tables
@@ -113,10 +115,39 @@ pub JobIndexes is store.Indexes<(Text, Text), Job> {
   }
 }
 
+// For an id that was stored, and not one from a request.
+pub fn State.job(self, board: Str, id: Str) -> Job {
+  @jobs.get((board, id)) else panic("a stored id names a job")
+}
+
 pub fn State.has_refused(self, board: Str, person: PersonId) -> Bool {
   @jobs.count_by(it => it.refused, (board, person)) > 0
 }
 
 pub fn State.favors_asked(self, board: Str, member: PersonId, month: time.Date) -> Int {
   @jobs.count_by(it => it.favors, (board, member, month))
+}
+
+// ## Targets
+
+pub data Target { company: Name, progress: Progress }
+
+pub fn Target.company_key(self) -> CompanyKey { people.company_key(@company) }
+
+pub type Progress =
+  | no_route
+  | waiting  // Every route needs a favor or a person that isn't free yet.
+  | board_full
+  | pursued(Plan)
+  | reached(Text)  // by the job with this id
+
+// `job` is the id of the job for the chain's first hop, which is under way.
+pub data Plan { job: Text, chain: Chain }
+
+pub data TargetIndexes { company: Index<(Text, CompanyKey)> }
+
+pub TargetIndexes is store.Indexes<(Text, Text), Target> {
+  fn add_keys(edit self, key: (Text, Text), target: Target) {
+    @company.add_unique((key.0, target.company_key()))
+  }
 }

@@ -1,0 +1,143 @@
+// Keeps a board's jobs in step with what's known. Each change that could open or close a route ends
+// by calling `settle`, so nothing else offers or withdraws a job.
+import server/saved_state { Tx }
+import ./job { Job }
+import ./people { CompanyKey }
+import ./routing { Chain }
+import ./state { Plan, Progress, State, Target }
+import ./survey { Survey, ties_at }
+
+// Planning reads all of a board's jobs, so this keeps one board from holding up the others.
+const max_jobs = 20_000
+
+pub fn settle(edit state: State, edit tx: Tx, board: Str) {
+  stop_unwanted_jobs(edit state, board, tx.now)
+  plan_targets(edit state, edit tx, board)
+}
+
+// ## Stopping jobs
+
+fn stop_unwanted_jobs(edit state: State, board: Str, now: Moment) {
+  survey = Survey(state, board, now)
+  var planned = Set<Text>()
+  for (key, target) in state.targets.all().under(board).to_list() {
+    :pursued(plan) = target.progress else continue
+    if is_worth_pursuing(state, survey, board, target.company_key(), plan) {
+      planned.add(plan.job)
+    } else {
+      state.targets.put(key, Target { ..target, progress: :no_route })
+    }
+  }
+
+  for key in state.jobs.all_by(it => it.under_way_to).under(board).keys() {
+    job = state.job(board, key.1)
+    match job.status {
+      // Nobody has been approached yet, so the offer leaves no trace, and its favor is free again.
+      :offered => if not planned.has(key.1) { state.jobs.remove(key) }
+
+      // This one goes on even if its chain is broken further along, since an answer is coming.
+      :claimed => if not may_go_on(state, survey, board, job) {
+        state.jobs.put(key, Job { ..job, status: :called_off, since: now })
+      }
+      else => panic("the index has only jobs that are under way")
+    }
+  }
+}
+
+fn may_go_on(state: State, survey: Survey, board: Str, job: Job) -> Bool {
+  state.seats.has((board, job.introducer))
+    and not state.has_refused(board, job.introducer)
+    and survey.may_approach(job.contact)
+}
+
+fn is_worth_pursuing(
+  state: State,
+  survey: Survey,
+  board: Str,
+  company: CompanyKey,
+  plan: Plan,
+) -> Bool {
+  (job, chain) = (state.job(board, plan.job), plan.chain)
+  if not (job.status.is_under_way() and may_go_on(state, survey, board, job)) { return false }
+  if arrival(state, board, company) is not none { return false }
+
+  is_offer = job.status is :offered
+  if is_offer and not (survey.is_known(job.introducer) and fits_favors(state, board, plan.job)) {
+    return false
+  }
+
+  // A hop that has been claimed no longer has to be open.
+  for i in (if is_offer { 1 } else { 2 })..chain.size {
+    (from, to) = (chain[i - 1], chain[i])
+    if not (state.contacts.has((board, from, to)) and survey.allows(from, to, :open)) {
+      return false
+    }
+  }
+
+  entries = state.contacts.all_with_key(it => it.person, (board, chain[chain.size - 1])).values()
+  entries.any(contact => contact.company == company)
+}
+
+// If a member has lowered their favors, their earliest offers of the month are the ones that stay.
+fn fits_favors(state: State, board: Str, id: Str) -> Bool {
+  job = state.job(board, id)
+  seat = state.seats.get((board, job.introducer)) else return false
+  that_month = state.jobs.all_with_key(it => it.favors, (board, job.introducer, job.month()))
+  ahead = that_month.to_list()
+    .count((((_, other_id), other)) => other.status is not :offered or other_id < id)
+  ahead < seat.favors_per_month
+}
+
+// ## Offering jobs
+
+// Targets are planned oldest first, so those get the favors if there are too few.
+fn plan_targets(edit state: State, edit tx: Tx, board: Str) {
+  var survey = Survey(state, board, tx.now), ready = survey.reach(:ready)
+  open = survey.reach(:open)
+  for (key, target) in state.targets.all().under(board).to_list() {
+    if target.progress is :pursued(_) { continue }
+
+    ties = ties_at(state, board, target.company_key())
+    progress: Progress = if arrival(state, board, target.company_key()) is some(id) {
+      :reached(id)
+    } else if state.jobs.count_under(board) >= max_jobs {
+      :board_full
+    } else if ready.cheapest_chain(survey.hops(ties, :ready)) is some(chain) {
+      (id, job) = (tx.new_id(), first_job(state, board, target, chain, tx.now))
+      state.jobs.insert((board, id), job)
+      survey.add_job(job)
+      ready = survey.reach(:ready)
+      :pursued(Plan { job: id, chain })
+    } else if open.cheapest_chain(survey.hops(ties, :open)) is not none {
+      :waiting
+    } else {
+      :no_route
+    }
+
+    if progress != target.progress { state.targets.put(key, Target { ..target, progress }) }
+  }
+}
+
+fn first_job(state: State, board: Str, target: Target, chain: Chain, now: Moment) -> Job {
+  (introducer, contact) = (chain[0], chain[1])
+  entry = state.contacts.get((board, introducer, contact)) else panic("a hop is a listed contact")
+  Job {
+    introducer,
+    account: entry.card.owner,
+    contact,
+    company: if chain.size == 2 { target.company_key() } else { entry.company },
+    target: target.company,
+    offered_at: now,
+    status: :offered,
+    since: now,
+  }
+}
+
+// Returns the id of the first job in which someone at the company agreed, and hasn't since refused.
+fn arrival(state: State, board: Str, company: CompanyKey) -> Text? {
+  for row in state.jobs.all_with_key(it => it.agreed_at, (board, company)) {
+    if not state.has_refused(board, row.value().contact) { return row.key().1 }
+  }
+
+  none
+}

@@ -1,0 +1,118 @@
+import ./job { Status }
+import ./people { Name, PersonId }
+import ./samples { board, know, put_job, seat }
+
+// Sam is a member whom the founder doesn't know. Ann can reach Acme through him, and Bo can't.
+fn two_hops() -> State {
+  var state = State {}
+  for name in ["ann", "bo"] { seat(edit state, name, :adviser(name)) }
+  seat(edit state, "sam", :supporter)
+  know(edit state, "ann", "sam")
+  know(edit state, "sam", "pat", at: "Acme")
+  aim_at(edit state, "Acme")
+  state
+}
+
+fn aim_at(edit state: State, company: Name) {
+  state.targets.put((board, company), Target { company, progress: :no_route })
+}
+
+// Settles the board, and returns the jobs that are under way, oldest first.
+fn planned(edit state: State, edit tx: Tx) -> Text {
+  settle(edit state, edit tx, board)
+  jobs = state.jobs.all().values().filter(job => job.status.is_under_way())
+  jobs.map(job => "{Text(job.introducer)}>{Text(job.contact)}").join(" ")
+}
+
+fn set_status(edit state: State, contact: Str, status: Status) {
+  for key in state.jobs.all_with_key(it => it.under_way_to, (board, PersonId(contact))).keys() {
+    expect state.jobs.update(key, job => { job.status = status })
+  }
+}
+
+fn progress(state: State, company: Str) -> Progress? {
+  state.targets.get((board, company))?.progress
+}
+
+fn new_tx() -> Tx { saved_state.fake_tx("", Moment.epoch()) }
+
+test "a chain is offered one hop at a time" {
+  var state = two_hops(), tx = new_tx()
+  expect planned(edit state, edit tx) == "ann>sam"
+  set_status(edit state, "sam", :agreed("Sam"))
+  expect planned(edit state, edit tx) == "sam>pat"
+  set_status(edit state, "pat", :agreed("Pat"))
+  expect planned(edit state, edit tx) == ""
+  expect progress(state, "Acme") is some(:reached(_))
+}
+
+test "a job that comes to nothing is followed by another route" {
+  var state = two_hops(), tx = new_tx()
+  expect planned(edit state, edit tx) == "ann>sam"
+  know(edit state, "bo", "quin", at: "Acme")
+  set_status(edit state, "sam", each(:passed, :lapsed, :silent, :refused))
+  expect planned(edit state, edit tx) == "bo>quin"
+}
+
+test "a target waits for a person who is being approached, and their yes opens its route" {
+  var state = two_hops(), tx = new_tx()
+  know(edit state, "bo", "sam", warmth: :cool)
+  know(edit state, "sam", "quin", at: "Globex")
+  aim_at(edit state, "Globex")
+  expect planned(edit state, edit tx) == "ann>sam"
+  expect progress(state, "Globex") == :waiting
+  set_status(edit state, "sam", :agreed("Sam"))
+  expect planned(edit state, edit tx) == "sam>pat sam>quin"
+}
+
+test "the best-connected adviser doesn't get every job" {
+  var state = State {}, tx = new_tx()
+  for name in ["ann", "bo"] { seat(edit state, name, :adviser(name)) }
+  for n in 0..4 {
+    know(edit state, "ann", "p{n}", at: "C{n}", warmth: :close)
+    know(edit state, "bo", "p{n}", at: "C{n}", warmth: :warm)
+    aim_at(edit state, "C{n}")
+  }
+
+  expect planned(edit state, edit tx) == "ann>p0 ann>p1 bo>p2 ann>p3"
+}
+
+test "a refusal further along withdraws an offer, and leaves a claimed job to get its answer" {
+  var state = two_hops(), tx = new_tx()
+  expect planned(edit state, edit tx) == "ann>sam"
+  know(edit state, "bo", "quin", at: "Acme")
+  expect planned(edit state, edit tx) == "ann>sam"
+
+  is_claimed = each(false, true)
+  if is_claimed { set_status(edit state, "sam", :claimed) }
+  put_job(edit state, "bo", "pat", :refused)
+  expect planned(edit state, edit tx) == if is_claimed { "ann>sam bo>quin" } else { "bo>quin" }
+}
+
+test "an introducer's refusal calls off the job that they claimed" {
+  var state = two_hops(), tx = new_tx()
+  expect planned(edit state, edit tx) == "ann>sam"
+  set_status(edit state, "sam", :claimed)
+  put_job(edit state, "bo", "ann", :refused)
+  expect planned(edit state, edit tx) == ""
+  expect progress(state, "Acme") == :no_route
+}
+
+test "offering fewer favors withdraws the latest offers, but no job that's claimed" {
+  var state = two_hops(), tx = new_tx()
+  know(edit state, "ann", "quin", at: "Globex")
+  aim_at(edit state, "Globex")
+  expect planned(edit state, edit tx) == "ann>sam ann>quin"
+
+  is_claimed = each(false, true)
+  if is_claimed { set_status(edit state, "quin", :claimed) }
+  seat(edit state, "ann", :adviser("ann"), favors: 1)
+  expect planned(edit state, edit tx) == if is_claimed { "ann>quin" } else { "ann>sam" }
+}
+
+test "a board with 20,000 jobs gets no more, and says why" {
+  var state = two_hops(), tx = new_tx()
+  for n in 0..20_000 { put_job(edit state, "cy", "{n}", :passed) }
+  expect planned(edit state, edit tx) == ""
+  expect progress(state, "Acme") == :board_full
+}
