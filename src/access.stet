@@ -47,3 +47,11 @@ pub fn Member.read_card(self, contact: Contact) -> Card {
 
   contact.card.read(@reader) else panic("a member's list has only their own cards")
 }
+
+pub fn Member.must_be_founder(self) {
+  claim succeeds == (@seat.role is :founder(_))
+
+  if @seat.role is not :founder(_) {
+    fail error.forbidden("Only the founder can do that.", code: "not_founder")
+  }
+}

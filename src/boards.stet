@@ -4,6 +4,7 @@ import server/http { Created, Reply, Request, Response, SignedIn }
 import server/verbs { Verbs }
 import ./access { Member }
 import ./people { Email, Name }
+import ./planner
 import ./state { Board, Favors, Seat, State, database }
 
 pub fn add_routes(edit router: http.Router<Text>) {
@@ -64,6 +65,7 @@ fn set_favors(caller: SignedIn<Text>, request: Request, board: Str, offer: Offer
     member = access.writer(state, tx, board)
     seat = Seat { ..member.seat, favors_per_month: offer.favors_per_month }
     state.seats.put((board, member.person), seat)
+    planner.settle(edit state, edit tx, board)
     http.json_of(200, view(state, access.writer(state, tx, board)))
   })
 }

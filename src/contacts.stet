@@ -7,6 +7,7 @@ import server/verbs { Verbs }
 import ./access { Member }
 import ./pages { Page, Wanted }
 import ./people { Card, Email, Name, PersonId, Warmth }
+import ./planner
 import ./state { Contact, database }
 
 pub fn add_routes(edit router: http.Router<Text>) {
@@ -53,6 +54,7 @@ fn save(caller: SignedIn<Text>, request: Request, board: Str, entry: Entry) -> R
 
     is_new = not state.contacts.has(member.key(id))
     state.contacts.put(member.key(id), contact)
+    planner.settle(edit state, edit tx, board)
     http.json_of(if is_new { 201 } else { 200 }, view(member, id, contact))
   })
 }
@@ -62,6 +64,7 @@ fn delete(caller: SignedIn<Text>, request: Request, board: Str, id: Text) -> Res
     key = access.writer(state, tx, board).key(PersonId(id))
     if not state.contacts.has(key) { fail error.not_found() }
     state.contacts.remove(key)
+    planner.settle(edit state, edit tx, board)
     http.empty(204)
   })
 }

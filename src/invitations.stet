@@ -9,6 +9,7 @@ import server/verbs { Verbs }
 import ./access
 import ./boards
 import ./people { Email, Name, PersonId }
+import ./planner
 import ./state { Favors, Invitation, Seat, database }
 
 const lifetime = 24h * 14
@@ -80,6 +81,7 @@ fn accept(caller: SignedIn<Text>, request: Request, acceptance: Acceptance) -> R
 
     state.invitations.remove(key)
     state.seats.insert((board, invitee), seat)
+    planner.settle(edit state, edit tx, board)
     Created(boards.view(state, access.writer(state, tx, board))).respond()
   })
 }

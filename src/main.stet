@@ -15,6 +15,7 @@ import ./boards
 import ./contacts
 import ./invitations
 import ./state { database }
+import ./targets
 
 // A contact's name and address can only be read for the member who listed them. That takes this
 // claim and those in access.stet.
@@ -25,6 +26,7 @@ fn add_routes(edit router: http.Router<Text>) {
   boards.add_routes(edit router)
   invitations.add_routes(edit router)
   contacts.add_routes(edit router)
+  targets.add_routes(edit router)
   router.health("/healthz", () => true)
 }
 

@@ -103,6 +103,12 @@ fn check_quotas(before: State, after: State, edit tx: Tx) {
 
   tx.guard_rule("contact quota", few_contacts, message: "You can list 1,000 contacts at most.")
 
+  few_targets = after.targets.all_changes(before.targets, ((board, _), _, _) => {
+    after.targets.count_under(board) <= 200
+  })
+
+  tx.guard_rule("target quota", few_targets, message: "A board has room for 200 targets.")
+
   few_boards = after.seats.all_new_values(
     before.seats,
     seat => seat.account,

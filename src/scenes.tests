@@ -61,3 +61,14 @@ pub fn Seated.knows(self, name: Str, at: Str = "Elsewhere", warmth: Str = "warm"
     .finish()
   @post("/contacts", body).text_at("id")
 }
+
+// Adds a target, and returns its id.
+pub fn Seated.aim_at(self, company: Str) -> Text {
+  @post("/targets", json.object().put("company", company).finish()).text_at("id")
+}
+
+// Each target's status, oldest first.
+pub fn Seated.progress(self) -> Text {
+  reply = @get("/targets")
+  List.filled_by(reply.int_at("targets.size"), i => reply.text_at("targets.{i}.status")).join(" ")
+}

@@ -124,6 +124,16 @@ pub fn State.has_refused(self, board: Str, person: PersonId) -> Bool {
   @jobs.count_by(it => it.refused, (board, person)) > 0
 }
 
+// The founder has a name for those whom she invited herself, and those who have agreed.
+pub fn State.name_for_founder(self, board: Str, person: PersonId) -> Name? {
+  if @seats.get((board, person))?.role is some(:founder(name) | :adviser(name)) { return name }
+  for row in @jobs.all_with_key(it => it.agreed, (board, person)) {
+    if row.value().status is :agreed(name) { return name }
+  }
+
+  none
+}
+
 pub fn State.favors_asked(self, board: Str, member: PersonId, month: time.Date) -> Int {
   @jobs.count_by(it => it.favors, (board, member, month))
 }

@@ -106,3 +106,14 @@ test "a member can have 100 invitations out" {
 
   expect (broken is none) == (count == 100)
 }
+
+test "a board has room for 200 targets" {
+  count = each(200, 201)
+  broken = broken_rule(State {}, "fay", state => {
+    for n in 0..count {
+      state.targets.put((board, "{n}"), Target { company: "{n}", progress: :no_route })
+    }
+  })
+
+  expect (broken is none) == (count == 200)
+}

@@ -1,0 +1,103 @@
+// The founder's routes: the companies that she wants to reach, and how each is going.
+import error
+import json { Json }
+import server/http { Created, Reply, Request, Response, SignedIn }
+import server/verbs { Verbs }
+import ./access
+import ./job { Job }
+import ./pages { Page, Wanted }
+import ./people { Name }
+import ./planner
+import ./state { State, Target, database }
+
+pub fn add_routes(edit router: http.Router<Text>) {
+  router.read("GET /boards/:board/targets", list)
+  router.write("POST /boards/:board/targets", add)
+  router.write("DELETE /boards/:board/targets/:id", delete)
+  router.read("GET /boards/:board/targets/:id/steps", list_steps)
+}
+
+// A job, as the founder sees it. The introducer is hidden along with the contact, or enough targets
+// would show her where each member has contacts.
+data Step is Json { status: Text, since: Moment, contact: Text? = none, introducer: Text? = none }
+
+fn step_of(state: State, board: Str, job: Job) -> Step {
+  claim if job.status is :agreed(name) {
+    result.contact == name
+  } else {
+    result == Step { status: job.status.title(), since: job.since }
+  }
+
+  step = Step { status: job.status.title(), since: job.since }
+  :agreed(name) = job.status else return step
+  Step { ..step, contact: name, introducer: state.name_for_founder(board, job.introducer) }
+}
+
+// `step` is the job that's under way, or the one that reached the company.
+data TargetView is Json { id: Text, company: Text, status: Text, hops_left: Int?, step: Step? }
+
+fn view(state: State, board: Str, id: Str) -> TargetView {
+  target = state.targets.get((board, id)) else panic("the id came from the table")
+  (status, hops_left, job_id) = match target.progress {
+    :pursued(plan) => ("under_way", some(plan.chain.size - 1), some(plan.job))
+    :reached(job_id) => ("reached", some(0), some(job_id))
+    :waiting => ("waiting", none, none)
+    :no_route => ("no_route", none, none)
+    :board_full => ("board_full", none, none)
+  }
+
+  step = job_id.map(it => step_of(state, board, state.job(board, it)))
+  TargetView { id, company: target.company, status, hops_left, step }
+}
+
+data Targets is Json { targets: List<TargetView> }
+
+fn list(caller: SignedIn<Text>, request: Request, board: Str) -> Targets {
+  database.read(request, state => {
+    access.viewer(state, caller, board).must_be_founder()
+    Targets {
+      targets: state.targets.all().under(board).keys().map(((_, id)) => view(state, board, id)),
+    }
+  })
+}
+
+data NewTarget is Json { company: Name }
+
+fn add(caller: SignedIn<Text>, request: Request, board: Str, new: NewTarget) -> Response {
+  database.write(request, caller, (state, tx) => {
+    access.writer(state, tx, board).must_be_founder()
+    (id, target) = (tx.new_id(), Target { company: new.company, progress: :no_route })
+    if state.targets.has_conflict((board, id), target) {
+      fail error.conflict("That company is a target already.", code: "already_target")
+    }
+
+    state.targets.insert((board, id), target)
+    planner.settle(edit state, edit tx, board)
+    Created(view(state, board, id)).respond()
+  })
+}
+
+fn delete(caller: SignedIn<Text>, request: Request, board: Str, id: Str) -> Response {
+  database.write(request, caller, (state, tx) => {
+    access.writer(state, tx, board).must_be_founder()
+    if not state.targets.has((board, id)) { fail error.not_found() }
+    state.targets.remove((board, id))
+    planner.settle(edit state, edit tx, board)
+    http.empty(204)
+  })
+}
+
+fn list_steps(
+  caller: SignedIn<Text>,
+  request: Request,
+  board: Str,
+  id: Str,
+  wanted: Wanted,
+) -> Page<Step> {
+  database.read(request, state => {
+    access.viewer(state, caller, board).must_be_founder()
+    target = error.found(state.targets.get((board, id)))
+    jobs = state.jobs.all_with_key(it => it.target, (board, target.company_key())).reversed()
+    pages.of(jobs.page(wanted.from, wanted.limit, (_, job) => step_of(state, board, job)))
+  })
+}

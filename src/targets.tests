@@ -1,0 +1,42 @@
+import server/scenarios
+import ./scenes { found_board, with_server }
+
+test "a target follows the members' contacts and favors" with scenarios {
+  with_server(() => {
+    fay = found_board("fay")
+    ann = fay.bring_in("ann")
+    _ = fay.aim_at("Acme")
+    expect fay.progress() == "no_route"
+    pat = ann.knows("pat", at: " ACME")
+    expect fay.progress() == "under_way"
+    expect ann.set_favors(0).status() == 200 and fay.progress() == "no_route"
+    expect ann.set_favors(1).status() == 200 and fay.progress() == "under_way"
+    expect ann.knows("pat", at: "Globex") == pat and fay.progress() == "no_route"
+    expect ann.knows("pat", at: "Acme") == pat and fay.progress() == "under_way"
+    expect ann.delete("/contacts/{pat}").status() == 204 and fay.progress() == "no_route"
+  })
+}
+
+test "dropping a target frees its favor for the next" with scenarios {
+  with_server(() => {
+    fay = found_board("fay")
+    ann = fay.bring_in("ann", favors: 1)
+    _ = (ann.knows("pat", at: "Acme"), ann.knows("quin", at: "Globex"))
+    (acme, _) = (fay.aim_at("Acme"), fay.aim_at("Globex"))
+    expect fay.progress() == "under_way waiting"
+    expect fay.delete("/targets/{acme}").status() == 204
+    expect fay.progress() == "under_way"
+  })
+}
+
+test "targets are the founder's alone, and she has one for each company" with scenarios {
+  with_server(() => {
+    fay = found_board("fay")
+    (ann, acme) = (fay.bring_in("ann"), fay.aim_at("Acme"))
+    expect fay.post("/targets", `{"company":"acme"}`).status() == 409
+    expect ann.post("/targets", `{"company":"Globex"}`).status() == 403
+    expect ann.delete("/targets/{acme}").status() == 403
+    expect ann.get("/targets").status() == 403
+    expect ann.get("/targets/{acme}/steps").status() == 403
+  })
+}
