@@ -3,6 +3,7 @@ import error
 import server/http
 import server/private_rows { Reader }
 import server/saved_state { Tx }
+import ./job { Job }
 import ./people { Card, Name, PersonId }
 import ./state { Contact, PairKey, Role, Seat, State }
 
@@ -54,4 +55,13 @@ pub fn Member.must_be_founder(self) {
   if @seat.role is not :founder(_) {
     fail error.forbidden("Only the founder can do that.", code: "not_founder")
   }
+}
+
+// Someone else's job gets 404. It goes by account, since a seat that's given up may be taken again.
+pub fn Member.own_job(self, state: State, id: Str) -> Job {
+  claim if succeeds { result.account == @reader.owner }
+
+  job = error.found(state.jobs.get((@board, id)))
+  if job.account != @reader.owner { fail error.not_found() }
+  job
 }

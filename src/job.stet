@@ -74,6 +74,18 @@ pub fn Job.deadline(self) -> Moment? {
   }
 }
 
+// The timer may be late, so a job whose deadline has passed is timed out here first.
+pub fn Job.after(self, event: Event, now: Moment) -> Job? {
+  is_overdue = @deadline() is some(deadline) and now >= deadline
+  status = if is_overdue and event is not :time_out {
+    try @status.after(:time_out)
+  } else {
+    @status
+  }
+
+  Job { ..self, status: try status.after(event), since: now }
+}
+
 // Favors are counted by calendar month in UTC. This is the month's first day.
 pub fn month_of(moment: Moment) -> time.Date { time.date(moment).year_month().first_day() }
 

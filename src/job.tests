@@ -6,6 +6,12 @@ test "a late yes counts" {
   expect each(Status.silent, Status.called_off).after(:agree("Pat")) == :agreed("Pat")
 }
 
+test "an offer can't be claimed once its deadline has come" (sample: Job) {
+  offer = Job { ..sample, status: :offered, since: Moment.epoch() }
+  expect offer.after(:take_on, Moment.epoch() + 72h - 1ms)?.status == :claimed
+  expect offer.after(:take_on, Moment.epoch() + 72h) is none
+}
+
 fn month(moment: Str) -> Text { "{month_of(time.parse(moment) else panic("not a time"))}" }
 
 expect month("2027-12-31T23:59:59Z") == "2027-12-01"

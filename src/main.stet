@@ -11,6 +11,7 @@ import server/private_rows
 import server/saved_state
 import ./access
 import ./accounts
+import ./approaches
 import ./boards
 import ./contacts
 import ./invitations
@@ -27,6 +28,7 @@ fn add_routes(edit router: http.Router<Text>) {
   invitations.add_routes(edit router)
   contacts.add_routes(edit router)
   targets.add_routes(edit router)
+  approaches.add_routes(edit router)
   router.health("/healthz", () => true)
 }
 

@@ -72,3 +72,23 @@ pub fn Seated.progress(self) -> Text {
   reply = @get("/targets")
   List.filled_by(reply.int_at("targets.size"), i => reply.text_at("targets.{i}.status")).join(" ")
 }
+
+// A field of the member's newest job.
+pub fn Seated.latest(self, field: Str) -> Text { @get("/jobs").text_at("items.0.{field}") }
+
+// Returns the job's id.
+pub fn Seated.claim_latest(self) -> Text { @post("/jobs/{@latest("id")}/claim").text_at("id") }
+
+pub fn Seated.report(self, job: Str, answer: Str) -> Reply {
+  @post("/jobs/{job}/answer", json.object().put("answer", answer).finish())
+}
+
+// Returns Fay and her advisers Ann and Bo. Both know Pat at Acme, and Ann has been offered the job.
+pub fn two_ways_to_pat() -> (Seated, Seated, Seated) {
+  fay = found_board("fay")
+  (ann, bo) = (fay.bring_in("ann"), fay.bring_in("bo"))
+  _ = ann.knows("pat", at: "Acme", warmth: "close")
+  _ = bo.knows("pat", at: "Acme")
+  _ = fay.aim_at("Acme")
+  (fay, ann, bo)
+}

@@ -1,0 +1,94 @@
+// The routes by which a member sees their jobs, claims one, and reports the contact's answer.
+import error
+import json { Json }
+import server/http { Request, Response, SignedIn }
+import server/saved_state { Tx }
+import server/verbs { Verbs }
+import ./access { Member }
+import ./contacts { ContactView }
+import ./job { Event, Job }
+import ./pages { Page, Wanted }
+import ./planner
+import ./state { State, database }
+
+pub fn add_routes(edit router: http.Router<Text>) {
+  router.read("GET /boards/:board/jobs", list)
+  router.write("POST /boards/:board/jobs/:id/claim", take_on)
+  router.write("POST /boards/:board/jobs/:id/pass", pass)
+  router.write("POST /boards/:board/jobs/:id/answer", report)
+}
+
+// `contact` is left out if the member has since deleted them.
+data JobView is Json {
+  id: Text,
+  status: Text,
+  target: Text,
+  contact: ContactView?,
+  deadline: Moment?,
+}
+
+fn view(state: State, member: Member, id: Str, job: Job) -> JobView {
+  entry = state.contacts.get(member.key(job.contact))
+  JobView {
+    id,
+    status: job.status.title(),
+    target: job.target,
+    contact: entry.map(contact => contacts.view(member, job.contact, contact)),
+    deadline: job.deadline(),
+  }
+}
+
+fn list(caller: SignedIn<Text>, request: Request, board: Str, wanted: Wanted) -> Page<JobView> {
+  database.read(request, state => {
+    member = access.viewer(state, caller, board)
+    rows = state.jobs.all_with_key(it => it.account, (board, member.seat.account)).reversed()
+    pages.of(rows.page(wanted.from, wanted.limit, ((_, id), job) => view(state, member, id, job)))
+  })
+}
+
+fn take_on(caller: SignedIn<Text>, request: Request, board: Str, id: Str) -> Response {
+  database.write(request, caller, (state, tx) => {
+    advance(edit state, edit tx, access.writer(state, tx, board), id, :take_on)
+  })
+}
+
+fn pass(caller: SignedIn<Text>, request: Request, board: Str, id: Str) -> Response {
+  database.write(request, caller, (state, tx) => {
+    advance(edit state, edit tx, access.writer(state, tx, board), id, :pass)
+  })
+}
+
+type Answer = agreed | refused | silent
+data Report is Json { answer: Answer }
+
+fn report(caller: SignedIn<Text>, request: Request, board: Str, id: Str, sent: Report) -> Response {
+  database.write(request, caller, (state, tx) => {
+    member = access.writer(state, tx, board)
+    event: Event = match sent.answer {
+      :agreed => agreement(state, member, member.own_job(state, id))
+      :refused => :refuse
+      :silent => :give_up
+    }
+
+    advance(edit state, edit tx, member, id, event)
+  })
+}
+
+// This is where a name leaves its private card, for the founder to see.
+fn agreement(state: State, member: Member, job: Job) -> Event {
+  if [job.introducer, job.contact].any(person => state.has_refused(member.board, person)) {
+    fail error.conflict("A refusal has closed this route.", code: "route_closed")
+  }
+
+  contact = state.contacts.get(member.key(job.contact))
+    else fail error.conflict("Add this contact to your list again first.", code: "contact_deleted")
+  :agree(member.read_card(contact).name)
+}
+
+fn advance(edit state: State, edit tx: Tx, member: Member, id: Str, event: Event) -> Response {
+  job = member.own_job(state, id).after(event, tx.now)
+    else fail error.conflict("The job's status doesn't allow that.", code: "wrong_status")
+  state.jobs.put((member.board, id), job)
+  planner.settle(edit state, edit tx, member.board)
+  http.json_of(200, view(state, member, id, job))
+}

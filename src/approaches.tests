@@ -1,0 +1,66 @@
+import server/scenarios
+import ./scenes { found_board, two_ways_to_pat, with_server }
+
+test "the founder learns each name on a chain only as that person agrees" with scenarios {
+  with_server(() => {
+    fay = found_board("fay")
+    ann = fay.bring_in("ann")
+    sam = ann.bring_in("samira")
+    _ = (ann.knows("samira"), sam.knows("patrick", at: "Acme"))
+    steps = "/targets/{fay.aim_at("Acme")}/steps"
+    expect sam.get("/jobs").int_at("items.size") == 0
+
+    for (member, contact, hops) in [(ann, "samira", 2), (sam, "patrick", 1)] {
+      expect member.get("/jobs").text_at("items.0.contact.name") == contact
+      id = member.claim_latest()
+      expect fay.get("/targets").int_at("targets.0.hops_left") == hops
+      expect not fay.get("/targets").contains(contact) and not fay.get(steps).contains(contact)
+
+      expect member.report(id, "agreed").status() == 200
+
+      // Steps are listed newest first, and the next hop has been offered by now.
+      step = "items.{hops - 1}"
+      expect fay.get(steps).text_at("{step}.contact") == contact
+      expect fay.get(steps).text_at("{step}.introducer") == member.client.name
+    }
+
+    expect fay.progress() == "reached"
+  })
+}
+
+test "an offer that's passed goes to someone else, and can't be claimed" with scenarios {
+  with_server(() => {
+    (_, ann, bo) = two_ways_to_pat()
+    id = ann.latest("id")
+    expect bo.post("/jobs/{id}/claim").status() == 404
+    expect ann.report(id, "agreed").status() == 409
+    expect ann.post("/jobs/{id}/pass").status() == 200
+    expect ann.post("/jobs/{id}/claim").status() == 409
+    expect bo.latest("status") == "offered"
+  })
+}
+
+test "a refusal closes everyone's route, even after a yes or a fresh entry" with scenarios {
+  with_server(() => {
+    (fay, ann, bo) = two_ways_to_pat()
+    id = ann.claim_latest()
+    if each(false, true) { expect ann.report(id, "agreed").status() == 200 }
+    expect ann.report(id, "refused").status() == 200
+    expect ann.report(id, "agreed").status() == 409
+
+    expect bo.delete("/contacts/{bo.knows("pat")}").status() == 204
+    _ = bo.knows("PAT", at: "Acme")
+    expect fay.progress() == "no_route" and bo.get("/jobs").int_at("items.size") == 0
+  })
+}
+
+test "a deleted contact can still refuse, but has no name to agree with" with scenarios {
+  with_server(() => {
+    (_, ann, bo) = two_ways_to_pat()
+    id = ann.claim_latest()
+    expect ann.delete("/contacts/{ann.latest("contact.id")}").status() == 204
+    expect bo.get("/jobs").int_at("items.size") == 0
+    expect ann.report(id, "agreed").text_at("error") == "contact_deleted"
+    expect ann.report(id, "refused").status() == 200
+  })
+}
