@@ -5,7 +5,7 @@ import server/verbs { Verbs }
 import ./access { Member }
 import ./people { Email, Name }
 import ./planner
-import ./state { Board, Favors, Seat, State, database }
+import ./state { Board, Favors, Seat, State, database, next_midnight }
 
 pub fn add_routes(edit router: http.Router<Text>) {
   router.write("POST /boards", create)
@@ -33,7 +33,7 @@ data NewBoard is Json { title: Name, name: Name, email: Email, favors_per_month:
 fn create(caller: SignedIn<Text>, request: Request, new: NewBoard) -> Response {
   database.write(request, caller, (state, tx) => {
     board = tx.new_id()
-    state.boards.insert(board, Board { title: new.title })
+    state.boards.insert(board, Board { title: new.title, review_at: next_midnight(tx.now) })
     state.seats.insert((board, people.person_id(board, new.email)), Seat {
       id: tx.new_id(),
       account: tx.user_id,

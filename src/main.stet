@@ -17,6 +17,7 @@ import ./contacts
 import ./invitations
 import ./state { database }
 import ./targets
+import ./timers
 
 // A contact's name and address can only be read for the member who listed them. That takes this
 // claim and those in access.stet.
@@ -29,6 +30,7 @@ fn add_routes(edit router: http.Router<Text>) {
   contacts.add_routes(edit router)
   targets.add_routes(edit router)
   approaches.add_routes(edit router)
+  timers.add_routes(edit router)
   router.health("/healthz", () => true)
 }
 

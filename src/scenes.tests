@@ -1,12 +1,23 @@
 // Helpers for the tests that run the whole server on a simulated network, disk and clock.
 import json
-import server/scenarios { Reply, TestClient, anonymous, as_user }
+import server/scenarios { Reply, TestClient, anonymous, as_user, move_clock, wait }
 import ./main
 
 pub fn with_server(scene: fn()) { scenarios.run(main.main, scene) }
 
 pub fn sign_up(name: Str) -> TestClient {
   as_user(name).with_login(anonymous().post("/join", "name={name}&password={name}+password", :form))
+}
+
+pub fn log_in(name: Str) -> TestClient {
+  as_user(name)
+    .with_login(anonymous().post("/login", "name={name}&password={name}+password", :form))
+}
+
+// Moves the clock, and gives the timers a moment to notice.
+pub fn skip_ahead(time: Duration) {
+  move_clock(time)
+  wait(5s)
 }
 
 // Someone with a seat on a board. Their calls take the part of a path that follows the board's.
@@ -22,6 +33,9 @@ pub fn Seated.post(self, path: Str, body: Str = "") -> Reply {
 pub fn Seated.set_favors(self, favors: Int) -> Reply {
   @client.put("/boards/{@board}/favors", json.object().put("favors_per_month", favors).finish())
 }
+
+// A session lasts 30 days.
+pub fn Seated.log_in_again(self) -> Seated { Seated { ..self, client: log_in(@client.name) } }
 
 pub fn email_of(name: Str) -> Text { "{name}@example.test" }
 

@@ -11,7 +11,7 @@ import ./routing { Chain }
 
 // Nearly every key begins with a board's id.
 pub type State {
-  pub boards: Table<Text, Board> = Table(),
+  pub boards: Table<Text, Board, InMemory, BoardIndexes> = Table(),
   pub seats: Table<(Text, PersonId), Seat, InMemory, SeatIndexes> = Table(),
   pub invitations: Table<PairKey, Invitation, InMemory, InvitationIndexes> = Table(),
   pub contacts: Table<PairKey, Contact, InMemory, ContactIndexes> = Table(),
@@ -28,7 +28,15 @@ pub type PairKey = (Text, PersonId, PersonId)
 
 // ## Boards and seats
 
-pub data Board { title: Name }
+// A board is planned again at `review_at`, even if nothing has changed but the date.
+pub data Board { title: Name, review_at: Moment }
+pub data BoardIndexes { review: store.Due }
+
+pub BoardIndexes is store.Indexes<Text, Board> {
+  fn add_keys(edit self, _id: Text, board: Board) { @review.add(board.review_at) }
+}
+
+pub fn next_midnight(now: Moment) -> Moment { time.date(now).start_of_day() + 24h }
 
 // An adviser was invited by the founder. A supporter was invited by someone else, so the founder
 // may not know them, and their seat has no name for her to see.
@@ -92,6 +100,7 @@ pub data JobIndexes {
   agreed: Index<(Text, PersonId)>,
   agreed_at: Index<(Text, CompanyKey)>,
   refused: Index<(Text, PersonId)>,
+  deadline: store.Due,
 }
 
 pub JobIndexes is store.Indexes<(Text, Text), Job> {
@@ -100,6 +109,7 @@ pub JobIndexes is store.Indexes<(Text, Text), Job> {
     @account.add((board, job.account))
     @target.add((board, people.company_key(job.target)))
     @favors.add((board, job.introducer, job.month()))
+    @deadline.add(job.deadline())
     match job.status {
       :offered | :claimed => {
         @under_way_from.add((board, job.introducer))

@@ -13,7 +13,7 @@ fn broken_rule(before: State, account: Str, make_edit: fn(edit State)) -> Text? 
 // Ann and Bo each offer one favor a month, and Ann's has gone on a job about Pat.
 fn with_job(status: job.Status) -> State {
   var state = State {}
-  state.boards.put(board, Board { title: "Loom" })
+  state.boards.put(board, Board { title: "Loom", review_at: Moment.epoch() })
   for name in ["ann", "bo", "pat"] { seat(edit state, name, :supporter, favors: 1) }
   put_job(edit state, "ann", "pat", status)
   state
