@@ -15,6 +15,7 @@ import ./approaches
 import ./boards
 import ./contacts
 import ./invitations
+import ./roster
 import ./state { database }
 import ./targets
 import ./timers
@@ -31,6 +32,7 @@ fn add_routes(edit router: http.Router<Text>) {
   targets.add_routes(edit router)
   approaches.add_routes(edit router)
   timers.add_routes(edit router)
+  roster.add_routes(edit router)
   router.health("/healthz", () => true)
 }
 

@@ -77,8 +77,10 @@ fn only_own_seat(before: State, after: State, account: Str) -> Bool {
 
 fn only_own_contacts(before: State, after: State, account: Str) -> Bool {
   after.contacts.all_changes(before.contacts, ((board, member, _), _, new) => {
+    // A list is deleted along with its seat.
+    seat = after.seats.get((board, member)) else return new is none
     is_own_card = if new is some(contact) { contact.card.owner == account } else { true }
-    is_own_card and after.seats.get((board, member)) is some(seat) and seat.account == account
+    is_own_card and seat.account == account
   })
 }
 
