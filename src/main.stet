@@ -13,6 +13,7 @@ import ./access
 import ./accounts
 import ./approaches
 import ./boards
+import ./closing
 import ./contacts
 import ./invitations
 import ./roster
@@ -33,6 +34,7 @@ fn add_routes(edit router: http.Router<Text>) {
   approaches.add_routes(edit router)
   timers.add_routes(edit router)
   roster.add_routes(edit router)
+  closing.add_routes(edit router)
   router.health("/healthz", () => true)
 }
 

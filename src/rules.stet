@@ -59,7 +59,10 @@ fn within_favors(before: State, after: State) -> Bool {
 }
 
 fn refusals_last(before: State, after: State) -> Bool {
-  after.jobs.all_old_rows(before.jobs, job => job.status is not :refused)
+  after.jobs.all_changes(before.jobs, ((board, _), earlier, _) => {
+    job = earlier else return true
+    job.status is not :refused or not after.boards.has(board)
+  })
 }
 
 fn only_introducer_reports_yes(before: State, after: State, account: Str) -> Bool {

@@ -17,6 +17,7 @@ pub type State {
   pub contacts: Table<PairKey, Contact, InMemory, ContactIndexes> = Table(),
   pub jobs: Table<(Text, Text), Job, InMemory, JobIndexes> = Table(),
   pub targets: Table<(Text, Text), Target, InMemory, TargetIndexes> = Table(),
+  pub sweeps: Table<Text, Sweep, InMemory, SweepIndexes> = Table(),
 }
 
 pub State is store.Tables
@@ -170,4 +171,14 @@ pub TargetIndexes is store.Indexes<(Text, Text), Target> {
   fn add_keys(edit self, key: (Text, Text), target: Target) {
     @company.add_unique((key.0, target.company_key()))
   }
+}
+
+// ## Closed boards
+
+// A closed board that still has contacts or jobs to delete.
+pub data Sweep { due: Moment }
+pub data SweepIndexes { due: store.Due }
+
+pub SweepIndexes is store.Indexes<Text, Sweep> {
+  fn add_keys(edit self, _board: Text, sweep: Sweep) { @due.add(sweep.due) }
 }

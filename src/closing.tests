@@ -1,0 +1,40 @@
+import server/scenarios { wait }
+import ./samples { board, know, put_job }
+import ./scenes { sign_up, two_ways_to_pat, use_code, with_server }
+
+test "a board closes when its founder says so, or deletes her account" with scenarios {
+  with_server(() => {
+    (fay, ann, _) = two_ways_to_pat()
+    id = ann.claim_latest()
+    if each(false, true) { expect ann.report(id, "refused").status() == 200 }
+    code = ann.invite("sam").text_at("code")
+    expect ann.delete("").status() == 403
+    expect fay.client.delete(each("/boards/{fay.board}", "/me")).status() == 204
+
+    wait(5s)
+    expect ann.client.get("/boards").int_at("boards.size") == 0
+    expect use_code(sign_up("sam"), code).status() == 404
+    expect not scenarios.stored_rows().any(row => row.key.contains(fay.board))
+  })
+}
+
+test "a member who deletes their account leaves the board" with scenarios {
+  with_server(() => {
+    (fay, ann, bo) = two_ways_to_pat()
+    expect ann.client.delete("/me").status() == 204
+    wait(5s)
+    expect fay.get("/members").int_at("members.size") == 2 and bo.latest("status") == "offered"
+  })
+}
+
+test "a sweep goes on until every row has gone" {
+  var state = State {}
+  for n in 0..3 { know(edit state, "ann", "c{n}") }
+  for n in 0..5 { put_job(edit state, "ann", "c{n}", :refused) }
+  for is_last in [false, false, true] {
+    sweep(edit state, board, Moment.epoch(), 2)
+    expect state.sweeps.has(board) != is_last
+  }
+
+  expect state.contacts.size() == 0 and state.jobs.size() == 0
+}
