@@ -1,0 +1,109 @@
+// Tests of the server as a whole: races, failures, and every route as the wrong caller.
+import tasks
+import server/access_test { Customer }
+import server/request_search
+import server/scenarios { anonymous }
+import server/two_worlds
+import ./scenes { found_board, two_ways_to_pat, with_server }
+
+test "members who list the same person at once get one job between them" with scenarios {
+  with_server(() => {
+    fay = found_board("fay")
+    advisers = ["ann", "bo", "cy"].map(name => fay.bring_in(name))
+    for i in 0..3 { _ = fay.aim_at("C{i}") }
+    _ = simulate(only: [], () => tasks.map_index(3, i => advisers[i].knows("pat", at: "C{i}")))
+    expect advisers.map(adviser => adviser.get("/jobs").int_at("items.size")).sum() == 1
+  })
+}
+
+test "targets that are added at once don't share a last favor" with scenarios {
+  with_server(() => {
+    fay = found_board("fay")
+    ann = fay.bring_in("ann", favors: 1)
+    for i in 0..3 { _ = ann.knows("p{i}", at: "C{i}") }
+    _ = simulate(only: [], () => tasks.map_index(3, i => fay.aim_at("C{i}")))
+    expect ann.get("/jobs").int_at("items.size") == 1
+  })
+}
+
+test "whatever fails, a refusal is saved along with the job that follows it" with scenarios {
+  with_server(() => {
+    (_, ann, bo) = two_ways_to_pat()
+    (id, _) = (ann.claim_latest(), bo.knows("quin", at: "Acme", warmth: "cool"))
+    reply = simulate(() => ann.report(id, "refused"))
+
+    is_saved = ann.latest("status") == "refused"
+    if reply.end is :status(200) { expect is_saved }
+    expect bo.get("/jobs").int_at("items.size") == if is_saved { 1 } else { 0 }
+    if is_saved { expect bo.latest("contact.name") == "quin" }
+  })
+}
+
+// A customer is a board. It's left with a job at each stage, and one favor short.
+fn set_up_customer(name: Str) -> Customer {
+  founder = found_board(name)
+  (adviser, spare) =
+    (founder.bring_in("{name}-adviser", favors: 4), founder.bring_in("{name}-spare"))
+  for n in 0..5 {
+    _ = adviser.knows("{name}-contact{n}", at: "{name} company {n}")
+    _ = founder.aim_at("{name} company {n}")
+    match n {
+      0 => _ = adviser.post("/jobs/{adviser.latest("id")}/pass")
+      1 => _ = adviser.report(adviser.claim_latest(), "agreed")
+      2 => _ = adviser.claim_latest()
+      else => {}
+    }
+  }
+
+  _ = (
+    founder.knows("{name}-friend"),
+    founder.invite("{name}-guest"),
+    founder.bring_in("{name}-gone"),
+  )
+  _ = founder.delete("/members/{founder.get("/members").text_at("members.3.id")}")
+  spare_id = founder.get("/members").text_at("members.2.id")
+  removal = founder.client.new_request("DELETE", "/boards/{founder.board}/members/{spare_id}", "")
+  Customer {
+    people: [founder.client, adviser.client],
+    leavers: [(spare.client, removal)],
+    refused: [
+      (adviser.client, "/boards/:board/targets/*"),
+      (adviser.client, "/boards/:board/members/*"),
+    ],
+  }
+}
+
+test "each route keeps boards apart" with scenarios {
+  set_time_limit(5m)
+  access_test.run(with_server, set_up_customer, [:shared_input("POST /invitations/accept", "code")])
+}
+
+test "no sequence of requests breaks a rule" (seed: request_search.Seed) with scenarios {
+  set_time_limit(5m)
+  request_search.run(with_server, seed, set_up_customer)
+}
+
+test "nobody else can tell whom Ann is approaching" with scenarios {
+  set_time_limit(5m)
+  two_worlds.run(with_server, worlds => {
+    fay = found_board("fay")
+    (ann, bo) = (fay.bring_in("ann"), fay.bring_in("bo"))
+    _ = fay.aim_at("Acme")
+    _ = worlds.secretly_either(
+      owner: ann.client,
+      outsiders: [fay.client, bo.client, anonymous()],
+      () => ann.post(
+        "/contacts",
+        `{"name":"Pat","email":"pat@acme.test","company":"Acme","warmth":"close"}`,
+      ),
+      () => ann.post(
+        "/contacts",
+        `{"name":"Quin","email":"quin@acme.test","company":"Acme","warmth":"cool"}`,
+      ),
+    )
+    id = ann.claim_latest()
+    for outsider in [fay, bo] {
+      _ = (outsider.get("/members"), outsider.post("/jobs/{id}/pass"))
+    }
+  })
+}
