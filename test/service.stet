@@ -1,0 +1,78 @@
+// Starts the built server for a script, and calls it. PROGRAM is its path and URL is its address.
+import exec
+import json { Json }
+import settings
+import web
+
+// Returns once the server says that it's ready.
+pub fn start() -> exec.Child {
+  program = settings.program("PROGRAM") else panic("PROGRAM isn't set")
+  options = exec.Start { output: :pipe, overrides: exec.any_environment() }
+  :started(server) = exec.start(program, options) else panic("the server didn't start")
+  if Exec.stream(server, :output)?.next() is none { panic("the server didn't start") }
+  server
+}
+
+data Joined is Json { token: Text }
+data Made is Json { id: Text }
+data Invitation is Json { code: Text }
+
+fn sign_up(name: Str) -> web.Client {
+  url = settings.url("URL") else panic("URL isn't set")
+  var client = web.Client { site: web.site(url) }
+  login = json.object().put("name", name).put("password", "a long password").finish()
+  client.auth = web.bearer_from_secret(client.post_json<Joined>("/join", login).token, url)
+  client
+}
+
+pub data Member { client: web.Client, board: Text }
+
+pub fn found_board() -> Member {
+  client = sign_up("fay")
+  board = client.post_json<Made>("/boards", `{"title":"Loom","name":"Fay","email":"fay@x.test"}`).id
+  Member { client, board }
+}
+
+pub fn Member.bring_in(self, name: Str, favors: Int) -> Member {
+  invitee = json.object().put("name", name).put("email", "{name}@x.test").finish()
+  code = @client.post_json<Invitation>("/boards/{@board}/invitations", invitee).code
+  client = sign_up(name)
+  acceptance = json.object().put("code", code).put("favors_per_month", favors).finish()
+  Member { board: client.post_json<Made>("/invitations/accept", acceptance).id, client }
+}
+
+pub fn Member.knows(self, mailbox: Str, name: Str, company: Str) {
+  entry = json.object()
+    .put("name", name)
+    .put("email", "{mailbox}@x.test")
+    .put("company", company)
+    .put("warmth", "warm")
+    .finish()
+  _ = @client.post_json<Made>("/boards/{@board}/contacts", entry)
+}
+
+pub fn Member.aim_at(self, company: Str) {
+  _ = @client.post_json<Made>(
+    "/boards/{@board}/targets",
+    json.object().put("company", company).finish(),
+  )
+}
+
+data Jobs is Json { items: List<Made> }
+
+// Claims the member's newest job, and reports this answer.
+pub fn Member.finish_job(self, answer: Str) {
+  id = @client.get_json<Jobs>("/boards/{@board}/jobs").items[0].id
+  _ = @client.request("/boards/{@board}/jobs/{id}/claim", web.Request { method: "POST" })
+  _ = @client.post_json<Made>(
+    "/boards/{@board}/jobs/{id}/answer",
+    json.object().put("answer", answer).finish(),
+  )
+}
+
+data Target { status: Text }
+data Targets is Json { targets: List<Target> }
+
+pub fn Member.count_targets(self, status: Str) -> Int {
+  @client.get_json<Targets>("/boards/{@board}/targets").targets.count(it => it.status == status)
+}
