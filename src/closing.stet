@@ -46,7 +46,7 @@ fn close_board(edit state: State, edit tx: Tx, board: Str) {
 }
 
 fn sweep(edit state: State, board: Str, now: Moment, batch: Int) {
-  require not state.boards.has(board)
+  if state.boards.has(board) { panic("only a closed board is swept") }
 
   _ = state.contacts.remove_range(:under(board), batch)
   _ = state.jobs.remove_range(:under(board), batch)

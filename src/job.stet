@@ -76,6 +76,10 @@ pub fn Job.deadline(self) -> Moment? {
 
 // The timer may be late, so a job whose deadline has passed is timed out here first.
 pub fn Job.after(self, event: Event, now: Moment) -> Job? {
+  claim if @status is :refused { result is none }
+  claim if result is some(job) { job.account == @account }
+  claim if result?.status is some(:agreed(name)) { event == :agree(name) }
+
   is_overdue = @deadline() is some(deadline) and now >= deadline
   status = if is_overdue and event is not :time_out {
     try @status.after(:time_out)

@@ -11,13 +11,27 @@ import ./survey { Survey, ties_at }
 const max_jobs = 20_000
 
 pub fn settle(edit state: State, edit tx: Tx, board: Str) {
+  claim same_answers(old state, state)
+
   stop_unwanted_jobs(edit state, board, tx.now)
   plan_targets(edit state, edit tx, board)
 }
 
+// Planning never invents, changes or loses a contact's answer.
+spec fn same_answers(before: State, after: State) -> Bool {
+  every key: (Text, Text) {
+    (earlier, later) = (before.jobs.row(key), after.jobs.row(key))
+    identical(earlier, later) or not (is_answered(earlier) or is_answered(later))
+  }
+}
+
+spec fn is_answered(job: Job?) -> Bool { job?.status is some(:agreed(_) | :refused) }
+
 // ## Stopping jobs
 
 fn stop_unwanted_jobs(edit state: State, board: Str, now: Moment) {
+  claim same_answers(old state, state)
+
   survey = Survey(state, board, now)
   var planned = Set<Text>()
   for (key, target) in state.targets.all().under(board).to_list() {
@@ -92,6 +106,8 @@ fn fits_favors(state: State, board: Str, id: Str) -> Bool {
 
 // Targets are planned oldest first, so those get the favors if there are too few.
 fn plan_targets(edit state: State, edit tx: Tx, board: Str) {
+  claim same_answers(old state, state)
+
   var survey = Survey(state, board, tx.now), ready = survey.reach(:ready)
   open = survey.reach(:open)
   for (key, target) in state.targets.all().under(board).to_list() {

@@ -19,6 +19,8 @@ pub fn Reach.new(known: [PersonId], links: [Hop]) -> Reach {
   starts = known.map(person => node_of(edit nodes, person))
   edges = links.map(link => (node_of(edit nodes, link.from), node_of(edit nodes, link.to)))
   network = graph.Network.from_edges(nodes.size, edges) else panic("each edge's ends are numbered")
+
+  // allow(slow-guard): it looks at each start once, which is less than the search does.
   Reach { paths: network.shortest_paths(starts, links.map(link => link.cost)), nodes }
 }
 

@@ -80,7 +80,8 @@ fn only_own_seat(before: State, after: State, account: Str) -> Bool {
 
 fn only_own_contacts(before: State, after: State, account: Str) -> Bool {
   after.contacts.all_changes(before.contacts, ((board, member, _), _, new) => {
-    // A list is deleted along with its seat.
+    // A list is deleted once its board or its seat has gone.
+    if new is none and not after.boards.has(board) { return true }
     seat = after.seats.get((board, member)) else return new is none
     is_own_card = if new is some(contact) { contact.card.owner == account } else { true }
     is_own_card and seat.account == account
