@@ -1,3 +1,115 @@
 # Chains of Introductions
 
-An HTTP service where a founder's supporters claim introductions one hop at a time.
+An HTTP service where a founder's supporters claim introductions one hop at a time. Members list
+whom they could approach and how many favors they can spare. For each company that the founder
+wants to reach, the service picks a chain and offers its next hop to one member as a job. A yes
+opens new routes, and a silence or a no sends the chain another way. The founder sees the progress,
+and a name only once that person has agreed.
+
+## Running it
+
+    stet build
+    tmp/main
+
+It listens on `HOST` and `PORT` (127.0.0.1:8080), and keeps its data in the folder `DATA` (data).
+This takes a founder, Fay, to Acme by way of her adviser Ann:
+
+```sh
+api() { curl -s "127.0.0.1:8080$2" -H "Authorization: Bearer $1" ${3:+--json "$3"}; echo; }
+field() { grep -o "\"$1\":\"[^\"]*" | head -1 | cut -d'"' -f4; }
+join() { curl -s 127.0.0.1:8080/join -d "name=$1&password=a+long+password" | field token; }
+fay=$(join fay) ann=$(join ann)
+
+board=/boards/$(api $fay /boards '{"title":"Loom","name":"Fay","email":"fay@loom.test"}' | field id)
+code=$(api $fay $board/invitations '{"name":"Ann","email":"ann@fund.test"}' | field code)
+api $ann /invitations/accept '{"code":"'$code'","favors_per_month":2}'
+api $ann $board/contacts '{"name":"Pat","email":"pat@acme.test","company":"Acme","warmth":"close"}'
+api $fay $board/targets '{"company":"Acme"}'    # under way, with no names
+
+job=$board/jobs/$(api $ann $board/jobs | field id)
+api $ann $job/claim '{}'
+api $ann $job/answer '{"answer":"agreed"}'
+api $fay $board/targets                         # reached: Pat, introduced by Ann
+```
+
+## How chains are chosen
+
+Those whom the founder invites are *advisers*, and can be offered jobs at once. Those whom anyone
+else invites are *supporters*. A supporter lists contacts too, but is offered nothing until a job
+has introduced them to the founder. So if Ann lists Sam, and Sam is a supporter who lists Pat at
+Acme, the chain is Ann to Sam and then Sam to Pat. People are matched by email address.
+
+The cheapest chain wins. A hop costs 4 if it's `close`, 7 if `warm` and 12 if `cool`, plus 2 for
+each time that the person at either end was asked in the last 90 days. An offer lapses after 3 days,
+and a claimed job counts as silent after 7. NOTES.md has the finer rules.
+
+## The API
+
+Send the token from `/join` or `/login` as a bearer token. A field marked `?` is optional.
+
+| Route | Body | What it does |
+|-|-|-|
+| `POST /join`, `POST /login` | `name`, `password` | Returns a `token` |
+| `POST /logout` | | Ends the session |
+| `DELETE /me` | `password` | Deletes the account, and closes its boards |
+| `POST /boards` | `title`, `name`, `email`, `favors_per_month?` | Starts a board, as its founder |
+| `GET /boards` | | Lists your boards |
+| `POST /invitations/accept` | `code`, `favors_per_month` | Joins a board |
+| `GET /healthz` | | Says whether the server is ready |
+
+These are under `/boards/:board`, for any member. A `GET` of that path shows your seat.
+
+| Route | Body | What it does |
+|-|-|-|
+| `PUT /favors` | `favors_per_month` | Changes what you offer |
+| `POST /invitations` | `email`, and from the founder `name` | Returns a `code` to pass on |
+| `DELETE /invitations/:id` | | Revokes one of yours |
+| `GET /contacts` | | Lists your contacts, in pages |
+| `POST /contacts` | `name`, `email`, `company?`, `warmth` | Adds or replaces that address's entry |
+| `DELETE /contacts/:id` | | Deletes one |
+| `GET /jobs` | | Lists your jobs, newest first, in pages |
+| `POST /jobs/:id/claim`, `POST /jobs/:id/pass` | | Takes an offer, or turns it down |
+| `POST /jobs/:id/answer` | `answer` | Reports `agreed`, `refused` or `silent` |
+| `DELETE /seat` | | Leaves the board |
+
+These are under the same path, for the founder alone. A `DELETE` of that path closes the board.
+
+| Route | Body | What it does |
+|-|-|-|
+| `POST /targets` | `company` | Adds a target |
+| `GET /targets` | | Shows each target's `status`, `hops_left` and current `step` |
+| `GET /targets/:id/steps` | | Lists its jobs, newest first, in pages |
+| `DELETE /targets/:id` | | Drops it |
+| `GET /members`, `DELETE /members/:id` | | Lists the members, or removes one |
+
+- A target is `under_way`, `reached`, `waiting` (for a favor or a person to come free), `no_route`
+  or `board_full`.
+- A job is `offered`, `passed`, `lapsed`, `claimed`, `silent`, `called_off`, `agreed` or `refused`.
+- A page has `items` and `next`. Pass `next` as `?from=`, and set the size with `?limit=`.
+- An error has a code in `error`, and a `message`.
+- A board holds 100 members, 200 targets and 20,000 jobs. A member may have 1,000 contacts, 100
+  invitations out, 100 favors a month and 20 boards.
+
+## What's proved, and what isn't
+
+**Proved,** trusting the library's sign-in and store:
+- A refusal is never changed or deleted while its board is open.
+- Only the member who had a job can record that its contact agreed, and planning never invents,
+  changes or loses a yes or a no.
+- The name and address in a contact list can be read only on behalf of the member who wrote them.
+  While that member is on the board, nobody else can change their list or the favors they offer.
+- A step, which is the founder's view of a job, has just a status and a time unless the job records
+  a yes. That her routes show nothing else of a contact is only tested.
+
+**Checked on every change,** which isn't saved if it fails (src/rules.stet). That the planner never
+trips these is only tested.
+- Only one approach to a person is under way.
+- No job to or from a person is under way once they've refused.
+- No job is offered or claimed beyond its member's favors for the month.
+
+**Only tested:** that the cheapest chain is chosen (against a search of every chain), that a refusal
+further along a chain ends it, the timers, races, and crashes. Random stories check the first four
+rules in NOTES.md against what members are sent.
+
+Each change plans its board again while other writers wait. With the most members, contacts and
+targets, that takes 0.1 to 0.3 seconds (slow/largest.stet).
