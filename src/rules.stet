@@ -66,9 +66,9 @@ fn refusals_last(before: State, after: State) -> Bool {
 }
 
 fn only_introducer_reports_yes(before: State, after: State, account: Str) -> Bool {
-  after.jobs.all_changes(before.jobs, (_, _, new) => {
+  after.jobs.all_changes(before.jobs, (_, earlier, new) => {
     job = new else return true
-    job.status is not :agreed(_) or job.account == account
+    job.status is not :agreed(_) or (earlier is some(had) and had.account == account)
   })
 }
 

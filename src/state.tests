@@ -62,6 +62,14 @@ test "only the introducer says that a contact agreed" {
   expect (broken is none) == (account == "ann")
 }
 
+test "nobody can record a yes for a job that they never had" {
+  expect broken_rule(
+    with_job(:silent),
+    "bo",
+    state => put_job(edit state, "bo", "pat", :agreed("Pat")),
+  ) == "only the introducer says that a contact agreed"
+}
+
 test "only a member changes their contacts, and has 1,000 at most" {
   (account, count) = (each("ann", "bo"), each(1_000, 1_001))
   broken = broken_rule(with_job(:silent), account, state => {
