@@ -112,4 +112,4 @@ further along a chain ends it, the timers, races, and crashes. Random stories ch
 rules in NOTES.md against what members are sent.
 
 Each change plans its board again while other writers wait. With the most members, contacts and
-targets, that takes 0.1 to 0.3 seconds (slow/largest.stet).
+targets, that takes 0.1 to 0.4 seconds (slow/largest.stet).
