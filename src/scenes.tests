@@ -65,10 +65,16 @@ pub fn Seated.bring_in(self, name: Str, favors: Int = 5) -> Seated {
   Seated { client, board: @board }
 }
 
-// Lists a contact, and returns their id.
-pub fn Seated.knows(self, name: Str, at: Str = "Elsewhere", warmth: Str = "warm") -> Text {
+// Lists a contact, and returns their id. `called` gives the same address another name.
+pub fn Seated.knows(
+  self,
+  name: Str,
+  at: Str? = "Elsewhere",
+  warmth: Str = "warm",
+  called: Str? = none,
+) -> Text {
   body = json.object()
-    .put("name", name)
+    .put("name", called else name)
     .put("email", email_of(name))
     .put("company", at)
     .put("warmth", warmth)
@@ -85,6 +91,26 @@ pub fn Seated.aim_at(self, company: Str) -> Text {
 pub fn Seated.progress(self) -> Text {
   reply = @get("/targets")
   List.filled_by(reply.int_at("targets.size"), i => reply.text_at("targets.{i}.status")).join(" ")
+}
+
+// The same, with the contact and the introducer of each target that's reached.
+pub fn Seated.outcomes(self) -> List<Text> {
+  reply = @get("/targets")
+  List.filled_by(reply.int_at("targets.size"), i => {
+    (status, step) = (reply.text_at("targets.{i}.status"), "targets.{i}.step")
+    if status != "reached" { return status }
+    "reached {reply.text_at("{step}.contact")} through {reply.text_at("{step}.introducer")}"
+  })
+}
+
+// Everything that the founder can read about the board's people.
+pub fn Seated.founders_replies(self) -> List<Reply> {
+  targets = @get("/targets")
+  steps = List.filled_by(targets.int_at("targets.size"), i => {
+    @get("/targets/{targets.text_at("targets.{i}.id")}/steps")
+  })
+
+  steps + [targets, @get("/members"), @get("/contacts"), @get("/jobs")]
 }
 
 // A field of the member's newest job.
