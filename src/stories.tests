@@ -4,13 +4,16 @@ import json { Json }
 import sim
 import time
 import server/scenarios { day }
-import ./scenes { Seated, found_board, skip_ahead, with_server }
+import ./scenes { Seated, found_board, skip_ahead, use_code, with_server }
 
 // The first four are members, and the founder knows the first two.
 const people: List<Text> = ["annika", "boris", "samira", "tessa", "patrick", "quinn", "rajiv"]
 const companies: List<Text> = ["Acme", "Globex", "Initech"]
 
-data Contact { name: Text }
+// Each member has a name of their own for a person.
+fn alias(who: Int, person: Str) -> Text { "{person} no. {who}" }
+
+data Contact { email: Text }
 data Job { id: Text, status: Text, contact: Contact?, deadline: Moment? }
 data Jobs is Json { items: List<Job> }
 
@@ -23,12 +26,16 @@ fn Job.is_under_way(self) -> Bool { @status == "offered" or @status == "claimed"
 // What was seen of a job when it first appeared.
 data Offer { contact: Text, month: time.YearMonth }
 
+// `companies` is where the contact was listed when the member `who` reported it.
+data Yes { job: Text, who: Int, contact: Text, companies: List<Text> }
+
 type Story {
   founder: Seated,
   members: List<Seated>,
   favors: List<Int>,
   offers: Map<Text, Offer> = Map(),
-  agreed: Set<Text> = Set(),
+  entries: Map<(Int, Text), Text> = Map(),  // where each member lists each person
+  yeses: List<Yes> = [],
   refused: Set<Text> = Set(),
 }
 
@@ -36,28 +43,43 @@ fn Story.new() -> Story {
   founder = found_board("fay")
   (annika, boris) = (founder.bring_in("annika", 2), founder.bring_in("boris", 2))
   members: List<Seated> = [annika, boris, annika.bring_in("samira", 2), boris.bring_in("tessa", 2)]
-  for member in members {
-    for _ in 0..4 { _ = list_someone(member) }
-  }
-
-  for company in companies { _ = founder.aim_at(company) }
-  Story { founder, members, favors: [2, 2, 2, 2] }
+  var story = Story { founder, members, favors: [2, 2, 2, 2] }
+  for who in 0..4 { story.fill_list(who) }
+  for company in companies { _ = story.founder.aim_at(company) }
+  story
 }
 
-fn list_someone(member: Seated) -> Text {
-  others = people.filter(name => name != member.client.name)
-  name = others[Sim.below(others.size)]
-  is_member = people[..4].has(name)
+fn Story.fill_list(edit self, who: Int) {
+  for _ in 0..4 { _ = @list(who, someone_but(who)) }
+}
+
+fn someone_but(who: Int) -> Text { sim.one_of(people.filter(name => name != people[who])) }
+
+// Adds or replaces a member's entry for a person, and returns its id.
+fn Story.list(edit self, who: Int, person: Str) -> Text {
+  is_member = people[..4].has(person)
   company = if is_member and Sim.below(4) > 0 { "Elsewhere" } else { companies[Sim.below(3)] }
-  member.knows(name, at: company, warmth: ["close", "warm", "cool"][Sim.below(3)])
+  @entries[(who, person)] = company
+  warmth = ["close", "warm", "cool"][Sim.below(3)]
+  @members[who].knows(person, company, warmth, called: alias(who, person))
 }
+
+fn Story.listed_at(self, person: Str) -> List<Text> {
+  [0, 1, 2, 3].filter_map(who => @entries.get((who, person)))
+}
+
+fn Story.has_agreed(self, person: Str) -> Bool { @yeses.any(yes => yes.contact == person) }
 
 fn Story.make_move(edit self) {
   who = Sim.below(4)
   member = @members[who]
-  match Sim.below(12) {
-    0 => _ = list_someone(member)
-    1 => expect member.delete("/contacts/{list_someone(member)}").status() == 204
+  match Sim.below(15) {
+    0 => @leave_and_come_back(who)
+    1 => {
+      person = someone_but(who)
+      expect member.delete("/contacts/{@list(who, person)}").status() == 204
+      _ = @entries.swap_remove((who, person))
+    }
     2 => {
       @favors[who] = Sim.below(4)
       expect member.set_favors(@favors[who]).status() == 200
@@ -72,11 +94,24 @@ fn Story.make_move(edit self) {
       @founder = @founder.log_in_again()
       @members = @members.map(it => it.log_in_again())
     }
-    else => @work_on_a_job(member)
+    5..=7 => _ = @list(who, someone_but(who))
+    else => @work_on_a_job(who)
   }
 }
 
-fn Story.work_on_a_job(edit self, member: Seated) {
+fn Story.leave_and_come_back(edit self, who: Int) {
+  member = @members[who]
+  expect member.delete("/seat").status() == 204
+  @entries.retain(((lister, _), _) => lister != who)
+  inviter = if who < 2 { @founder } else { @members[who - 2] }
+  code = inviter.invite(people[who]).text_at("code")
+  expect use_code(member.client, code, @favors[who]).status() == 201
+  @check_targets()
+  @fill_list(who)
+}
+
+fn Story.work_on_a_job(edit self, who: Int) {
+  member = @members[who]
   jobs = jobs_of(member)
   if jobs.is_empty() { return }
 
@@ -96,8 +131,12 @@ fn Story.work_on_a_job(edit self, member: Seated) {
   }
 
   expect status == 200
-  if answer == "agreed" { @agreed.add(@offer(job).contact) }
-  if answer == "refused" { @refused.add(@offer(job).contact) }
+  contact = @offer(job).contact
+  if answer == "agreed" {
+    @yeses.push(Yes { job: job.id, who, contact, companies: @listed_at(contact) })
+  }
+
+  if answer == "refused" { @refused.add(contact) }
 }
 
 fn Story.offer(self, job: Job) -> Offer {
@@ -111,7 +150,7 @@ fn Story.check_jobs(edit self) {
     for job in jobs.filter(it => not @offers.has(it.id)) {
       expect job.status == "offered"
       offered_at = (job.deadline else panic("an offer has a deadline")) - day * 3
-      contact = job.contact?.name else panic("an offer names its contact")
+      (contact, _) = (job.contact?.email else panic("an offer names its contact")).cut('@')
       @offers[job.id] = Offer { contact, month: time.date(offered_at).year_month() }
     }
 
@@ -119,7 +158,7 @@ fn Story.check_jobs(edit self) {
       Offer { contact, month } = @offer(job)
       expect approached.add(contact)
       expect not @refused.has(contact) and not @refused.has(member.client.name)
-      expect who < 2 or @agreed.has(member.client.name)
+      expect who < 2 or @has_agreed(member.client.name)
       if job.status == "offered" {
         expect jobs.count(it => @offer(it).month == month) <= @favors[who]
       }
@@ -128,10 +167,29 @@ fn Story.check_jobs(edit self) {
 }
 
 fn Story.check_names(self) {
+  for reply in @founder.founders_replies() {
+    for name in people[2..] { expect @has_agreed(name) or not reply.contains(name) }
+    for (who, person), _ in @entries {
+      was_reported = @yeses.any(yes => yes.who == who and yes.contact == person)
+      expect was_reported or not reply.contains(alias(who, person))
+    }
+  }
+}
+
+fn Story.check_targets(self) {
   targets = @founder.get("/targets")
-  steps = List.filled_by(3, i => @founder.get("/targets/{targets.text_at("targets.{i}.id")}/steps"))
-  for reply in steps + [targets, @founder.get("/members")] {
-    for name in people[2..] { expect @agreed.has(name) or not reply.contains(name) }
+  for i, outcome in @founder.outcomes() {
+    company = targets.text_at("targets.{i}.company")
+    counted = @yeses.filter(yes => {
+      not @refused.has(yes.contact) and (yes.companies + @listed_at(yes.contact)).has(company)
+    })
+
+    // Ids sort in the order in which the jobs were offered.
+    if counted.min_by(yes => yes.job[..]) is some(yes) {
+      expect outcome == "reached {alias(yes.who, yes.contact)} through {people[yes.who]}"
+    } else {
+      expect not outcome.starts_with("reached")
+    }
   }
 }
 
@@ -139,9 +197,10 @@ test "the rules hold all through a random story" (_seed: u64) with scenarios {
   set_time_limit(5m)
   with_server(() => {
     var story = Story()
-    for _ in 0..40 {
+    for _ in 0..50 {
       story.check_jobs()
       story.check_names()
+      story.check_targets()
       story.make_move()
     }
   })
