@@ -86,8 +86,12 @@ fn agreement(state: State, member: Member, job: Job) -> Event {
 }
 
 fn advance(edit state: State, edit tx: Tx, member: Member, id: Str, event: Event) -> Response {
-  job = member.own_job(state, id).after(event, tx.now)
+  var job = member.own_job(state, id).after(event, tx.now)
     else fail error.conflict("The job's status doesn't allow that.", code: "wrong_status")
+  if event is :agree(_) {
+    job.companies_at_yes = state.companies_of(member.board, job.contact)
+  }
+
   state.jobs.put((member.board, id), job)
   planner.settle(edit state, edit tx, member.board)
   http.json_of(200, view(state, member, id, job))

@@ -1,16 +1,17 @@
 // A job is one hop of a chain: a member is asked to approach one of their contacts.
 import time
+import server/store
 import ./people { CompanyKey, Name, PersonId }
 
 pub data Job {
   introducer: PersonId,
   account: Text,  // the introducer's
   contact: PersonId,
-  company: CompanyKey?,  // where the contact works
-  target: Name,          // the company that the chain leads to
+  target: Name,  // the company that the chain leads to
   offered_at: Moment,
   status: Status,
-  since: Moment,  // when it got that status
+  since: Moment,                            // when it got that status
+  companies_at_yes: List<CompanyKey> = [],  // where the contact was listed when they agreed
 }
 
 pub type Status =
@@ -95,3 +96,39 @@ pub fn month_of(moment: Moment) -> time.Date { time.date(moment).year_month().fi
 
 // The month whose favors this job uses one of.
 pub fn Job.month(self) -> time.Date { month_of(@offered_at) }
+
+// ## Older data
+
+// A first-version job counts for one company at most, which was fixed when it was offered.
+data JobV1 {
+  introducer: PersonId,
+  account: Text,
+  contact: PersonId,
+  company: CompanyKey?,
+  target: Name,
+  offered_at: Moment,
+  status: Status,
+  since: Moment,
+}
+
+pub JobV1 is store.Row
+
+pub Job is store.Row {
+  version = 2
+  fn upgrade(take old: JobV1) -> Job {
+    Job {
+      introducer: old.introducer,
+      account: old.account,
+      contact: old.contact,
+      target: old.target,
+      offered_at: old.offered_at,
+      status: old.status,
+      since: old.since,
+      companies_at_yes: if old.status is :agreed(_) and old.company is some(company) {
+        [company]
+      } else {
+        []
+      },
+    }
+  }
+}

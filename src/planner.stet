@@ -1,6 +1,7 @@
 // Keeps a board's jobs in step with what's known. Each change that could open or close a route ends
 // by calling `settle`, so nothing else offers or withdraws a job.
 import server/saved_state { Tx }
+import ./arrivals { Arrivals }
 import ./job { Job }
 import ./people { CompanyKey }
 import ./routing { Chain }
@@ -13,8 +14,9 @@ const max_jobs = 20_000
 pub fn settle(edit state: State, edit tx: Tx, board: Str) {
   claim same_answers(old state, state)
 
-  stop_unwanted_jobs(edit state, board, tx.now)
-  plan_targets(edit state, edit tx, board)
+  reached = arrivals.of(state, board)
+  stop_unwanted_jobs(edit state, board, reached, tx.now)
+  plan_targets(edit state, edit tx, board, reached)
 }
 
 // Planning never invents, changes or loses a contact's answer.
@@ -29,14 +31,15 @@ spec fn is_answered(job: Job?) -> Bool { job?.status is some(:agreed(_) | :refus
 
 // ## Stopping jobs
 
-fn stop_unwanted_jobs(edit state: State, board: Str, now: Moment) {
+fn stop_unwanted_jobs(edit state: State, board: Str, reached: Arrivals, now: Moment) {
   claim same_answers(old state, state)
 
   survey = Survey(state, board, now)
   var planned = Set<Text>()
   for (key, target) in state.targets.all().under(board).to_list() {
     :pursued(plan) = target.progress else continue
-    if is_worth_pursuing(state, survey, board, target.company_key(), plan) {
+    company = target.company_key()
+    if not reached.has(company) and is_worth_pursuing(state, survey, board, company, plan) {
       planned.add(plan.job)
     } else {
       state.targets.put(key, Target { ..target, progress: :no_route })
@@ -73,7 +76,6 @@ fn is_worth_pursuing(
 ) -> Bool {
   (job, chain) = (state.job(board, plan.job), plan.chain)
   if not (job.status.is_under_way() and may_go_on(state, survey, board, job)) { return false }
-  if arrival(state, board, company) is not none { return false }
 
   is_offer = job.status is :offered
   if is_offer and not (survey.is_known(job.introducer) and fits_favors(state, board, plan.job)) {
@@ -105,7 +107,7 @@ fn fits_favors(state: State, board: Str, id: Str) -> Bool {
 // ## Offering jobs
 
 // Targets are planned oldest first, so those get the favors if there are too few.
-fn plan_targets(edit state: State, edit tx: Tx, board: Str) {
+fn plan_targets(edit state: State, edit tx: Tx, board: Str, reached: Arrivals) {
   claim same_answers(old state, state)
 
   var survey = Survey(state, board, tx.now), ready = survey.reach(:ready)
@@ -113,8 +115,9 @@ fn plan_targets(edit state: State, edit tx: Tx, board: Str) {
   for (key, target) in state.targets.all().under(board).to_list() {
     if target.progress is :pursued(_) { continue }
 
-    ties = ties_at(state, board, target.company_key())
-    progress: Progress = if arrival(state, board, target.company_key()) is some(id) {
+    company = target.company_key()
+    ties = if reached.has(company) { [] } else { ties_at(state, board, company) }
+    progress: Progress = if reached.get(company) is some(id) {
       :reached(id)
     } else if state.jobs.count_under(board) >= max_jobs {
       :board_full
@@ -141,19 +144,9 @@ fn first_job(state: State, board: Str, target: Target, chain: Chain, now: Moment
     introducer,
     account: entry.card.owner,
     contact,
-    company: if chain.size == 2 { target.company_key() } else { entry.company },
     target: target.company,
     offered_at: now,
     status: :offered,
     since: now,
   }
-}
-
-// Returns the id of the first job in which someone at the company agreed, and hasn't since refused.
-fn arrival(state: State, board: Str, company: CompanyKey) -> Text? {
-  for row in state.jobs.all_with_key(it => it.agreed_at, (board, company)) {
-    if not state.has_refused(board, row.value().contact) { return row.key().1 }
-  }
-
-  none
 }

@@ -30,7 +30,6 @@ pub fn put_job(edit state: State, from: Str, to: Str, status: Status, at: Moment
     introducer: PersonId(from),
     account: from,
     contact: PersonId(to),
-    company: none,
     target: "Initech",
     offered_at: at,
     status,

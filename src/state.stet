@@ -89,6 +89,12 @@ pub ContactIndexes is store.Indexes<PairKey, Contact> {
   }
 }
 
+// Each company where some member lists this person.
+pub fn State.companies_of(self, board: Str, person: PersonId) -> List<CompanyKey> {
+  entries = @contacts.all_with_key(it => it.person, (board, person))
+  Set.of(entries.filter_map(row => row.read(contact => contact.company))).keys()
+}
+
 // ## Jobs
 // They're also the board's memory: of who agreed, who refused, and how often each person was asked.
 
@@ -99,7 +105,7 @@ pub data JobIndexes {
   under_way_from: Index<(Text, PersonId)>,
   under_way_to: Index<(Text, PersonId)>,
   agreed: Index<(Text, PersonId)>,
-  agreed_at: Index<(Text, CompanyKey)>,
+  yeses: Index<Text>,  // a board's, in the order in which they were offered
   refused: Index<(Text, PersonId)>,
   deadline: store.Due,
 }
@@ -118,7 +124,7 @@ pub JobIndexes is store.Indexes<(Text, Text), Job> {
       }
       :agreed(_) => {
         @agreed.add((board, job.contact))
-        if job.company is some(company) { @agreed_at.add((board, company)) }
+        @yeses.add(board)
       }
       :refused => @refused.add((board, job.contact))
       :passed | :lapsed | :silent | :called_off => {}
