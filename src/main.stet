@@ -51,6 +51,7 @@ pub fn main() {
   // Check the settings first, since opening the data may upgrade it, and that can't be undone.
   http_config.validate(host)
   with saved_state.Store = database.open() {
+    timers.review_upgraded_boards()
     cores.each(config.core_count(port), _ => {
       http.serve(
         host,

@@ -37,6 +37,21 @@ pub BoardIndexes is store.Indexes<Text, Board> {
   fn add_keys(edit self, _id: Text, board: Board) { @review.add(board.review_at) }
 }
 
+// A board with this `review_at` is planned before the server takes requests.
+pub const review_at_startup = Moment.epoch()
+
+// A first-version board's targets were planned under another rule for what's reached.
+data BoardV1 { title: Name, review_at: Moment }
+pub BoardV1 is store.Row
+
+pub Board is store.Row {
+  version = 2
+  fn upgrade(take old: BoardV1) -> Board {
+    _ = old.review_at
+    Board { title: old.title, review_at: review_at_startup }
+  }
+}
+
 pub fn next_midnight(now: Moment) -> Moment { time.date(now).start_of_day() + 24h }
 
 // An adviser was invited by the founder. A supporter was invited by someone else, so the founder

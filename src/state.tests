@@ -125,3 +125,7 @@ test "a board has room for 200 targets" {
 
   expect (broken is none) == (count == 200)
 }
+
+test "a first-version board is planned again at startup" (saved: BoardV1) {
+  expect Board.upgrade(saved) == Board { title: saved.title, review_at: review_at_startup }
+}

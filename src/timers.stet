@@ -1,9 +1,10 @@
 // What happens when nobody does anything: jobs time out, rests end, and favors come back.
 import server/http
 import server/jobs
+import server/rules
 import server/saved_state { Tx }
 import ./planner
-import ./state { State, database, next_midnight }
+import ./state { State, database, next_midnight, review_at_startup }
 
 pub fn add_routes(edit router: http.Router<Text>) {
   router.background(() => jobs.when_due(database, s => s.jobs.times(it => it.deadline), time_out))
@@ -20,4 +21,14 @@ fn time_out(edit state: State, edit tx: Tx, key: (Text, Text)) {
 fn review(edit state: State, edit tx: Tx, board: Str) {
   planner.settle(edit state, edit tx, board)
   _ = state.boards.update(board, row => { row.review_at = next_midnight(tx.now) })
+}
+
+// If this fails for a board, as on a full disk, the board is still due and its timer tries again.
+pub fn review_upgraded_boards() {
+  for (id, board) in database.state().boards.all().to_list() {
+    if board.review_at != review_at_startup { continue }
+    database.change(rules.no_caller(), (state, tx) => review(edit state, edit tx, id)) catch e {
+      Log.line("couldn't plan board {id} after an upgrade: {e}")
+    }
+  }
 }
