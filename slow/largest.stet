@@ -55,6 +55,11 @@ fn main() {
   })
 
   timed("claiming a job and reporting a yes", () => ann.finish_job("agreed"))
+
+  // Every supporter is listed at C0, so one of them is the one who agreed.
+  timed("moving 98 contacts", () => for n in 0..98 { fay.knows("s{n}", "A member", "C0") })
+  if fay.count_targets("reached") != 1 { panic("the yes didn't follow its contact") }
+
   timed("closing the board", () => {
     _ = fay.client.request("/boards/{fay.board}", web.Request { method: "DELETE" })
   })
