@@ -1,18 +1,11 @@
 # Notes
 
 ## Open questions
-- **Do the rules reach across boards?** Here they don't. Each founder has a board of her own, and
-  boards share nothing. Otherwise a stranger's board could block a person, or learn who was asked.
-- **Who speaks for a contact?** The member who approached them reports their answer, and is
-  believed. The service sends no mail, so it confirms neither an answer nor an email address.
-- **When are two contacts one person?** When their email addresses match, ignoring case. Someone
-  who is listed under two addresses counts as two people.
-- **What is a favor?** A job that's offered to a member, whether or not they take it. Being
-  approached isn't one, since a contact has offered nothing. An offer that the service withdraws
-  before it's claimed disappears, and gives its favor back.
-- **May a guess be confirmed?** Rules 1 and 2 make that hard to avoid. A member, even the founder,
-  who lists a guessed address can tell from getting no job that the person is being approached or
-  has refused. Using an invitation for that address shows whether they're a member.
+- **May the founder infer who else lists a person?** No reply tells her (rule 7). But rule 6 makes
+  a target follow everyone's entries, so if she removes a member and a target stops being reached,
+  she can tell that they listed that person there. Rule 6 is kept.
+- **Should a yes still name an adviser who has left?** It doesn't. A yes records who the introducer
+  was, but an adviser's name is kept on their seat, and goes with it.
 
 ## Rules that must always hold
 1. Only one approach to a person is ever under way.
@@ -20,15 +13,28 @@
 3. Nobody is asked for more favors in a month than they offered.
 4. The founder doesn't see a contact's name until that contact agrees.
 5. Nobody else can read or change my contact list.
+6. A company is reached when, and only when, a person listed there, now or at their yes, has agreed
+   and not refused.
+7. The founder never learns who else lists that person, or under what name.
 
 ## Other rules
+- The rules hold within a board. Each founder has her own, and boards share nothing.
+- The member who approached a contact reports their answer, and is believed. The service sends no
+  mail, so it confirms neither an answer nor an email address.
+- Two contacts are one person when their email addresses match, ignoring case. Someone who is listed
+  under two addresses counts as two people.
+- A favor is a job that's offered to a member, whether or not they take it. Being approached isn't
+  one. An offer that the service withdraws before it's claimed disappears, and gives its favor back.
+- A guess at an address may be confirmed, in the ways that README.md lists.
 - An offer counts as an approach under way, and stays even if a cheaper chain turns up.
 - A month is a calendar month in UTC, and a job counts in the month when it was offered.
 - Offering fewer favors withdraws a member's latest offers, but no job that they've claimed.
 - Older targets get scarce favors first. Nothing is reserved for a chain's later hops.
 - A board is planned again after each change that affects its routes, and at midnight UTC.
-- A target is reached once someone listed at the company agrees. Company names match whatever their
-  case, and the spaces around them.
+- Company names match whatever their case, and the spaces around them.
+- Reaching a target withdraws its offer, but a job that's claimed goes on.
+- A yes that the first release saved counts as listed, at that yes, at just the company that its job
+  was given when it was offered.
 - Nobody whom the founder already knows is approached, so an adviser doesn't reach a target by
   working there.
 - After a silence, or a job that's called off, nobody approaches that person for 14 days.

@@ -32,6 +32,9 @@ api $ann $job/answer '{"answer":"agreed"}'
 api $fay $board/targets                         # reached: Pat, introduced by Ann
 ```
 
+Data from the first release is upgraded as the server starts, and its boards are planned again. Take
+a backup first, since that release can't open the data afterward.
+
 ## How chains are chosen
 
 Those whom the founder invites are *advisers*, and can be offered jobs at once. Those whom anyone
@@ -42,6 +45,26 @@ Acme, the chain is Ann to Sam and then Sam to Pat. People are matched by email a
 The cheapest chain wins. A hop costs 4 if it's `close`, 7 if `warm` and 12 if `cool`, plus 2 for
 each time that the person at either end was asked in the last 90 days. An offer lapses after 3 days,
 and a claimed job counts as silent after 7. NOTES.md has the finer rules.
+
+## When a target is reached
+
+A target is `reached` when someone has agreed, hasn't since refused, and is listed at that company by
+any member, either now or when the yes was reported. It doesn't matter which target the job was
+offered for. The target's `step` is that yes, under the name that its introducer gave, and of
+several it's the one that was offered first. Its list of steps has only the jobs offered for it.
+
+The service can't tell when somebody moved, so a correction made after the yes doesn't take the old
+company back. Correct an entry before you report the yes. An entry that's added after the yes counts
+only for as long as it's there.
+
+## What a guessed address can reveal
+
+Any member, including the founder, can try an address that they've guessed.
+- If they list it and get no job, they can tell that the person is being approached or has refused,
+  unless the person is resting after a silence or is known to the founder already.
+- If they list it at a target company, and that person has agreed, the target is reached. The
+  founder then sees which name goes with the address. Another member may see their offer withdrawn.
+- Using an invitation for it shows whether that person is a member.
 
 ## The API
 
@@ -108,8 +131,9 @@ trips these is only tested.
 - No job is offered or claimed beyond its member's favors for the month.
 
 **Only tested:** that the cheapest chain is chosen (against a search of every chain), that a refusal
-further along a chain ends it, the timers, races, and crashes. Random stories check the first four
-rules in NOTES.md against what members are sent.
+further along a chain ends it, the timers, races, and crashes. So are which targets are reached, and
+that the founder isn't shown anyone else's entry for a person who agreed. Random stories check rules
+1 to 4, 6 and 7 in NOTES.md against what members are sent.
 
 Each change plans its board again while other writers wait. With the most members, contacts and
 targets, that takes 0.1 to 0.4 seconds (slow/largest.stet).
