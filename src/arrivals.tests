@@ -126,3 +126,18 @@ test "a late yes counts for where the person is listed when it's reported" with 
     expect fay.outcomes() == [by_patricia, by_pat]
   })
 }
+
+test "a yes outlasts its introducer's refusal, which takes back only their name" with scenarios {
+  with_server(() => {
+    (fay, ann, _) = fay_ann_and_bo()
+    sam = ann.bring_in("sam")
+    _ = (ann.knows("sam", called: "Sammy"), sam.knows("pat", at: "Acme"), fay.aim_at("Acme"))
+    id = ann.claim_latest()
+    expect ann.report(id, "agreed").status() == 200
+    expect sam.report(sam.claim_latest(), "agreed").status() == 200
+    expect fay.outcomes() == ["reached pat through Sammy"]
+
+    expect ann.report(id, "refused").status() == 200
+    expect fay.outcomes() == ["reached pat through someone unnamed"]
+  })
+}

@@ -1,5 +1,5 @@
 // Helpers for the tests that run the whole server on a simulated network, disk and clock.
-import json
+import json { Json }
 import server/scenarios { Reply, TestClient, anonymous, as_user, move_clock, wait }
 import ./main
 
@@ -93,13 +93,16 @@ pub fn Seated.progress(self) -> Text {
   List.filled_by(reply.int_at("targets.size"), i => reply.text_at("targets.{i}.status")).join(" ")
 }
 
-// The same, with the contact and the introducer of each target that's reached.
+data Step { contact: Text = "someone unnamed", introducer: Text = "someone unnamed" }
+data Target { status: Text, step: Step? }
+data Targets is Json { targets: List<Target> }
+
+// Each target's status, with the contact and the introducer if it's reached.
 pub fn Seated.outcomes(self) -> List<Text> {
-  reply = @get("/targets")
-  List.filled_by(reply.int_at("targets.size"), i => {
-    (status, step) = (reply.text_at("targets.{i}.status"), "targets.{i}.step")
-    if status != "reached" { return status }
-    "reached {reply.text_at("{step}.contact")} through {reply.text_at("{step}.introducer")}"
+  json.decode<Targets>(@get("/targets").body).targets.map(target => {
+    if target.status != "reached" { return target.status }
+    step = target.step else panic("a reached target has a step")
+    "reached {step.contact} through {step.introducer}"
   })
 }
 

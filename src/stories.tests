@@ -29,6 +29,9 @@ data Offer { contact: Text, month: time.YearMonth }
 // `companies` is where the contact was listed when the member `who` reported it.
 data Yes { job: Text, who: Int, contact: Text, companies: List<Text> }
 
+// Ids sort in the order in which they were made.
+fn first_offered(yeses: [Yes]) -> Yes? { yeses.min_by(yes => yes.job[..]) }
+
 type Story {
   founder: Seated,
   members: List<Seated>,
@@ -136,7 +139,10 @@ fn Story.work_on_a_job(edit self, who: Int) {
     @yeses.push(Yes { job: job.id, who, contact, companies: @listed_at(contact) })
   }
 
-  if answer == "refused" { @refused.add(contact) }
+  if answer == "refused" {
+    @refused.add(contact)
+    @yeses.retain(yes => yes.job != job.id)
+  }
 }
 
 fn Story.offer(self, job: Job) -> Offer {
@@ -176,6 +182,14 @@ fn Story.check_names(self) {
   }
 }
 
+// The founder named her advisers herself, and knows a supporter by the name that their yes gave
+// her.
+fn Story.known_as(self, who: Int) -> Text {
+  if who < 2 { return people[who] }
+  yes = first_offered(@yeses.filter(it => it.contact == people[who])) else return "someone unnamed"
+  alias(yes.who, yes.contact)
+}
+
 fn Story.check_targets(self) {
   targets = @founder.get("/targets")
   for i, outcome in @founder.outcomes() {
@@ -184,9 +198,8 @@ fn Story.check_targets(self) {
       not @refused.has(yes.contact) and (yes.companies + @listed_at(yes.contact)).has(company)
     })
 
-    // Ids sort in the order in which the jobs were offered.
-    if counted.min_by(yes => yes.job[..]) is some(yes) {
-      expect outcome == "reached {alias(yes.who, yes.contact)} through {people[yes.who]}"
+    if first_offered(counted) is some(yes) {
+      expect outcome == "reached {alias(yes.who, yes.contact)} through {@known_as(yes.who)}"
     } else {
       expect not outcome.starts_with("reached")
     }
