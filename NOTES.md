@@ -4,8 +4,9 @@
 - **May the founder infer who else lists a person?** No reply tells her (rule 7). But rule 6 makes
   a target follow everyone's entries, so if she removes a member and a target stops being reached,
   she can tell that they listed that person there. Rule 6 is kept.
-- **Should a yes still name an adviser who has left?** It doesn't. A yes records who the introducer
-  was, but an adviser's name is kept on their seat, and goes with it.
+- **Should a yes still name an introducer who has gone?** It doesn't. A yes records who the
+  introducer was, but an adviser's name goes when they leave, and a supporter's when they take back
+  their own yes. The target stays reached.
 
 ## Rules that must always hold
 1. Only one approach to a person is ever under way.

@@ -48,8 +48,8 @@ and a claimed job counts as silent after 7. NOTES.md has the finer rules.
 
 ## When a target is reached
 
-A target is `reached` when someone has agreed, hasn't since refused, and is listed at that company by
-any member, either now or when the yes was reported. It doesn't matter which target the job was
+A target is `reached` when someone has agreed, hasn't since refused, and is listed at that company
+by any member, either now or when the yes was reported. It doesn't matter which target the job was
 offered for. The target's `step` is that yes, under the name that its introducer gave, and of
 several it's the one that was offered first. Its list of steps has only the jobs offered for it.
 
