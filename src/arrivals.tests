@@ -1,5 +1,5 @@
 import server/scenarios { day, kill, start }
-import ./scenes { Seated, found_board, skip_ahead, with_server }
+import ./scenes { Seated, found_board, skip_ahead, two_ways_to_pat, with_server }
 
 const by_pat = "reached pat through ann"
 
@@ -139,5 +139,16 @@ test "a yes outlasts its introducer's refusal, which takes back only their name"
 
     expect ann.report(id, "refused").status() == 200
     expect fay.outcomes() == ["reached pat through someone unnamed"]
+  })
+}
+
+test "a refusal to one member undoes a yes to another" with scenarios {
+  with_server(() => {
+    (fay, ann, bo) = two_ways_to_pat()
+    late = ann.claim_latest()
+    expect ann.report(late, "silent").status() == 200
+    skip_ahead(day * 15)
+    expect bo.report(bo.claim_latest(), "agreed").status() == 200 and fay.progress() == "reached"
+    expect ann.report(late, "refused").status() == 200 and fay.progress() == "no_route"
   })
 }
