@@ -9,6 +9,7 @@ pub State is saved_state.Stored {
     tx.guard_rule("only one approach to a person is under way", one_approach_each(before, after))
     tx.guard_rule("a refusal closes every route", refusals_close_routes(before, after))
     tx.guard_rule("nobody is asked for more than they offered", within_favors(before, after))
+    tx.guard_rule("no offer outlasts the favor that it needs", offers_follow_seats(before, after))
 
     kept_refusals = tx.keeps_rule("a refusal is never forgotten", refusals_last(before, after))
     proved require kept_refusals
@@ -55,6 +56,16 @@ fn within_favors(before: State, after: State) -> Bool {
     if earlier is not none and not job.status.is_under_way() { return true }
     seat = after.seats.get((board, job.introducer)) else return false
     after.favors_asked(board, job.introducer, job.month()) <= seat.favors_per_month
+  })
+}
+
+// A member who offers fewer favors, or leaves, changes no job by that alone.
+fn offers_follow_seats(before: State, after: State) -> Bool {
+  after.seats.all_changes(before.seats, ((board, member), _, seat) => {
+    favors = seat?.favors_per_month else 0
+    after.jobs.all_with_key(it => it.under_way_from, (board, member)).values().all(job => {
+      job.status is not :offered or after.favors_asked(board, member, job.month()) <= favors
+    })
   })
 }
 

@@ -52,6 +52,18 @@ test "nobody is asked for more in a month than they offered" {
     is none
 }
 
+test "an offer can't stay out once its member offers too few favors, or leaves" {
+  (before, rule) = (with_job(:offered), "no offer outlasts the favor that it needs")
+  expect broken_rule(before, "ann", state => seat(edit state, "ann", :supporter, 2)) is none
+  expect broken_rule(before, "ann", state => seat(edit state, "ann", :supporter, 0)) == rule
+  expect broken_rule(before, "ann", state => state.seats.remove((board, PersonId("ann")))) == rule
+}
+
+test "a member may offer fewer favors than they've already claimed" {
+  expect broken_rule(with_job(:claimed), "ann", state => seat(edit state, "ann", :supporter, 0))
+    is none
+}
+
 test "only the introducer says that a contact agreed" {
   account = each("ann", "fay", "")
   broken = broken_rule(
