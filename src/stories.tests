@@ -3,7 +3,7 @@
 import json { Json }
 import sim
 import time
-import server/scenarios { day }
+import server/scenarios { checkpoint, day }
 import ./scenes { Seated, found_board, skip_ahead, use_code, with_server }
 
 // The first four are members, and the founder knows the first two.
@@ -14,7 +14,7 @@ const companies: List<Text> = ["Acme", "Globex", "Initech"]
 fn alias(who: Int, person: Str) -> Text { "{person} no. {who}" }
 
 data Contact { email: Text }
-data Job { id: Text, status: Text, contact: Contact?, deadline: Moment? }
+data Job { id: Text, status: Text, target: Text, contact: Contact?, deadline: Moment? }
 data Jobs is Json { items: List<Job> }
 
 fn jobs_of(member: Seated) -> List<Job> {
@@ -26,6 +26,9 @@ fn Job.is_under_way(self) -> Bool { @status == "offered" or @status == "claimed"
 // What was seen of a job when it first appeared.
 data Offer { contact: Text, month: time.YearMonth }
 
+// A job of the member `who`, as it was last seen. `since` is the day when it got its status.
+data Sighting { who: Int, job: Job, since: Int }
+
 // `companies` is where the contact was listed when the member `who` reported it.
 data Yes { job: Text, who: Int, contact: Text, companies: List<Text> }
 
@@ -36,7 +39,9 @@ type Story {
   founder: Seated,
   members: List<Seated>,
   favors: List<Int>,
+  today: Int = 0,
   offers: Map<Text, Offer> = Map(),
+  sightings: List<Sighting> = [],
   entries: Map<(Int, Text), Text> = Map(),  // where each member lists each person
   yeses: List<Yes> = [],
   refused: Set<Text> = Set(),
@@ -93,7 +98,9 @@ fn Story.make_move(edit self) {
       _ = @founder.aim_at(targets.text_at("targets.0.company"))
     }
     4 => {
-      skip_ahead(day * [2, 8, 29][Sim.below(3)])
+      days = [2, 8, 29][Sim.below(3)]
+      skip_ahead(day * days)
+      @today += days
       @founder = @founder.log_in_again()
       @members = @members.map(it => it.log_in_again())
     }
@@ -151,8 +158,14 @@ fn Story.offer(self, job: Job) -> Offer {
 
 fn Story.check_jobs(edit self) {
   var approached = Set<Text>()
+  earlier = replace(edit @sightings, [])
   for who, member in @members {
     jobs = jobs_of(member)
+    for job in jobs {
+      unchanged = earlier.first_where(it => it.job.id == job.id and it.job.status == job.status)
+      @sightings.push(Sighting { who, job, since: unchanged?.since else @today })
+    }
+
     for job in jobs.filter(it => not @offers.has(it.id)) {
       expect job.status == "offered"
       offered_at = (job.deadline else panic("an offer has a deadline")) - day * 3
@@ -206,6 +219,82 @@ fn Story.check_targets(self) {
   }
 }
 
+// ## Routes
+
+// A hop is open if it's worth waiting for, and ready if it could be offered now.
+type Need = open | ready
+
+fn Story.is_known(self, person: Str) -> Bool { people[..2].has(person) or @has_agreed(person) }
+
+fn Story.was_tried(self, who: Int, person: Str) -> Bool {
+  @sightings.any(
+    it => it.who == who and @offer(it.job).contact == person and match it.job.status {
+      "passed" | "silent" => @today - it.since < 90
+      "lapsed" => @today - it.since < 14
+      else => false
+    }
+  )
+}
+
+fn Story.is_busy(self, person: Str) -> Bool {
+  @sightings.any(
+    it => @offer(it.job).contact == person and match it.job.status {
+      "silent" | "called_off" => @today - it.since < 14
+      else => it.job.is_under_way()
+    }
+  )
+}
+
+fn Story.has_a_favor_left(self, who: Int) -> Bool {
+  month = time.date(Moment.from_ms(checkpoint().at)).year_month()
+  @sightings.count(it => it.who == who and @offer(it.job).month == month) < @favors[who]
+}
+
+fn Story.can_hop(self, who: Int, person: Str, need: Need) -> Bool {
+  if @favors[who] == 0 or @refused.has(people[who]) or @refused.has(person) { return false }
+  if @is_known(person) or @was_tried(who, person) { return false }
+  need is :open or (@has_a_favor_left(who) and not @is_busy(person))
+}
+
+fn Story.has_route(self, company: Str, need: Need) -> Bool {
+  hops = @entries.keys().filter(((who, person)) => @can_hop(who, person, need))
+  var members_in_reach = people[..4].filter(member => @is_known(member))
+  for _ in @members {
+    for (who, person) in hops {
+      if members_in_reach.has(people[who]) and people[..4].has(person) {
+        _ = members_in_reach.push_unique(person)
+      }
+    }
+  }
+
+  last_hops = hops.filter(hop => @entries.get(hop) == company)
+  last_hops.any(
+    ((who, person)) => members_in_reach.has(people[who]) or members_in_reach.has(person)
+  )
+}
+
+// A server that offered nothing would pass every check but this one.
+fn Story.check_routes(self) {
+  targets = @founder.get("/targets")
+  for i in 0..companies.size {
+    (company, status) =
+      (targets.text_at("targets.{i}.company"), targets.text_at("targets.{i}.status"))
+    jobs = @sightings.map(it => it.job).filter(job => job.target == company and job.is_under_way())
+    offers = jobs.count(job => job.status == "offered")
+    if status == "under_way" {
+      step = targets.text_at("targets.{i}.step.status")
+      expect jobs.any(job => job.status == step)
+      expect offers == if step == "offered" { 1 } else { 0 }
+      continue
+    }
+
+    expect offers == 0
+    if status == "reached" { continue }
+    expect not @has_route(company, :ready)
+    expect status == if @has_route(company, :open) { "waiting" } else { "no_route" }
+  }
+}
+
 test "the rules hold all through a random story" (_seed: u64) with scenarios {
   set_time_limit(5m)
   with_server(() => {
@@ -214,6 +303,7 @@ test "the rules hold all through a random story" (_seed: u64) with scenarios {
       story.check_jobs()
       story.check_names()
       story.check_targets()
+      story.check_routes()
       story.make_move()
     }
   })
