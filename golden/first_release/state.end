@@ -1,0 +1,2 @@
+
+3320032409 18227 43 2 4624

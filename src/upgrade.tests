@@ -1,0 +1,57 @@
+// Starts the server on a data folder that the first release (commit f8393b5) wrote in a scene.
+//
+// It has two boards with the same story, one of Fay and Ann, and one of "fay2" and "ann2". Pat
+// agreed at Acme and was then moved to Globex, where Ann still has an offer for Quin, since that
+// release didn't count the yes there. Raj at Initech has refused, and Ann has claimed Sue at Hooli.
+import server/scenarios {
+  anonymous, becomes_true, hour, kill, move_clock, set_disk_fault, start, stored_rows,
+}
+import ./main
+import ./scenes { Seated, log_in }
+
+const first_release = embed "../golden/first_release/"
+
+fn with_old_data(scene: fn()) {
+  paths = first_release.map(((name, _)) => "data/{name}")
+  files = List.filled_by(paths.size, i => (paths[i][..], first_release[i].1[..]))
+  scenarios.run(main.main, autostart: false, files: files, () => {
+    move_clock(hour)  // It's still the same day, so no timer is due.
+    scene()
+  })
+}
+
+fn returning(name: Str) -> Seated {
+  client = log_in(name)
+  Seated { board: client.get("/boards").text_at("boards.0.id"), client }
+}
+
+test "the first release's boards are planned again before the server listens" with scenarios {
+  with_old_data(() => {
+    // The timer would plan them too, but on a slow disk it can't have finished yet.
+    set_disk_fault(:slow(1s))
+    start([])
+    expect becomes_true(1m, () => anonymous().get("/healthz").end is :status(200))
+    expect stored_rows("targets").count(row => row.value.contains("reached")) == 4
+  })
+}
+
+test "the first release's answers and jobs still count" with scenarios {
+  with_old_data(() => {
+    start([])
+    if each(false, true) {
+      kill()
+      start([])
+    }
+
+    for suffix in ["", "2"] {
+      (fay, ann) = (returning("fay{suffix}"), returning("ann{suffix}"))
+      by_pat = "reached pat through ann{suffix}"
+      _ = ann.knows("raj", at: "Initech")
+      expect fay.outcomes() == [by_pat, by_pat, "no_route", "under_way"]
+      expect not ann.get("/jobs").contains("quin")
+
+      expect ann.report(ann.latest("id"), "agreed").status() == 200
+      expect fay.outcomes()[3] == "reached sue through ann{suffix}"
+    }
+  })
+}
