@@ -65,7 +65,7 @@ pub fn Seated.bring_in(self, name: Str, favors: Int = 5) -> Seated {
   Seated { client, board: @board }
 }
 
-// Lists a contact, and returns their id. `called` gives the same address another name.
+// Lists a contact, and returns their id.
 pub fn Seated.knows(
   self,
   name: Str,
@@ -73,13 +73,24 @@ pub fn Seated.knows(
   warmth: Str = "warm",
   called: Str? = none,
 ) -> Text {
+  @save_contact(name, at, warmth, called).text_at("id")
+}
+
+// `called` gives the same address another name.
+pub fn Seated.save_contact(
+  self,
+  name: Str,
+  at: Str? = "Elsewhere",
+  warmth: Str = "warm",
+  called: Str? = none,
+) -> Reply {
   body = json.object()
     .put("name", called else name)
     .put("email", email_of(name))
     .put("company", at)
     .put("warmth", warmth)
     .finish()
-  @post("/contacts", body).text_at("id")
+  @post("/contacts", body)
 }
 
 // Adds a target, and returns its id.

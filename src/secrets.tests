@@ -1,0 +1,135 @@
+// Each test plays a scene in two worlds that differ only in a secret, and fails if anyone outside
+// it is sent anything different, by any route.
+import server/scenarios { Reply, anonymous }
+import server/two_worlds
+import ./scenes { Seated, email_of, found_board, sign_up, use_code, with_server }
+
+// two_worlds can't make up these two requests for itself.
+fn try_to_pass(outsiders: [Seated], job: Str) {
+  for outsider in outsiders { _ = outsider.post("/jobs/{job}/pass") }
+}
+
+fn remove_member(founder: Seated, outsider: Seated, position: Int) {
+  path = "/members/{founder.get("/members").text_at("members.{position}.id")}"
+  expect outsider.delete(path).status() == 403 and founder.delete(path).status() == 204
+}
+
+test "nobody else can tell who a supporter is, if they haven't agreed" with scenarios {
+  set_time_limit(5m)
+  refuses = each(false, true)
+  two_worlds.run(with_server, worlds => {
+    fay = found_board("fay")
+    (ann, bo, client) = (fay.bring_in("ann"), fay.bring_in("bo"), sign_up("supporter"))
+    _ = fay.aim_at("Acme")
+    _ = worlds.secretly_either(
+      owner: ann.client,
+      outsiders: [fay.client, bo.client],
+      () => bring_in_as(ann, client, "samira"),
+      () => bring_in_as(ann, client, "tessa"),
+    )
+
+    expect fay.get("/targets").int_at("targets.0.hops_left") == 2
+    id = ann.claim_latest()
+    if refuses {
+      for answer in ["silent", "refused"] {
+        expect ann.report(id, answer).status() == 200
+        _ = fay.founders_replies()
+      }
+    }
+
+    try_to_pass([fay, bo], id)
+    remove_member(fay, bo, 3)
+  })
+}
+
+// The supporter joins under this name's address, and lists someone at Acme.
+fn bring_in_as(inviter: Seated, client: scenarios.TestClient, name: Str) -> Reply {
+  expect use_code(client, inviter.invite(name).text_at("code")).status() == 201
+  _ = Seated { client, board: inviter.board }.knows("{name}-friend", at: "Acme")
+  inviter.save_contact(name)
+}
+
+test "a yes shows neither a contact's address nor who refuses the next hop" with scenarios {
+  set_time_limit(5m)
+  two_worlds.run(with_server, worlds => {
+    fay = found_board("fay")
+    (ann, bo) = (fay.bring_in("ann"), fay.bring_in("bo"))
+    sam = ann.bring_in("sam")
+    _ = (ann.knows("sam"), fay.aim_at("Acme"))
+    _ = worlds.secretly_either(
+      owner: sam.client,
+      outsiders: [fay.client, ann.client, bo.client],
+      () => list_two(sam, "pat", "raj"),
+      () => list_two(sam, "quin", "rajiv"),
+    )
+
+    for (member, answer) in [(ann, "agreed"), (sam, "refused"), (sam, "agreed")] {
+      expect member.report(member.claim_latest(), answer).status() == 200
+      _ = fay.founders_replies()
+    }
+
+    expect fay.outcomes() == ["reached Raj through sam"]
+    try_to_pass([fay, ann, bo], sam.latest("id"))
+    remove_member(fay, bo, 3)
+  })
+}
+
+fn list_two(member: Seated, first: Str, second: Str) -> Reply {
+  _ = member.knows(first, at: "Acme", warmth: "close")
+  member.save_contact(second, at: "Acme", called: "Raj")
+}
+
+// Returns Fay and her advisers Ann, Bo and Cy. Ann has claimed the job for Pat at Acme.
+fn pat_is_approached() -> (Seated, Seated, Seated, Seated) {
+  fay = found_board("fay")
+  (ann, bo, cy) = (fay.bring_in("ann"), fay.bring_in("bo"), fay.bring_in("cy"))
+  _ = (ann.knows("pat", at: "Acme"), fay.aim_at("Acme"), fay.aim_at("Globex"), ann.claim_latest())
+  (fay, ann, bo, cy)
+}
+
+fn report_yes(member: Seated) {
+  expect member.report(member.latest("id"), "agreed").status() == 200
+}
+
+test "nobody else can tell that Bo also lists someone who agreed" with scenarios {
+  set_time_limit(5m)
+  is_after_yes = each(false, true)
+  two_worlds.run(with_server, worlds => {
+    (fay, ann, bo, _) = pat_is_approached()
+    if is_after_yes { report_yes(ann) }
+    _ = worlds.secretly(
+      owner: bo.client,
+      outsiders: [fay.client, ann.client],
+      () => bo.save_contact("pat", at: "Acme", called: "Patricia"),
+    )
+
+    if not is_after_yes { report_yes(ann) }
+    _ = (fay.founders_replies(), bo.get("/contacts"))
+    try_to_pass([fay, ann], ann.latest("id"))
+    remove_member(fay, ann, 2)
+  })
+}
+
+// Removing Bo would show it, which NOTES.md has as an open question.
+test "nobody else can tell whose entry makes a yes reach a second company" with scenarios {
+  set_time_limit(5m)
+  is_after_yes = each(false, true)
+  two_worlds.run(
+    with_server,
+    worlds => {
+      (fay, ann, bo, cy) = pat_is_approached()
+      if is_after_yes { report_yes(ann) }
+      _ = worlds.secretly_either(
+        owner: bo.client,
+        outsiders: [fay.client, ann.client],
+        () => bo.save_contact("pat", at: "Globex", called: "Patricia"),
+        () => cy.save_contact("pat", at: "GLOBEX", warmth: "cool", called: "Trish"),
+      )
+
+      if not is_after_yes { report_yes(ann) }
+      expect fay.outcomes() == ["reached pat through ann", "reached pat through ann"]
+      try_to_pass([fay, ann], ann.latest("id"))
+    },
+    except: ["DELETE /boards/:board/members/:id"],
+  )
+}
