@@ -102,8 +102,11 @@ test "nobody else can tell whom Ann is approaching" with scenarios {
       ),
     )
     id = ann.claim_latest()
-    for outsider in [fay, bo] {
-      _ = (outsider.get("/members"), outsider.post("/jobs/{id}/pass"))
+    removal = "/members/{fay.get("/members").text_at("members.1.id")}"
+    for outsider in [bo, fay] {
+      _ = (outsider.get("/members"), outsider.post("/jobs/{id}/pass"), outsider.delete(removal))
     }
+
+    _ = anonymous().delete("/boards/{fay.board}{removal}")
   })
 }
