@@ -11,17 +11,23 @@ pub type Chain = List<PersonId> where it.size >= 2
 
 // The cheapest way to each member. Only members can pass an introduction on, so every chain is one
 // of these ways and at most one more hop, and one search serves for all the targets.
-pub type Reach { nodes: Map<PersonId, Size>, paths: graph.ShortestPaths }
+pub type Reach {
+  pub readonly links: List<Hop>,
+  nodes: Map<PersonId, Size>,
+  paths: graph.ShortestPaths,
+}
 
 // `known` is the members whom the founder knows, and `links` is the hops to the others.
-pub fn Reach.new(known: [PersonId], links: [Hop]) -> Reach {
+pub fn Reach.new(known: [PersonId], take links: List<Hop>) -> Reach {
+  claim result.links == old links
+
   var nodes = Map<PersonId, Size>()
   starts = known.map(person => node_of(edit nodes, person))
   edges = links.map(link => (node_of(edit nodes, link.from), node_of(edit nodes, link.to)))
   network = graph.Network.from_edges(nodes.size, edges) else panic("each edge's ends are numbered")
 
   // allow(slow-guard): it looks at each start once, which is less than the search does.
-  Reach { paths: network.shortest_paths(starts, links.map(link => link.cost)), nodes }
+  Reach { paths: network.shortest_paths(starts, links.map(link => link.cost)), nodes, links }
 }
 
 fn node_of(edit nodes: Map<PersonId, Size>, person: PersonId) -> Int {
@@ -32,9 +38,14 @@ fn node_of(edit nodes: Map<PersonId, Size>, person: PersonId) -> Int {
 // `arrivals` is the hops to people at the company, none of whom the founder may know already. If
 // two chains cost the same, the earlier arrival wins.
 pub fn Reach.cheapest_chain(self, arrivals: [Hop]) -> Chain? {
+  claim if result is some(chain) {
+    any hop in @links + arrivals { hop.from == chain[0] and hop.to == chain[1] }
+  }
+
   priced = arrivals.filter_map(hop => (try @total_cost(hop), hop))
   (_, hop) = try priced.min_by(((cost, _)) => cost)
-  @way_to(hop.to) else ((try @way_to(hop.from)) + [hop.to])
+  hops = @way_to(hop.to) else ((try @way_to(hop.from)) + [hop])
+  [hops[0].from] + hops.map(it => it.to)
 }
 
 // Someone at the company may be a member too, and then the cheapest way to them is known.
@@ -44,8 +55,11 @@ fn Reach.total_cost(self, arrival: Hop) -> Int? {
 
 fn Reach.cost_to(self, member: PersonId) -> Int? { @paths.cost(try @nodes.get(member)) }
 
-fn Reach.way_to(self, member: PersonId) -> List<PersonId>? {
+fn Reach.way_to(self, member: PersonId) -> List<Hop>? {
+  claim if result is some(hops) {
+    every hop in hops { @links.has(hop) }
+  }
+
   path = try @paths.path(try @nodes.get(member))
-  members = @nodes.keys()
-  path.nodes.map(node => members[node])
+  path.edges.map(edge => @links[edge])
 }
