@@ -13,6 +13,8 @@ const max_jobs = 20_000
 
 pub fn settle(edit state: State, edit tx: Tx, board: Str) {
   claim same_answers(old state, state)
+  claim same_elsewhere(old state, state, board)
+  claim if (old state).approaches_nobody_twice(board) { state.approaches_nobody_twice(board) }
 
   reached = arrivals.of(state, board)
   stop_unwanted_jobs(edit state, board, reached, tx.now)
@@ -29,10 +31,18 @@ spec fn same_answers(before: State, after: State) -> Bool {
 
 spec fn is_answered(job: Job?) -> Bool { job?.status is some(:agreed(_) | :refused) }
 
+spec fn same_elsewhere(before: State, after: State, board: Str) -> Bool {
+  every key: (Text, Text) {
+    key.0 == board or identical(before.jobs.row(key), after.jobs.row(key))
+  }
+}
+
 // ## Stopping jobs
 
 fn stop_unwanted_jobs(edit state: State, board: Str, reached: Arrivals, now: Moment) {
   claim same_answers(old state, state)
+  claim same_elsewhere(old state, state, board)
+  claim if (old state).approaches_nobody_twice(board) { state.approaches_nobody_twice(board) }
 
   survey = Survey(state, board, now)
   var planned = Set<Text>()
@@ -109,10 +119,16 @@ fn fits_favors(state: State, board: Str, id: Str) -> Bool {
 // Targets are planned oldest first, so those get the favors if there are too few.
 fn plan_targets(edit state: State, edit tx: Tx, board: Str, reached: Arrivals) {
   claim same_answers(old state, state)
+  claim same_elsewhere(old state, state, board)
+  claim if (old state).approaches_nobody_twice(board) { state.approaches_nobody_twice(board) }
 
   var survey = Survey(state, board, tx.now), ready = survey.reach(:ready)
   open = survey.reach(:open)
   for (key, target) in state.targets.all().under(board).to_list() {
+    invariant survey.has_seen_jobs(state, board)
+    invariant every hop in ready.links { survey.allows(hop.from, hop.to, :ready) }
+    invariant if (old state).approaches_nobody_twice(board) { state.approaches_nobody_twice(board) }
+
     if target.progress is :pursued(_) { continue }
 
     company = target.company_key()

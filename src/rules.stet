@@ -6,7 +6,8 @@ pub State is saved_state.Stored {
   keeps_members = true
 
   fn rules(before: State, after: State, edit tx: Tx) {
-    tx.guard_rule("only one approach to a person is under way", one_approach_each(before, after))
+    one_approach = one_approach_each(before, after)
+    tx.guard_rule("only one approach to a person is under way", one_approach)
     tx.guard_rule("a refusal closes every route", refusals_close_routes(before, after))
     tx.guard_rule("nobody is asked for more than they offered", within_favors(before, after))
     tx.guard_rule("no offer outlasts the favor that it needs", offers_follow_seats(before, after))
@@ -27,12 +28,20 @@ pub State is saved_state.Stored {
     proved require kept_own_contacts
 
     check_quotas(before, after, edit tx)
+
+    if not tx.skips_proof {
+      proved require if before.keeps_promises() { after.keeps_promises() }
+      proved require if before.keeps_promises() { one_approach }
+    }
   }
 }
 
 fn one_approach_each(before: State, after: State) -> Bool {
+  claim if after.keeps_promises() { result }
+
   after.jobs.all_changes(before.jobs, ((board, _), _, new) => {
     job = new else return true
+    proof one_approach_is_counted(after, board, job.contact)
     after.jobs.count_by(it => it.under_way_to, (board, job.contact)) <= 1
   })
 }

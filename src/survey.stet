@@ -37,6 +37,8 @@ pub type Survey {
 }
 
 pub fn Survey.new(state: State, board: Str, now: Moment) -> Survey {
+  claim result.has_seen_jobs(state, board)
+
   var survey = Survey { now }
   seats = state.seats.all().under(board).to_list()
   for ((_, member), seat) in seats {
@@ -44,7 +46,15 @@ pub fn Survey.new(state: State, board: Str, now: Moment) -> Survey {
     if seat.role is not :supporter { survey.known.add(member) }
   }
 
-  for row in state.jobs.all().under(board) { survey.add_job(row.value()) }
+  for row in state.jobs.all().under(board) {
+    invariant every id: Text {
+      if state.jobs.row((board, id)) is some(job) {
+        _rest.rows_left().has((board, id)) or survey.has_seen(job)
+      }
+    }
+
+    survey.add_job(row.value())
+  }
 
   for ((_, member), _) in seats {
     if survey.known.has(member) { continue }
@@ -54,6 +64,16 @@ pub fn Survey.new(state: State, board: Str, now: Moment) -> Survey {
   }
 
   survey
+}
+
+pub spec fn Survey.has_seen_jobs(self, state: State, board: Str) -> Bool {
+  every id: Text {
+    if state.jobs.row((board, id)) is some(job) { @has_seen(job) }
+  }
+}
+
+pub spec fn Survey.has_seen(self, job: Job) -> Bool {
+  not job.status.is_under_way() or @busy.has(job.contact)
 }
 
 fn tie_of(key: PairKey, contact: Contact) -> Tie {
@@ -68,6 +88,11 @@ pub fn ties_at(state: State, board: Str, company: CompanyKey) -> List<Tie> {
 }
 
 pub fn Survey.add_job(edit self, job: Job) {
+  claim @has_seen(job)
+  claim every other: Job {
+    if (old self).has_seen(other) { @has_seen(other) }
+  }
+
   if job.month() == month_of(@now) and edit @favors_left.get(job.introducer) is some(left) {
     left -= 1
   }
@@ -106,6 +131,8 @@ pub fn Survey.allows(self, from: PersonId, to: PersonId, need: Need) -> Bool {
 }
 
 pub fn Survey.hops(self, ties: [Tie], need: Need) -> List<Hop> {
+  claim every hop in result { @allows(hop.from, hop.to, need) }
+
   ties.filter_map(tie => {
     if not @allows(tie.from, tie.to, need) { return none }
     asks = (@recent_asks.get(tie.from) else 0) + (@recent_asks.get(tie.to) else 0)
@@ -114,5 +141,7 @@ pub fn Survey.hops(self, ties: [Tie], need: Need) -> List<Hop> {
 }
 
 pub fn Survey.reach(self, need: Need) -> Reach {
+  claim every hop in result.links { @allows(hop.from, hop.to, need) }
+
   Reach(@favors_left.keys().filter(member => @known.has(member)), @hops(@links, need))
 }
