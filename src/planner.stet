@@ -3,7 +3,7 @@
 import server/saved_state { Tx }
 import ./arrivals { Arrivals }
 import ./job { Job }
-import ./people { CompanyKey }
+import ./people { CompanyKey, PersonId }
 import ./routing { Chain }
 import ./state { Plan, Progress, State, Target }
 import ./survey { Survey, ties_at }
@@ -15,9 +15,17 @@ pub fn settle(edit state: State, edit tx: Tx, board: Str) {
   claim same_answers(old state, state)
   claim same_elsewhere(old state, state, board)
   claim if (old state).approaches_nobody_twice(board) { state.approaches_nobody_twice(board) }
+  claim state.jobs_avoid_refusals(board), state.chains_avoid_refusals(board)
+  claim every other: Text {
+    if other != board and (old state).keeps_promises_on(other) { state.keeps_promises_on(other) }
+  } by {
+    other_boards_keep_promises(old state, state, board, other)
+  }
 
   reached = arrivals.of(state, board)
-  stop_unwanted_jobs(edit state, board, reached, tx.now)
+  survey = Survey(state, board, tx.now)
+  planned = drop_broken_plans(edit state, board, reached, survey)
+  stop_unwanted_jobs(edit state, board, planned, survey, tx.now)
   plan_targets(edit state, edit tx, board, reached)
 }
 
@@ -33,20 +41,47 @@ spec fn is_answered(job: Job?) -> Bool { job?.status is some(:agreed(_) | :refus
 
 spec fn same_elsewhere(before: State, after: State, board: Str) -> Bool {
   every key: (Text, Text) {
-    key.0 == board or identical(before.jobs.row(key), after.jobs.row(key))
+    key.0 == board
+      or (identical(before.jobs.row(key), after.jobs.row(key))
+        and identical(before.targets.row(key), after.targets.row(key)))
+  }
+}
+
+proof fn other_boards_keep_promises(before: State, after: State, board: Str, other: Str) {
+  require same_elsewhere(before, after, board), other != board, before.keeps_promises_on(other)
+  claim after.keeps_promises_on(other)
+
+  prove every person: PersonId {
+    before.said_no(other, person) == after.said_no(other, person)
   }
 }
 
 // ## Stopping jobs
 
-fn stop_unwanted_jobs(edit state: State, board: Str, reached: Arrivals, now: Moment) {
-  claim same_answers(old state, state)
+// Returns the ids of the jobs whose plans go on.
+fn drop_broken_plans(
+  edit state: State,
+  board: Str,
+  reached: Arrivals,
+  survey: Survey,
+) -> Set<Text> {
+  proved require survey.has_seen_jobs(state, board)
   claim same_elsewhere(old state, state, board)
-  claim if (old state).approaches_nobody_twice(board) { state.approaches_nobody_twice(board) }
+  claim state.chains_avoid_refusals(board)
+  claim every id in result { state.job_avoids_refusals(board, id) }
 
-  survey = Survey(state, board, now)
   var planned = Set<Text>()
-  for (key, target) in state.targets.all().under(board).to_list() {
+  targets = state.targets.all().under(board).to_list()
+  for done, (key, target) in targets {
+    invariant every id in planned { (old state).job_avoids_refusals(board, id) }
+    invariant every id: Text {
+      if state.targets.row((board, id))?.progress is some(:pursued(plan)) {
+        (any i in done..targets.size {
+          targets[i].0 == (board, id) and targets[i].1.progress == :pursued(plan)
+        }) or every i in 2..plan.chain.size { survey.may_approach(plan.chain[i]) }
+      }
+    }
+
     :pursued(plan) = target.progress else continue
     company = target.company_key()
     if not reached.has(company) and is_worth_pursuing(state, survey, board, company, plan) {
@@ -56,8 +91,39 @@ fn stop_unwanted_jobs(edit state: State, board: Str, reached: Arrivals, now: Mom
     }
   }
 
-  for key in state.jobs.all_by(it => it.under_way_to).under(board).keys() {
+  planned
+}
+
+fn stop_unwanted_jobs(
+  edit state: State,
+  board: Str,
+  planned: Set<Text>,
+  survey: Survey,
+  now: Moment,
+) {
+  proved require survey.has_seen_jobs(state, board)
+  proved require every id in planned { state.job_avoids_refusals(board, id) }
+  claim same_answers(old state, state)
+  claim same_elsewhere(old state, state, board)
+  claim if (old state).approaches_nobody_twice(board) { state.approaches_nobody_twice(board) }
+  claim state.jobs_avoid_refusals(board)
+
+  keys = state.keys_under_way(board)
+  for done, key in keys {
+    invariant same_answers(old state, state)
+    invariant every id: Text {
+      state.under_way(board, id) is none
+        or identical(state.jobs.row((board, id)), (old state).jobs.row((board, id)))
+    }
+
+    invariant every i in 0..done {
+      state.under_way(board, keys[i].1) is none or (old state).job_avoids_refusals(board, keys[i].1)
+    }
+
     job = state.job(board, key.1)
+    prove if (old state).said_no(board, job.introducer) { state.said_no(board, job.introducer) }
+    prove if (old state).said_no(board, job.contact) { not survey.may_approach(job.contact) }
+    prove key == (board, key.1)
     match job.status {
       // Nobody has been approached yet, so the offer leaves no trace, and its favor is free again.
       :offered => if not planned.has(key.1) { state.jobs.remove(key) }
@@ -84,6 +150,12 @@ fn is_worth_pursuing(
   company: CompanyKey,
   plan: Plan,
 ) -> Bool {
+  proved require survey.has_seen_jobs(state, board)
+  claim if result { state.job_avoids_refusals(board, plan.job) }
+  claim if result {
+    every i in 2..plan.chain.size { survey.may_approach(plan.chain[i]) }
+  }
+
   (job, chain) = (state.job(board, plan.job), plan.chain)
   if not (job.status.is_under_way() and may_go_on(state, survey, board, job)) { return false }
 
@@ -118,13 +190,17 @@ fn fits_favors(state: State, board: Str, id: Str) -> Bool {
 
 // Targets are planned oldest first, so those get the favors if there are too few.
 fn plan_targets(edit state: State, edit tx: Tx, board: Str, reached: Arrivals) {
+  proved require state.jobs_avoid_refusals(board), state.chains_avoid_refusals(board)
   claim same_answers(old state, state)
   claim same_elsewhere(old state, state, board)
   claim if (old state).approaches_nobody_twice(board) { state.approaches_nobody_twice(board) }
+  claim state.jobs_avoid_refusals(board), state.chains_avoid_refusals(board)
 
   var survey = Survey(state, board, tx.now), ready = survey.reach(:ready)
   open = survey.reach(:open)
   for (key, target) in state.targets.all().under(board).to_list() {
+    invariant same_answers(old state, state)
+    invariant state.jobs_avoid_refusals(board), state.chains_avoid_refusals(board)
     invariant survey.has_seen_jobs(state, board)
     invariant every hop in ready.links { survey.allows(hop.from, hop.to, :ready) }
     invariant if (old state).approaches_nobody_twice(board) { state.approaches_nobody_twice(board) }

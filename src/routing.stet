@@ -42,6 +42,12 @@ pub fn Reach.cheapest_chain(self, arrivals: [Hop]) -> Chain? {
     any hop in @links + arrivals { hop.from == chain[0] and hop.to == chain[1] }
   }
 
+  claim if result is some(chain) {
+    every i in 1..chain.size {
+      any hop in @links + arrivals { hop.to == chain[i] }
+    }
+  }
+
   priced = arrivals.filter_map(hop => (try @total_cost(hop), hop))
   (_, hop) = try priced.min_by(((cost, _)) => cost)
   hops = @way_to(hop.to) else ((try @way_to(hop.from)) + [hop])

@@ -8,7 +8,8 @@ pub State is saved_state.Stored {
   fn rules(before: State, after: State, edit tx: Tx) {
     one_approach = one_approach_each(before, after)
     tx.guard_rule("only one approach to a person is under way", one_approach)
-    tx.guard_rule("a refusal closes every route", refusals_close_routes(before, after))
+    routes_closed = refusals_close_routes(before, after)
+    tx.guard_rule("a refusal closes every route", routes_closed)
     tx.guard_rule("nobody is asked for more than they offered", within_favors(before, after))
     tx.guard_rule("no offer outlasts the favor that it needs", offers_follow_seats(before, after))
 
@@ -31,7 +32,7 @@ pub State is saved_state.Stored {
 
     if not tx.skips_proof {
       proved require if before.keeps_promises() { after.keeps_promises() }
-      proved require if before.keeps_promises() { one_approach }
+      proved require if before.keeps_promises() { one_approach and routes_closed }
     }
   }
 }
@@ -47,9 +48,12 @@ fn one_approach_each(before: State, after: State) -> Bool {
 }
 
 fn refusals_close_routes(before: State, after: State) -> Bool {
+  claim if after.keeps_promises() { result }
+
   after.jobs.all_changes(before.jobs, ((board, _), _, new) => {
     job = new else return true
     [job.introducer, job.contact].all(person => {
+      proof no_job_is_counted_after_a_no(after, board, person)
       under_way = after.jobs.count_by(it => it.under_way_to, (board, person))
         + after.jobs.count_by(it => it.under_way_from, (board, person))
       under_way == 0 or not after.has_refused(board, person)

@@ -117,6 +117,7 @@ pub data JobIndexes {
   account: Index<(Text, Text)>,
   target: Index<(Text, CompanyKey)>,
   favors: Index<(Text, PersonId, time.Date)>,
+  under_way: Index<Text>,  // a board's
   under_way_from: Index<(Text, PersonId)>,
   under_way_to: Index<(Text, PersonId)>,
   agreed: Index<(Text, PersonId)>,
@@ -134,6 +135,7 @@ pub JobIndexes is store.Indexes<(Text, Text), Job> {
     @deadline.add(job.deadline())
     match job.status {
       :offered | :claimed => {
+        @under_way.add(board)
         @under_way_from.add((board, job.introducer))
         @under_way_to.add((board, job.contact))
       }
@@ -149,10 +151,24 @@ pub JobIndexes is store.Indexes<(Text, Text), Job> {
 
 // For an id that was stored, and not one from a request.
 pub fn State.job(self, board: Str, id: Str) -> Job {
+  claim identical(@jobs.row((board, id)), some(result))
+
   @jobs.get((board, id)) else panic("a stored id names a job")
 }
 
+// The keys of the board's jobs that are under way, oldest first.
+pub fn State.keys_under_way(self, board: Str) -> List<(Text, Text)> {
+  claim every key in result { key.0 == board }
+  claim every id: Text {
+    result.has((board, id)) == (@under_way(board, id) is not none)
+  }
+
+  @jobs.all_with_key(it => it.under_way, board).keys()
+}
+
 pub fn State.has_refused(self, board: Str, person: PersonId) -> Bool {
+  claim result == @said_no(board, person)
+
   @jobs.count_by(it => it.refused, (board, person)) > 0
 }
 

@@ -73,7 +73,11 @@ pub spec fn Survey.has_seen_jobs(self, state: State, board: Str) -> Bool {
 }
 
 pub spec fn Survey.has_seen(self, job: Job) -> Bool {
-  not job.status.is_under_way() or @busy.has(job.contact)
+  match job.status {
+    :offered | :claimed => @busy.has(job.contact)
+    :refused => @refused.has(job.contact)
+    else => true
+  }
 }
 
 fn tie_of(key: PairKey, contact: Contact) -> Tie {

@@ -12,6 +12,8 @@ pub fn add_routes(edit router: http.Router<Text>) {
 }
 
 fn time_out(edit state: State, edit tx: Tx, key: (Text, Text)) {
+  claim if (old state).keeps_promises() { state.keeps_promises() }
+
   (board, id) = key
   job = state.job(board, id).after(:time_out, tx.now) else panic("a job that's due is under way")
   state.jobs.put(key, job)
