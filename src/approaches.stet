@@ -92,7 +92,7 @@ fn advance(edit state: State, edit tx: Tx, member: Member, id: Str, event: Event
     job.companies_at_yes = state.companies_of(member.board, job.contact)
   }
 
-  state.jobs.put((member.board, id), job)
+  state.update_job(member.board, id, job)
   planner.settle(edit state, edit tx, member.board)
   http.json_of(200, view(state, member, id, job))
 }

@@ -7,7 +7,7 @@ import server/verbs { Verbs }
 import ./access
 import ./planner
 import ./roster
-import ./state { State, Sweep, database }
+import ./state { State, Sweep, database, old_jobs_use_no_more_favors }
 
 // Other writers wait for a change, so a closed board's rows go this many at a time.
 const sweep_batch = 2_000
@@ -41,15 +41,19 @@ fn close_board(edit state: State, edit tx: Tx, board: Str) {
   _ = state.seats.remove_range(:under(board))
   _ = state.invitations.remove_range(:under(board))
   _ = state.targets.remove_range(:under(board))
-  planner.settle(edit state, edit tx, board)
   state.sweeps.put(board, Sweep { due: tx.now })
+  prove state.is_edit_of(old state, board)
+  planner.settle(edit state, edit tx, board)
 }
 
 fn sweep(edit state: State, board: Str, now: Moment, batch: Int) {
+  claim state.may_follow(old state)
+
   if state.boards.has(board) { panic("only a closed board is swept") }
 
   _ = state.contacts.remove_range(:under(board), batch)
   _ = state.jobs.remove_range(:under(board), batch)
+  proof old_jobs_use_no_more_favors(old state, state)
   if state.contacts.count_under(board) == 0 and state.jobs.count_under(board) == 0 {
     state.sweeps.remove(board)
   } else {
@@ -59,6 +63,7 @@ fn sweep(edit state: State, board: Str, now: Moment, batch: Int) {
 
 // This runs as the deleted account, until it returns false. A founder's board closes with her.
 fn give_up_a_seat(edit state: State, edit tx: Tx, _account: Str) -> Bool {
+  prove state.may_follow(state)
   seats = state.seats.all_by(it => it.account).under(tx.user_id).to_list()
   ((board, person), seat) = seats.first() else return false
   if seat.role is :founder(_) {

@@ -78,7 +78,7 @@ pub fn Job.deadline(self) -> Moment? {
 // The timer may be late, so a job whose deadline has passed is timed out here first.
 pub fn Job.after(self, event: Event, now: Moment) -> Job? {
   claim if @status is :refused { result is none }
-  claim if result is some(job) { job.account == @account }
+  claim if result is some(job) { job.account == @account and job.comes_from(self) }
   claim if result?.status is some(:agreed(name)) { event == :agree(name) }
 
   is_overdue = @deadline() is some(deadline) and now >= deadline
@@ -89,6 +89,15 @@ pub fn Job.after(self, event: Event, now: Moment) -> Job? {
   }
 
   Job { ..self, status: try status.after(event), since: now }
+}
+
+// It's the same ask, and hasn't started again.
+pub spec fn Job.comes_from(self, earlier: Job) -> Bool {
+  @introducer == earlier.introducer
+    and @contact == earlier.contact
+    and @target == earlier.target
+    and @offered_at == earlier.offered_at
+    and (earlier.status is :offered or not @status.is_under_way())
 }
 
 // Favors are counted by calendar month in UTC. This is the month's first day.

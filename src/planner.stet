@@ -1,11 +1,13 @@
 // Keeps a board's jobs in step with what's known. Each change that could open or close a route ends
 // by calling `settle`, so nothing else offers or withdraws a job.
+part proofs/planner
+
 import server/saved_state { Tx }
 import ./arrivals { Arrivals }
 import ./job { Job }
 import ./people { CompanyKey, PersonId }
 import ./routing { Chain }
-import ./state { Plan, Progress, State, Target }
+import ./state { Plan, Progress, State, Target, old_jobs_use_no_more_favors }
 import ./survey { Survey, ties_at }
 
 // Planning reads all of a board's jobs, so this keeps one board from holding up the others.
@@ -13,20 +15,20 @@ const max_jobs = 20_000
 
 pub fn settle(edit state: State, edit tx: Tx, board: Str) {
   claim same_answers(old state, state)
-  claim same_elsewhere(old state, state, board)
-  claim if (old state).approaches_nobody_twice(board) { state.approaches_nobody_twice(board) }
-  claim state.jobs_avoid_refusals(board), state.chains_avoid_refusals(board)
-  claim every other: Text {
-    if other != board and (old state).keeps_promises_on(other) { state.keeps_promises_on(other) }
+  claim state.is_settled(board)
+  claim every before: State {
+    if (old state).is_edit_of(before, board) { state.may_follow(before) }
   } by {
-    other_boards_keep_promises(old state, state, board, other)
+    planning_keeps_promises(before, old state, state, board)
   }
 
   reached = arrivals.of(state, board)
+  withdraw_excess_offers(edit state, board)
   survey = Survey(state, board, tx.now)
   planned = drop_broken_plans(edit state, board, reached, survey)
   stop_unwanted_jobs(edit state, board, planned, survey, tx.now)
   plan_targets(edit state, edit tx, board, reached)
+  prove is_planning(old state, state, board)
 }
 
 // Planning never invents, changes or loses a contact's answer.
@@ -39,24 +41,50 @@ spec fn same_answers(before: State, after: State) -> Bool {
 
 spec fn is_answered(job: Job?) -> Bool { job?.status is some(:agreed(_) | :refused) }
 
-spec fn same_elsewhere(before: State, after: State, board: Str) -> Bool {
-  every key: (Text, Text) {
-    key.0 == board
-      or (identical(before.jobs.row(key), after.jobs.row(key))
-        and identical(before.targets.row(key), after.targets.row(key)))
-  }
-}
-
-proof fn other_boards_keep_promises(before: State, after: State, board: Str, other: Str) {
-  require same_elsewhere(before, after, board), other != board, before.keeps_promises_on(other)
-  claim after.keeps_promises_on(other)
-
-  prove every person: PersonId {
-    before.said_no(other, person) == after.said_no(other, person)
-  }
-}
-
 // ## Stopping jobs
+
+// If a member has lowered their favors, their earliest offers of the month are the ones that stay.
+fn withdraw_excess_offers(edit state: State, board: Str) {
+  claim is_planning(old state, state, board), state.offers_fit(board)
+
+  keys = state.keys_under_way(board)
+  for left, key in reverse keys {
+    invariant is_planning(old state, state, board), only_stops_jobs(old state, state, board)
+    invariant every i in left..keys.size { state.offer_fits(board, keys[i].1) }
+
+    job = state.job(board, key.1)
+    favors = state.seats.get((board, job.introducer))?.favors_per_month else 0
+    if job.status is :offered and state.favors_asked(board, job.introducer, job.month()) > favors {
+      withdraw(edit state, board, key.1)
+    }
+  }
+}
+
+// Nobody has been approached yet, so the offer leaves no trace, and its favor is free again.
+fn withdraw(edit state: State, board: Str, id: Str) {
+  proved require state.jobs.row((board, id))?.status is some(:offered)
+  claim is_planning(old state, state, board), only_stops_jobs(old state, state, board)
+
+  state.jobs.remove((board, id))
+  proof old_jobs_use_no_more_favors(old state, state)
+}
+
+fn call_off(edit state: State, board: Str, id: Str, now: Moment) {
+  proved require state.jobs.row((board, id))?.status is some(:claimed)
+  claim is_planning(old state, state, board), only_stops_jobs(old state, state, board)
+
+  state.update_job(board, id, Job { ..state.job(board, id), status: :called_off, since: now })
+}
+
+fn set_progress(edit state: State, board: Str, id: Str, target: Target, progress: Progress) {
+  claim is_planning(old state, state, board)
+  claim if (old state).has_only_fair_plans(board)
+      and (old state).chain_avoids_refusals(board, progress) {
+    state.has_only_fair_plans(board)
+  }
+
+  state.targets.put((board, id), Target { ..target, progress })
+}
 
 // Returns the ids of the jobs whose plans go on.
 fn drop_broken_plans(
@@ -66,13 +94,13 @@ fn drop_broken_plans(
   survey: Survey,
 ) -> Set<Text> {
   proved require survey.has_seen_jobs(state, board)
-  claim same_elsewhere(old state, state, board)
-  claim state.chains_avoid_refusals(board)
+  claim is_planning(old state, state, board), state.chains_avoid_refusals(board)
   claim every id in result { state.job_avoids_refusals(board, id) }
 
   var planned = Set<Text>()
   targets = state.targets.all().under(board).to_list()
   for done, (key, target) in targets {
+    invariant is_planning(old state, state, board)
     invariant every id in planned { (old state).job_avoids_refusals(board, id) }
     invariant every id: Text {
       if state.targets.row((board, id))?.progress is some(:pursued(plan)) {
@@ -87,7 +115,7 @@ fn drop_broken_plans(
     if not reached.has(company) and is_worth_pursuing(state, survey, board, company, plan) {
       planned.add(plan.job)
     } else {
-      state.targets.put(key, Target { ..target, progress: :no_route })
+      set_progress(edit state, board, key.1, target, :no_route)
     }
   }
 
@@ -103,19 +131,12 @@ fn stop_unwanted_jobs(
 ) {
   proved require survey.has_seen_jobs(state, board)
   proved require every id in planned { state.job_avoids_refusals(board, id) }
-  claim same_answers(old state, state)
-  claim same_elsewhere(old state, state, board)
-  claim if (old state).approaches_nobody_twice(board) { state.approaches_nobody_twice(board) }
+  claim is_planning(old state, state, board), only_stops_jobs(old state, state, board)
   claim state.jobs_avoid_refusals(board)
 
   keys = state.keys_under_way(board)
   for done, key in keys {
-    invariant same_answers(old state, state)
-    invariant every id: Text {
-      state.under_way(board, id) is none
-        or identical(state.jobs.row((board, id)), (old state).jobs.row((board, id)))
-    }
-
+    invariant is_planning(old state, state, board), only_stops_jobs(old state, state, board)
     invariant every i in 0..done {
       state.under_way(board, keys[i].1) is none or (old state).job_avoids_refusals(board, keys[i].1)
     }
@@ -125,12 +146,11 @@ fn stop_unwanted_jobs(
     prove if (old state).said_no(board, job.contact) { not survey.may_approach(job.contact) }
     prove key == (board, key.1)
     match job.status {
-      // Nobody has been approached yet, so the offer leaves no trace, and its favor is free again.
-      :offered => if not planned.has(key.1) { state.jobs.remove(key) }
+      :offered => if not planned.has(key.1) { withdraw(edit state, board, key.1) }
 
       // This one goes on even if its chain is broken further along, since an answer is coming.
       :claimed => if not may_go_on(state, survey, board, job) {
-        state.jobs.put(key, Job { ..job, status: :called_off, since: now })
+        call_off(edit state, board, key.1, now)
       }
       else => panic("the index has only jobs that are under way")
     }
@@ -156,13 +176,12 @@ fn is_worth_pursuing(
     every i in 2..plan.chain.size { survey.may_approach(plan.chain[i]) }
   }
 
-  (job, chain) = (state.job(board, plan.job), plan.chain)
+  job = state.jobs.get((board, plan.job)) else return false
+  chain = plan.chain
   if not (job.status.is_under_way() and may_go_on(state, survey, board, job)) { return false }
 
   is_offer = job.status is :offered
-  if is_offer and not (survey.is_known(job.introducer) and fits_favors(state, board, plan.job)) {
-    return false
-  }
+  if is_offer and not survey.is_known(job.introducer) { return false }
 
   // A hop that has been claimed no longer has to be open.
   for i in (if is_offer { 1 } else { 2 })..chain.size {
@@ -176,34 +195,19 @@ fn is_worth_pursuing(
   entries.any(contact => contact.company == company)
 }
 
-// If a member has lowered their favors, their earliest offers of the month are the ones that stay.
-fn fits_favors(state: State, board: Str, id: Str) -> Bool {
-  job = state.job(board, id)
-  seat = state.seats.get((board, job.introducer)) else return false
-  that_month = state.jobs.all_with_key(it => it.favors, (board, job.introducer, job.month()))
-  ahead = that_month.to_list()
-    .count((((_, other_id), other)) => other.status is not :offered or other_id < id)
-  ahead < seat.favors_per_month
-}
-
 // ## Offering jobs
 
 // Targets are planned oldest first, so those get the favors if there are too few.
 fn plan_targets(edit state: State, edit tx: Tx, board: Str, reached: Arrivals) {
-  proved require state.jobs_avoid_refusals(board), state.chains_avoid_refusals(board)
-  claim same_answers(old state, state)
-  claim same_elsewhere(old state, state, board)
-  claim if (old state).approaches_nobody_twice(board) { state.approaches_nobody_twice(board) }
-  claim state.jobs_avoid_refusals(board), state.chains_avoid_refusals(board)
+  proved require state.has_only_fair_plans(board)
+  claim is_planning(old state, state, board), state.has_only_fair_plans(board)
 
   var survey = Survey(state, board, tx.now), ready = survey.reach(:ready)
   open = survey.reach(:open)
   for (key, target) in state.targets.all().under(board).to_list() {
-    invariant same_answers(old state, state)
-    invariant state.jobs_avoid_refusals(board), state.chains_avoid_refusals(board)
-    invariant survey.has_seen_jobs(state, board)
+    invariant is_planning(old state, state, board), state.has_only_fair_plans(board)
+    invariant survey.is_up_to_date(state, board)
     invariant every hop in ready.links { survey.allows(hop.from, hop.to, :ready) }
-    invariant if (old state).approaches_nobody_twice(board) { state.approaches_nobody_twice(board) }
 
     if target.progress is :pursued(_) { continue }
 
@@ -214,9 +218,8 @@ fn plan_targets(edit state: State, edit tx: Tx, board: Str, reached: Arrivals) {
     } else if state.jobs.count_under(board) >= max_jobs {
       :board_full
     } else if ready.cheapest_chain(survey.hops(ties, :ready)) is some(chain) {
-      (id, job) = (tx.new_id(), first_job(state, board, target, chain, tx.now))
-      state.jobs.insert((board, id), job)
-      survey.add_job(job)
+      id = tx.new_id()
+      offer(edit state, edit survey, board, id, first_job(state, board, target, chain, tx.now))
       ready = survey.reach(:ready)
       :pursued(Plan { job: id, chain })
     } else if open.cheapest_chain(survey.hops(ties, :open)) is not none {
@@ -225,8 +228,22 @@ fn plan_targets(edit state: State, edit tx: Tx, board: Str, reached: Arrivals) {
       :no_route
     }
 
-    if progress != target.progress { state.targets.put(key, Target { ..target, progress }) }
+    if progress != target.progress { set_progress(edit state, board, key.1, target, progress) }
   }
+}
+
+fn offer(edit state: State, edit survey: Survey, board: Str, id: Str, job: Job) {
+  proved require job.status is :offered, job.offered_at == survey.now
+  proved require survey.allows(job.introducer, job.contact, :ready)
+  proved require survey.is_up_to_date(state, board), state.has_only_fair_plans(board)
+  claim survey.is_up_to_date(state, board), state.has_only_fair_plans(board)
+  claim is_planning(old state, state, board)
+  claim every person: PersonId {
+    state.said_no(board, person) == (old state).said_no(board, person)
+  }
+
+  state.add_job(board, id, job)
+  survey.add_offer(job)
 }
 
 fn first_job(state: State, board: Str, target: Target, chain: Chain, now: Moment) -> Job {

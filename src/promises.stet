@@ -1,5 +1,5 @@
 // The rules in NOTES.md, as facts about all of a board's rows. rules.stet has every change prove
-// that it keeps them true. They name no index, so a slip in one can't weaken them.
+// that it keeps them true.
 part of state
 
 // ## Only one approach to a person is under way
@@ -50,13 +50,16 @@ pub spec fn State.job_avoids_refusals(self, board: Str, id: Str) -> Bool {
   not @said_no(board, job.introducer) and not @said_no(board, job.contact)
 }
 
-// A chain's first hop is its job, so this is about the people after those two.
 pub spec fn State.chains_avoid_refusals(self, board: Str) -> Bool {
   every id: Text {
-    if @targets.row((board, id))?.progress is some(:pursued(plan)) {
-      every i in 2..plan.chain.size { not @said_no(board, plan.chain[i]) }
-    }
+    if @targets.row((board, id)) is some(target) { @chain_avoids_refusals(board, target.progress) }
   }
+}
+
+// A chain's first hop is its job, so this is about the people after those two.
+pub spec fn State.chain_avoids_refusals(self, board: Str, progress: Progress) -> Bool {
+  :pursued(plan) = progress else return true
+  every i in 2..plan.chain.size { not @said_no(board, plan.chain[i]) }
 }
 
 proof fn no_job_is_counted_after_a_no(state: State, board: Text, person: PersonId) {
@@ -76,14 +79,153 @@ proof fn no_job_is_counted_after_a_no(state: State, board: Text, person: PersonI
   }
 }
 
-// ## All of them
+// ## Nobody is asked for more favors than they offered
 
-pub spec fn State.keeps_promises(self) -> Bool {
-  every board: Text { @keeps_promises_on(board) }
+pub spec fn State.favors_offered(self, board: Str, member: PersonId) -> Int {
+  @seats.row((board, member))?.favors_per_month else 0
 }
 
-pub spec fn State.keeps_promises_on(self, board: Str) -> Bool {
-  @approaches_nobody_twice(board) and @jobs_avoid_refusals(board) and @chains_avoid_refusals(board)
+// Each job that was offered to the member that month uses a favor, however it ended.
+pub spec fn State.asks(
+  self,
+  board: Str,
+  member: PersonId,
+  month: time.Date,
+) -> SpecMap<(Text, Text), Job> {
+  @jobs.contents()
+    .filter((key, job) => key.0 == board and job.introducer == member and job.month() == month)
+}
+
+pub spec fn State.favors_used(self, board: Str, member: PersonId, month: time.Date) -> Int {
+  @asks(board, member, month).size()
+}
+
+// A job that's claimed may be over the limit, if its member has offered fewer since.
+pub spec fn State.offer_fits(self, board: Str, id: Str) -> Bool {
+  job = @jobs.row((board, id)) else return true
+  job.status is not :offered
+    or @favors_used(board, job.introducer, job.month()) <= @favors_offered(board, job.introducer)
+}
+
+pub spec fn State.offers_fit(self, board: Str) -> Bool {
+  every id: Text { @offer_fits(board, id) }
+}
+
+// A job that has been added or claimed since `before` is within its member's favors.
+pub spec fn State.ask_fits(self, before: State, key: (Text, Text)) -> Bool {
+  job = @jobs.row(key) else return true
+  earlier = before.jobs.row(key)
+  identical(earlier, some(job))
+    or (earlier is not none and not (job.status is :offered | :claimed))
+    or @favors_used(key.0, job.introducer, job.month()) <= @favors_offered(key.0, job.introducer)
+}
+
+// Whoever has been asked for another favor since `before` is still within what they offer.
+pub spec fn State.asks_within_favors(self, before: State, board: Str) -> Bool {
+  every member: PersonId {
+    every month: time.Date {
+      @favors_used(board, member, month)
+        <= max(before.favors_used(board, member, month), @favors_offered(board, member))
+    }
+  }
+}
+
+// ## All of them
+
+// Planning makes this true of any board.
+pub spec fn State.is_settled(self, board: Str) -> Bool {
+  opaque
+  @has_only_fair_plans(board)
+}
+
+pub spec fn State.has_only_fair_plans(self, board: Str) -> Bool {
+  opaque
+  @jobs_avoid_refusals(board) and @chains_avoid_refusals(board) and @offers_fit(board)
+}
+
+pub spec fn State.keeps_promises(self) -> Bool {
+  opaque
+  every board: Text { @approaches_nobody_twice(board) and @is_settled(board) }
 }
 
 pub proof fn new_state_keeps_promises() { claim State {}.keeps_promises() }
+
+pub spec fn State.may_follow(self, before: State) -> Bool {
+  opaque
+  not before.keeps_promises()
+    or (@keeps_promises() and every key: (Text, Text) { @ask_fits(before, key) })
+}
+
+// What a change may do before it plans `board` again: edit that board, and move its jobs on.
+pub spec fn State.is_edit_of(self, before: State, board: Str) -> Bool {
+  jobs_move_on = every id: Text {
+    (earlier, later) = (before.jobs.row((board, id)), @jobs.row((board, id)))
+    identical(earlier, later)
+      or (identical(@seats, before.seats)
+        and earlier is some(was)
+        and later is some(job)
+        and job.comes_from(was))
+  }
+
+  jobs_move_on and @uses_no_more_favors(before, board) and @has_same_other_boards(before, board)
+}
+
+pub spec fn State.has_same_other_boards(self, before: State, board: Str) -> Bool {
+  every other: Text { other == board or @has_same_board(before, other) }
+}
+
+pub spec fn State.has_same_board(self, before: State, board: Str) -> Bool {
+  (every id: Text {
+    identical(@jobs.row((board, id)), before.jobs.row((board, id)))
+  })
+    and (every id: Text {
+      identical(@targets.row((board, id)), before.targets.row((board, id)))
+    })
+    and (every member: PersonId {
+      identical(@seats.row((board, member)), before.seats.row((board, member)))
+    })
+    and @uses_no_more_favors(before, board)
+}
+
+pub spec fn State.uses_no_more_favors(self, before: State, board: Str) -> Bool {
+  every member: PersonId {
+    every month: time.Date {
+      @favors_used(board, member, month) <= before.favors_used(board, member, month)
+    }
+  }
+}
+
+proof fn no_more_rows(
+  earlier: SpecMap<(Text, Text), Job>,
+  later: SpecMap<(Text, Text), Job>,
+  added: [(Text, Text)],
+) {
+  require every key: (Text, Text) { earlier.has(key) or added.has(key) or not later.has(key) }
+  claim later.size() <= earlier.size() + added.size
+
+  prove every key in later.keys() { later.has(key) and (earlier.keys() + added).has(key) }
+
+  pigeonhole(later.keys(), key => key, earlier.keys() + added)
+}
+
+pub proof fn old_jobs_use_no_more_favors(before: State, after: State) {
+  require every key: (Text, Text) {
+    if after.jobs.row(key) is some(job) {
+      before.jobs.row(key) is some(earlier)
+        and job.introducer == earlier.introducer
+        and job.offered_at == earlier.offered_at
+    }
+  }
+
+  claim every board: Text { after.uses_no_more_favors(before, board) }
+
+  prove every board: Text {
+    every member: PersonId {
+      every month: time.Date {
+        after.favors_used(board, member, month) <= before.favors_used(board, member, month)
+      }
+    }
+  } by {
+    no_more_rows(before.asks(board, member, month), after.asks(board, member, month), [])
+  }
+}

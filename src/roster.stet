@@ -67,5 +67,6 @@ pub fn unseat(edit state: State, edit tx: Tx, board: Str, person: PersonId) {
     if inviter == person or invitee == person { state.invitations.remove(key) }
   }
 
+  prove state.is_edit_of(old state, board)
   planner.settle(edit state, edit tx, board)
 }

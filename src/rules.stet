@@ -6,13 +6,6 @@ pub State is saved_state.Stored {
   keeps_members = true
 
   fn rules(before: State, after: State, edit tx: Tx) {
-    one_approach = one_approach_each(before, after)
-    tx.guard_rule("only one approach to a person is under way", one_approach)
-    routes_closed = refusals_close_routes(before, after)
-    tx.guard_rule("a refusal closes every route", routes_closed)
-    tx.guard_rule("nobody is asked for more than they offered", within_favors(before, after))
-    tx.guard_rule("no offer outlasts the favor that it needs", offers_follow_seats(before, after))
-
     kept_refusals = tx.keeps_rule("a refusal is never forgotten", refusals_last(before, after))
     proved require kept_refusals
 
@@ -28,13 +21,24 @@ pub State is saved_state.Stored {
     kept_own_contacts = tx.keeps_rule("only a member changes their contacts", own_contacts)
     proved require kept_own_contacts
 
-    check_quotas(before, after, edit tx)
-
     if not tx.skips_proof {
-      proved require if before.keeps_promises() { after.keeps_promises() }
-      proved require if before.keeps_promises() { one_approach and routes_closed }
+      proved require after.may_follow(before)
     }
+
+    guard_promises(before, after, edit tx)
+    check_quotas(before, after, edit tx)
   }
+}
+
+// These guards are a second line of defense, and never stop a change to data that kept its
+// promises.
+fn guard_promises(before: State, after: State, edit tx: Tx) {
+  claim if before.keeps_promises() and after.may_follow(before) { identical(tx, old tx) }
+
+  tx.guard_rule("only one approach to a person is under way", one_approach_each(before, after))
+  tx.guard_rule("a refusal closes every route", refusals_close_routes(before, after))
+  tx.guard_rule("nobody is asked for more than they offered", within_favors(before, after))
+  tx.guard_rule("no offer outlasts the favor that it needs", offers_follow_seats(before, after))
 }
 
 fn one_approach_each(before: State, after: State) -> Bool {
@@ -62,24 +66,42 @@ fn refusals_close_routes(before: State, after: State) -> Bool {
 }
 
 fn within_favors(before: State, after: State) -> Bool {
+  claim if every key: (Text, Text) { after.ask_fits(before, key) } { result }
+
   after.jobs.all_changes(before.jobs, ((board, _), earlier, new) => {
     job = new else return true
 
     // A member who has since offered fewer may still finish what they began.
     if earlier is not none and not job.status.is_under_way() { return true }
-    seat = after.seats.get((board, job.introducer)) else return false
-    after.favors_asked(board, job.introducer, job.month()) <= seat.favors_per_month
+    favors = after.seats.get((board, job.introducer))?.favors_per_month else 0
+    after.favors_asked(board, job.introducer, job.month()) <= favors
   })
 }
 
 // A member who offers fewer favors, or leaves, changes no job by that alone.
 fn offers_follow_seats(before: State, after: State) -> Bool {
-  after.seats.all_changes(before.seats, ((board, member), _, seat) => {
-    favors = seat?.favors_per_month else 0
-    after.jobs.all_with_key(it => it.under_way_from, (board, member)).values().all(job => {
-      job.status is not :offered or after.favors_asked(board, member, job.month()) <= favors
-    })
-  })
+  claim if after.keeps_promises() { result }
+
+  after.seats.all_changes(
+    before.seats,
+    ((board, member), _, _) => has_no_excess_offer(after, board, member),
+  )
+}
+
+fn has_no_excess_offer(state: State, board: Str, member: PersonId) -> Bool {
+  claim if state.is_settled(board) { result }
+
+  favors = state.seats.get((board, member))?.favors_per_month else 0
+  for ((_, id), job) in state.jobs
+      .all_with_key(it => it.under_way_from, (board, member))
+      .to_list() {
+    prove if state.is_settled(board) { state.offer_fits(board, id) }
+    if job.status is :offered and state.favors_asked(board, member, job.month()) > favors {
+      return false
+    }
+  }
+
+  true
 }
 
 fn refusals_last(before: State, after: State) -> Bool {

@@ -5,7 +5,7 @@ import time
 import server/private_rows { Private }
 import server/saved_state { Tx }
 import server/store { InMemory, Index, Table }
-import ./job { Job }
+import ./job { Job, month_of }
 import ./people { Card, CompanyKey, Name, PersonId, Warmth }
 import ./routing { Chain }
 
@@ -156,6 +156,29 @@ pub fn State.job(self, board: Str, id: Str) -> Job {
   @jobs.get((board, id)) else panic("a stored id names a job")
 }
 
+pub fn State.add_job(edit self, board: Str, id: Str, job: Job) {
+  claim every key: (Text, PersonId, time.Date) {
+    added = if key.0 == board and key.1 == job.introducer and key.2 == job.month() { 1 } else { 0 }
+    @favors_used(key.0, key.1, key.2) <= (old self).favors_used(key.0, key.1, key.2) + added
+  } by {
+    (earlier, later) = ((old self).asks(key.0, key.1, key.2), @asks(key.0, key.1, key.2))
+    if later.has((board, id)) {
+      no_more_rows(earlier, later, [(board, id)])
+    } else {
+      no_more_rows(earlier, later, [])
+    }
+  }
+
+  @jobs.insert((board, id), job)
+}
+
+pub fn State.update_job(edit self, board: Str, id: Str, job: Job) {
+  proved require @jobs.row((board, id)) is some(earlier) and job.comes_from(earlier)
+  claim @is_edit_of(old self, board) by { old_jobs_use_no_more_favors(old self, self) }
+
+  @jobs.put((board, id), job)
+}
+
 // The keys of the board's jobs that are under way, oldest first.
 pub fn State.keys_under_way(self, board: Str) -> List<(Text, Text)> {
   claim every key in result { key.0 == board }
@@ -183,6 +206,8 @@ pub fn State.name_for_founder(self, board: Str, person: PersonId) -> Name? {
 }
 
 pub fn State.favors_asked(self, board: Str, member: PersonId, month: time.Date) -> Int {
+  claim result == min(@favors_used(board, member, month), 1 << 50)
+
   @jobs.count_by(it => it.favors, (board, member, month))
 }
 

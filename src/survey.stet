@@ -26,7 +26,7 @@ pub data Tie { from: PersonId, to: PersonId, warmth: Warmth }
 pub type Need = open | ready
 
 pub type Survey {
-  now: Moment,
+  pub readonly now: Moment,
   favors_left: Map<PersonId, Int> = Map(),  // of each member who offers any
   recent_asks: Map<PersonId, Int> = Map(),  // as an introducer or as a contact
   known: Set<PersonId> = Set(),             // to the founder
@@ -38,11 +38,18 @@ pub type Survey {
 
 pub fn Survey.new(state: State, board: Str, now: Moment) -> Survey {
   claim result.has_seen_jobs(state, board)
+  claim result.now == now, result.has_seen_favors(state, board)
 
   var survey = Survey { now }
   seats = state.seats.all().under(board).to_list()
   for ((_, member), seat) in seats {
-    if seat.favors_per_month > 0 { survey.favors_left[member] = seat.favors_per_month }
+    invariant survey.has_seen_favors(state, board)
+
+    if seat.favors_per_month > 0 {
+      survey.favors_left[member] =
+        seat.favors_per_month - state.favors_asked(board, member, month_of(now))
+    }
+
     if seat.role is not :supporter { survey.known.add(member) }
   }
 
@@ -66,6 +73,10 @@ pub fn Survey.new(state: State, board: Str, now: Moment) -> Survey {
   survey
 }
 
+pub spec fn Survey.is_up_to_date(self, state: State, board: Str) -> Bool {
+  @has_seen_jobs(state, board) and @has_seen_favors(state, board)
+}
+
 pub spec fn Survey.has_seen_jobs(self, state: State, board: Str) -> Bool {
   every id: Text {
     if state.jobs.row((board, id)) is some(job) { @has_seen(job) }
@@ -80,6 +91,14 @@ pub spec fn Survey.has_seen(self, job: Job) -> Bool {
   }
 }
 
+pub spec fn Survey.has_seen_favors(self, state: State, board: Str) -> Bool {
+  every member: PersonId {
+    if @favors_left.get(member) is some(left) and left > 0 {
+      left <= state.favors_offered(board, member) - state.favors_used(board, member, month_of(@now))
+    }
+  }
+}
+
 fn tie_of(key: PairKey, contact: Contact) -> Tie {
   (_, from, to) = key
   Tie { from, to, warmth: contact.warmth }
@@ -91,14 +110,21 @@ pub fn ties_at(state: State, board: Str, company: CompanyKey) -> List<Tie> {
     .map(row => tie_of(row.key(), row.value()))
 }
 
-pub fn Survey.add_job(edit self, job: Job) {
+// For a job that has been offered since the survey was made.
+pub fn Survey.add_offer(edit self, job: Job) {
   claim @has_seen(job)
   claim every other: Job {
     if (old self).has_seen(other) { @has_seen(other) }
   }
 
-  if job.month() == month_of(@now) and edit @favors_left.get(job.introducer) is some(left) {
-    left -= 1
+  if edit @favors_left.get(job.introducer) is some(left) { left -= 1 }
+  @add_job(job)
+}
+
+fn Survey.add_job(edit self, job: Job) {
+  claim @has_seen(job)
+  claim every other: Job {
+    if (old self).has_seen(other) { @has_seen(other) }
   }
 
   if @now - job.offered_at < memory {

@@ -12,17 +12,15 @@ pub fn add_routes(edit router: http.Router<Text>) {
 }
 
 fn time_out(edit state: State, edit tx: Tx, key: (Text, Text)) {
-  claim if (old state).keeps_promises() { state.keeps_promises() }
-
   (board, id) = key
   job = state.job(board, id).after(:time_out, tx.now) else panic("a job that's due is under way")
-  state.jobs.put(key, job)
+  state.update_job(board, id, job)
   planner.settle(edit state, edit tx, board)
 }
 
 fn review(edit state: State, edit tx: Tx, board: Str) {
-  planner.settle(edit state, edit tx, board)
   _ = state.boards.update(board, row => { row.review_at = next_midnight(tx.now) })
+  planner.settle(edit state, edit tx, board)
 }
 
 // If this fails for a board, as on a full disk, the board is still due and its timer tries again.

@@ -1,0 +1,84 @@
+// Why planning keeps the promises in promises.stet.
+part of planner
+
+// What each stage of planning keeps to, and so the whole of it.
+spec fn is_planning(before: State, after: State, board: Str) -> Bool {
+  opaque
+  identical(before.seats, after.seats)
+    and same_answers(before, after)
+    and after.has_same_other_boards(before, board)
+    and adds_only_offers(before, after, board)
+    and after.asks_within_favors(before, board)
+    and (after.approaches_nobody_twice(board) or not before.approaches_nobody_twice(board))
+}
+
+// Planning never claims a job for a member, or makes up one that has ended.
+spec fn adds_only_offers(before: State, after: State, board: Str) -> Bool {
+  every id: Text {
+    (earlier, later) = (before.jobs.row((board, id)), after.jobs.row((board, id)))
+    later?.status is none | some(:offered)
+      or identical(earlier, later)
+      or (earlier?.status is some(:claimed) and later?.status is some(:called_off))
+  }
+}
+
+spec fn only_stops_jobs(before: State, after: State, board: Str) -> Bool {
+  after.uses_no_more_favors(before, board) and every id: Text {
+    after.under_way(board, id) is none
+      or identical(after.jobs.row((board, id)), before.jobs.row((board, id)))
+  }
+}
+
+proof fn planning_goes_on(first: State, second: State, third: State, board: Str) {
+  about is_planning(first, second, board), is_planning(second, third, board)
+
+  require is_planning(first, second, board), is_planning(second, third, board)
+
+  claim is_planning(first, third, board)
+}
+
+proof fn planning_keeps_promises(before: State, edited: State, after: State, board: Str) {
+  require edited.is_edit_of(before, board), is_planning(edited, after, board)
+  require after.is_settled(board)
+  claim after.may_follow(before)
+
+  if before.keeps_promises() {
+    prove before.approaches_nobody_twice(board) and before.is_settled(board)
+    prove edited.approaches_nobody_twice(board)
+    prove every other: Text {
+      if other != board {
+        after.approaches_nobody_twice(other) and after.is_settled(other)
+      }
+    } by {
+      same_board_keeps_promises(before, after, other)
+    }
+
+    prove every key: (Text, Text) { after.ask_fits(before, key) } by {
+      ask_fits_after_planning(before, edited, after, board, key)
+    }
+  }
+}
+
+proof fn ask_fits_after_planning(
+  before: State,
+  edited: State,
+  after: State,
+  board: Str,
+  key: (Text, Text),
+) {
+  require edited.is_edit_of(before, board), is_planning(edited, after, board)
+  require before.is_settled(board), after.is_settled(board)
+  claim after.ask_fits(before, key)
+
+  prove before.offer_fits(board, key.1) and after.offer_fits(board, key.1)
+}
+
+proof fn same_board_keeps_promises(before: State, after: State, board: Str) {
+  require after.has_same_board(before, board)
+  require before.approaches_nobody_twice(board), before.is_settled(board)
+  claim after.approaches_nobody_twice(board), after.is_settled(board)
+
+  prove every person: PersonId {
+    before.said_no(board, person) == after.said_no(board, person)
+  }
+}
