@@ -24,6 +24,11 @@ pub fn viewer(state: State, caller: http.SignedIn<Text>, board: Str) -> Member {
 // Inside a change, this takes the place of `viewer`, so that proofs know whom the change is for.
 pub fn writer(state: State, tx: Tx, board: Str) -> Member {
   claim if succeeds { result.reader.owner == tx.user_id }
+  claim if succeeds {
+    result.board == board
+      and result.seat.account == tx.user_id
+      and identical(state.seats.row((board, result.person)), some(result.seat))
+  }
 
   admit(state, private_rows.read_as(tx.user_id), board)
 }

@@ -8,6 +8,7 @@ import ./access { Member }
 import ./contacts { ContactView }
 import ./job { Event, Job }
 import ./pages { Page, Wanted }
+import ./people { CompanyKey }
 import ./planner
 import ./state { State, database }
 
@@ -85,13 +86,28 @@ fn agreement(state: State, member: Member, job: Job) -> Event {
   :agree(member.read_card(contact).name)
 }
 
-fn advance(edit state: State, edit tx: Tx, member: Member, id: Str, event: Event) -> Response {
-  var job = member.own_job(state, id).after(event, tx.now)
-    else fail error.conflict("The job's status doesn't allow that.", code: "wrong_status")
-  if event is :agree(_) {
-    job.companies_at_yes = state.companies_of(member.board, job.contact)
+fn moved_on(state: State, board: Str, job: Job, event: Event, now: Moment) -> Job {
+  claim if succeeds {
+    result.account == job.account and result.comes_from(job) and job.status is not :refused
   }
 
+  claim if succeeds and result.status is :agreed(name) {
+    event == :agree(name) and every company: CompanyKey {
+      result.companies_at_yes.has(company) == state.lists_at(board, job.contact, company)
+    }
+  }
+
+  var next = job.after(event, now)
+    else fail error.conflict("The job's status doesn't allow that.", code: "wrong_status")
+  if event is :agree(_) {
+    next.companies_at_yes = state.companies_of(board, job.contact)
+  }
+
+  next
+}
+
+fn advance(edit state: State, edit tx: Tx, member: Member, id: Str, event: Event) -> Response {
+  job = moved_on(state, member.board, member.own_job(state, id), event, tx.now)
   state.update_job(member.board, id, job)
   planner.settle(edit state, edit tx, member.board)
   http.json_of(200, view(state, member, id, job))

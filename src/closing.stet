@@ -7,7 +7,7 @@ import server/verbs { Verbs }
 import ./access
 import ./planner
 import ./roster
-import ./state { State, Sweep, database, old_jobs_use_no_more_favors }
+import ./state { State, Sweep, database, old_jobs_use_no_more_favors, sweeping_keeps_promises }
 
 // Other writers wait for a change, so a closed board's rows go this many at a time.
 const sweep_batch = 2_000
@@ -47,13 +47,17 @@ fn close_board(edit state: State, edit tx: Tx, board: Str) {
 }
 
 fn sweep(edit state: State, board: Str, now: Moment, batch: Int) {
-  claim state.may_follow(old state)
+  claim state.may_follow(old state) by {
+    old_jobs_use_no_more_favors(old state, state)
+    sweeping_keeps_promises(old state, state, board)
+  }
 
-  if state.boards.has(board) { panic("only a closed board is swept") }
+  if state.boards.has(board) or state.targets.count_under(board) > 0 {
+    panic("only a closed board is swept")
+  }
 
   _ = state.contacts.remove_range(:under(board), batch)
   _ = state.jobs.remove_range(:under(board), batch)
-  proof old_jobs_use_no_more_favors(old state, state)
   if state.contacts.count_under(board) == 0 and state.jobs.count_under(board) == 0 {
     state.sweeps.remove(board)
   } else {

@@ -7,7 +7,9 @@ import ./arrivals { Arrivals }
 import ./job { Job }
 import ./people { CompanyKey, PersonId }
 import ./routing { Chain }
-import ./state { Plan, Progress, State, Target, old_jobs_use_no_more_favors }
+import ./state {
+  Plan, Progress, State, Target, old_jobs_use_no_more_favors, same_board_keeps_promises,
+}
 import ./survey { Survey, ties_at }
 
 // Planning reads all of a board's jobs, so this keeps one board from holding up the others.
@@ -29,6 +31,7 @@ pub fn settle(edit state: State, edit tx: Tx, board: Str) {
   stop_unwanted_jobs(edit state, board, planned, survey, tx.now)
   plan_targets(edit state, edit tx, board, reached)
   prove is_planning(old state, state, board)
+  proof arrivals_outlast_planning(old state, state, board, reached)
 }
 
 // Planning never invents, changes or loses a contact's answer.
@@ -95,6 +98,7 @@ fn drop_broken_plans(
 ) -> Set<Text> {
   proved require survey.has_seen_jobs(state, board)
   claim is_planning(old state, state, board), state.chains_avoid_refusals(board)
+  claim pursues_no_arrival(state, board, reached)
   claim every id in result { state.job_avoids_refusals(board, id) }
 
   var planned = Set<Text>()
@@ -103,10 +107,10 @@ fn drop_broken_plans(
     invariant is_planning(old state, state, board)
     invariant every id in planned { (old state).job_avoids_refusals(board, id) }
     invariant every id: Text {
-      if state.targets.row((board, id))?.progress is some(:pursued(plan)) {
-        (any i in done..targets.size {
-          targets[i].0 == (board, id) and targets[i].1.progress == :pursued(plan)
-        }) or every i in 2..plan.chain.size { survey.may_approach(plan.chain[i]) }
+      if state.targets.row((board, id)) is some(row) and row.progress is :pursued(plan) {
+        (any i in done..targets.size { identical(targets[i], ((board, id), row)) })
+          or (shows_arrival(row, reached)
+            and every i in 2..plan.chain.size { survey.may_approach(plan.chain[i]) })
       }
     }
 
@@ -199,12 +203,21 @@ fn is_worth_pursuing(
 
 // Targets are planned oldest first, so those get the favors if there are too few.
 fn plan_targets(edit state: State, edit tx: Tx, board: Str, reached: Arrivals) {
-  proved require state.has_only_fair_plans(board)
+  proved require state.has_only_fair_plans(board), pursues_no_arrival(state, board, reached)
   claim is_planning(old state, state, board), state.has_only_fair_plans(board)
+  claim shows_arrivals(state, board, reached)
 
   var survey = Survey(state, board, tx.now), ready = survey.reach(:ready)
   open = survey.reach(:open)
-  for (key, target) in state.targets.all().under(board).to_list() {
+  targets = state.targets.all().under(board).to_list()
+  for done, (key, target) in targets {
+    invariant every id: Text {
+      if state.targets.row((board, id)) is some(row) and not shows_arrival(row, reached) {
+        row.progress is not :pursued(_)
+          and any i in done..targets.size { identical(targets[i], ((board, id), row)) }
+      }
+    }
+
     invariant is_planning(old state, state, board), state.has_only_fair_plans(board)
     invariant survey.is_up_to_date(state, board)
     invariant every hop in ready.links { survey.allows(hop.from, hop.to, :ready) }

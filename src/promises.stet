@@ -130,12 +130,49 @@ pub spec fn State.asks_within_favors(self, before: State, board: Str) -> Bool {
   }
 }
 
+// ## A company is reached when, and only when, someone there has agreed
+
+pub spec fn State.lists_at(self, board: Str, person: PersonId, company: CompanyKey) -> Bool {
+  any member: PersonId {
+    @contacts.row((board, member, person)) is some(entry) and entry.company == company
+  }
+}
+
+pub spec fn State.yes_counts_for(self, board: Str, id: Str, company: CompanyKey) -> Bool {
+  job = @jobs.row((board, id)) else return false
+  job.status is :agreed(_)
+    and not @said_no(board, job.contact)
+    and (job.companies_at_yes.has(company) or @lists_at(board, job.contact, company))
+}
+
+pub spec fn State.progress_follows_yeses(
+  self,
+  board: Str,
+  company: CompanyKey,
+  progress: Progress,
+) -> Bool {
+  if progress is :reached(id) { return @yes_counts_for(board, id, company) }
+  every id: Text { not @yes_counts_for(board, id, company) }
+}
+
+pub spec fn State.target_follows_yeses(self, board: Str, target: Target) -> Bool {
+  if target.company_key() returns company {
+    @progress_follows_yeses(board, company, target.progress)
+  }
+}
+
+pub spec fn State.targets_follow_yeses(self, board: Str) -> Bool {
+  every id: Text {
+    if @targets.row((board, id)) is some(target) { @target_follows_yeses(board, target) }
+  }
+}
+
 // ## All of them
 
 // Planning makes this true of any board.
 pub spec fn State.is_settled(self, board: Str) -> Bool {
   opaque
-  @has_only_fair_plans(board)
+  @has_only_fair_plans(board) and @targets_follow_yeses(board)
 }
 
 pub spec fn State.has_only_fair_plans(self, board: Str) -> Bool {
@@ -184,6 +221,14 @@ pub spec fn State.has_same_board(self, before: State, board: Str) -> Bool {
     and (every member: PersonId {
       identical(@seats.row((board, member)), before.seats.row((board, member)))
     })
+    and (every member: PersonId {
+      every person: PersonId {
+        identical(
+          @contacts.row((board, member, person)),
+          before.contacts.row((board, member, person)),
+        )
+      }
+    })
     and @uses_no_more_favors(before, board)
 }
 
@@ -227,5 +272,56 @@ pub proof fn old_jobs_use_no_more_favors(before: State, after: State) {
     }
   } by {
     no_more_rows(before.asks(board, member, month), after.asks(board, member, month), [])
+  }
+}
+
+pub proof fn same_board_keeps_promises(before: State, after: State, board: Str) {
+  require after.has_same_board(before, board)
+  require before.approaches_nobody_twice(board), before.is_settled(board)
+  claim after.approaches_nobody_twice(board), after.is_settled(board)
+
+  prove every person: PersonId {
+    before.said_no(board, person) == after.said_no(board, person)
+  }
+
+  prove every person: PersonId {
+    every company: CompanyKey {
+      before.lists_at(board, person, company) == after.lists_at(board, person, company)
+    }
+  }
+
+  prove every id: Text {
+    every company: CompanyKey {
+      before.yes_counts_for(board, id, company) == after.yes_counts_for(board, id, company)
+    }
+  }
+
+  prove after.targets_follow_yeses(board)
+}
+
+pub proof fn sweeping_keeps_promises(before: State, after: State, board: Str) {
+  require after.has_same_other_boards(before, board), identical(after.seats, before.seats)
+  require after.uses_no_more_favors(before, board)
+  require every id: Text { after.targets.row((board, id)) is none }
+  require every key: (Text, Text) {
+    after.jobs.row(key) is none or identical(after.jobs.row(key), before.jobs.row(key))
+  }
+
+  claim after.may_follow(before)
+
+  if before.keeps_promises() {
+    prove before.approaches_nobody_twice(board) and before.has_only_fair_plans(board)
+    prove every person: PersonId {
+      before.said_no(board, person) or not after.said_no(board, person)
+    }
+
+    prove after.approaches_nobody_twice(board) and after.is_settled(board)
+    prove every other: Text {
+      if other != board {
+        after.approaches_nobody_twice(other) and after.is_settled(other)
+      }
+    } by {
+      same_board_keeps_promises(before, after, other)
+    }
   }
 }

@@ -106,8 +106,22 @@ pub ContactIndexes is store.Indexes<PairKey, Contact> {
 
 // Each company where some member lists this person.
 pub fn State.companies_of(self, board: Str, person: PersonId) -> List<CompanyKey> {
-  entries = @contacts.all_with_key(it => it.person, (board, person))
-  Set.of(entries.filter_map(row => row.read(contact => contact.company))).keys()
+  claim every company: CompanyKey { result.has(company) == @lists_at(board, person, company) }
+
+  var companies = Set<CompanyKey>()
+  for row in @contacts.all_with_key(it => it.person, (board, person)) {
+    invariant every company in companies { @lists_at(board, person, company) }
+    invariant every member: PersonId {
+      if @contacts.row((board, member, person))?.company is some(company) {
+        companies.has(company) or _rest.rows_left().has((board, member, person))
+      }
+    }
+
+    prove row.key() == (board, row.key().1, person)
+    if row.read(contact => contact.company) is some(company) { companies.add(company) }
+  }
+
+  companies.keys()
 }
 
 // ## Jobs
@@ -123,6 +137,7 @@ pub data JobIndexes {
   agreed: Index<(Text, PersonId)>,
   yeses: Index<Text>,  // a board's, in the order in which they were offered
   refused: Index<(Text, PersonId)>,
+  refusals: Index<Text>,  // a board's
   deadline: store.Due,
 }
 
@@ -143,7 +158,10 @@ pub JobIndexes is store.Indexes<(Text, Text), Job> {
         @agreed.add((board, job.contact))
         @yeses.add(board)
       }
-      :refused => @refused.add((board, job.contact))
+      :refused => {
+        @refused.add((board, job.contact))
+        @refusals.add(board)
+      }
       :passed | :lapsed | :silent | :called_off => {}
     }
   }

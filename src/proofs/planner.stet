@@ -5,6 +5,7 @@ part of planner
 spec fn is_planning(before: State, after: State, board: Str) -> Bool {
   opaque
   identical(before.seats, after.seats)
+    and identical(before.contacts, after.contacts)
     and same_answers(before, after)
     and after.has_same_other_boards(before, board)
     and adds_only_offers(before, after, board)
@@ -26,6 +27,46 @@ spec fn only_stops_jobs(before: State, after: State, board: Str) -> Bool {
   after.uses_no_more_favors(before, board) and every id: Text {
     after.under_way(board, id) is none
       or identical(after.jobs.row((board, id)), before.jobs.row((board, id)))
+  }
+}
+
+spec fn shows_arrival(target: Target, reached: Arrivals) -> Bool {
+  if target.company_key() returns company {
+    if target.progress is :reached(id) {
+      reached.get(company) == id
+    } else {
+      not reached.has(company)
+    }
+  }
+}
+
+spec fn pursues_no_arrival(state: State, board: Str, reached: Arrivals) -> Bool {
+  every id: Text {
+    if state.targets.row((board, id)) is some(target) and target.progress is :pursued(_) {
+      shows_arrival(target, reached)
+    }
+  }
+}
+
+spec fn shows_arrivals(state: State, board: Str, reached: Arrivals) -> Bool {
+  every id: Text {
+    if state.targets.row((board, id)) is some(target) { shows_arrival(target, reached) }
+  }
+}
+
+proof fn arrivals_outlast_planning(before: State, after: State, board: Str, reached: Arrivals) {
+  require is_planning(before, after, board), arrivals.are_right(reached, before, board)
+  require shows_arrivals(after, board, reached)
+  claim after.targets_follow_yeses(board)
+
+  prove every person: PersonId {
+    before.said_no(board, person) == after.said_no(board, person)
+  }
+
+  prove every id: Text {
+    every company: CompanyKey {
+      before.yes_counts_for(board, id, company) == after.yes_counts_for(board, id, company)
+    }
   }
 }
 
@@ -71,14 +112,4 @@ proof fn ask_fits_after_planning(
   claim after.ask_fits(before, key)
 
   prove before.offer_fits(board, key.1) and after.offer_fits(board, key.1)
-}
-
-proof fn same_board_keeps_promises(before: State, after: State, board: Str) {
-  require after.has_same_board(before, board)
-  require before.approaches_nobody_twice(board), before.is_settled(board)
-  claim after.approaches_nobody_twice(board), after.is_settled(board)
-
-  prove every person: PersonId {
-    before.said_no(board, person) == after.said_no(board, person)
-  }
 }
