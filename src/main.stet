@@ -16,6 +16,7 @@ import ./boards
 import ./closing
 import ./contacts
 import ./invitations
+import ./privacy
 import ./roster
 import ./state { database }
 import ./targets

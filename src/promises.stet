@@ -130,6 +130,18 @@ pub spec fn State.asks_within_favors(self, before: State, board: Str) -> Bool {
   }
 }
 
+// ## The founder doesn't see a contact's name until they agree
+
+pub spec fn State.founder_may_see(self, board: Str, person: PersonId, name: Str) -> Bool {
+  (@seats.row((board, person))?.role is some(:founder(given) | :adviser(given)) and given == name)
+    or any id: Text {
+      @jobs.row((board, id)) is some(job)
+        and job.contact == person
+        and job.status is :agreed(agreed)
+        and agreed == name
+    }
+}
+
 // ## A company is reached when, and only when, someone there has agreed
 
 pub spec fn State.lists_at(self, board: Str, person: PersonId, company: CompanyKey) -> Bool {

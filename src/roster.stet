@@ -7,7 +7,7 @@ import server/verbs { Verbs }
 import ./access
 import ./people { PersonId }
 import ./planner
-import ./state { State, database }
+import ./state { Seat, State, database }
 
 pub fn add_routes(edit router: http.Router<Text>) {
   router.read("GET /boards/:board/members", list)
@@ -16,22 +16,32 @@ pub fn add_routes(edit router: http.Router<Text>) {
 }
 
 // It leaves out the favors that a member has used, which would show who has each job.
-data MemberView is Json { id: Text, role: Text, name: Text?, favors_per_month: Int }
-data Members is Json { members: List<MemberView> }
+pub data MemberView is Json { id: Text, role: Text, name: Text?, favors_per_month: Int }
+pub data Members is Json { members: List<MemberView> }
 
 fn list(caller: SignedIn<Text>, request: Request, board: Str) -> Members {
   database.read(request, state => {
     access.viewer(state, caller, board).must_be_founder()
-    members = state.seats.all().under(board).to_list().map((((_, person), seat)) => MemberView {
-      id: seat.id,
-      role: seat.role.title(),
-      name: state.name_for_founder(board, person),
-      favors_per_month: seat.favors_per_month,
-    })
-
-    // The table's own order comes from their addresses, so it would help to guess those.
-    Members { members: members.sorted_by(member => member.id[..]) }
+    members_of(state, board)
   })
+}
+
+pub fn members_of(state: State, board: Str) -> Members {
+  // The table's own order comes from their addresses, so it would help to guess those.
+  seats = state.seats.all().under(board).to_list().sorted_by(((_, seat)) => seat.id[..])
+  Members { members: seats.map((((_, person), seat)) => view(state, board, person, seat)) }
+}
+
+fn view(state: State, board: Str, person: PersonId, seat: Seat) -> MemberView {
+  claim result.id == seat.id and result.role == seat.role.title()
+  claim if result.name is some(name) { state.founder_may_see(board, person, name) }
+
+  MemberView {
+    id: seat.id,
+    role: seat.role.title(),
+    name: state.name_for_founder(board, person),
+    favors_per_month: seat.favors_per_month,
+  }
 }
 
 fn remove(caller: SignedIn<Text>, request: Request, board: Str, id: Str) -> Response {

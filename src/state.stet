@@ -215,12 +215,13 @@ pub fn State.has_refused(self, board: Str, person: PersonId) -> Bool {
 
 // The founder has a name for those whom she invited herself, and those who have agreed.
 pub fn State.name_for_founder(self, board: Str, person: PersonId) -> Name? {
-  if @seats.get((board, person))?.role is some(:founder(name) | :adviser(name)) { return name }
-  for row in @jobs.all_with_key(it => it.agreed, (board, person)) {
-    if row.value().status is :agreed(name) { return name }
-  }
+  claim if result is some(name) { @founder_may_see(board, person, name) }
 
-  none
+  if @seats.get((board, person))?.role is some(:founder(name) | :adviser(name)) { return name }
+  (key, job) = try @jobs.all_with_key(it => it.agreed, (board, person)).limit(1).to_list().first()
+  prove key == (board, key.1)
+  :agreed(name) = job.status else return none
+  name
 }
 
 pub fn State.favors_asked(self, board: Str, member: PersonId, month: time.Date) -> Int {

@@ -19,24 +19,44 @@ pub fn add_routes(edit router: http.Router<Text>) {
 
 // A job, as the founder sees it. The introducer is hidden along with the contact, or enough targets
 // would show her where each member has contacts.
-data Step is Json { status: Text, since: Moment, contact: Text? = none, introducer: Text? = none }
+pub data Step is Json {
+  status: Text,
+  since: Moment,
+  contact: Text? = none,
+  introducer: Text? = none,
+}
 
 fn step_of(state: State, board: Str, job: Job) -> Step {
-  claim if job.status is :agreed(name) {
-    result.contact == name
-  } else {
-    result == Step { status: job.status.title(), since: job.since }
-  }
+  claim shows(state, board, job, result)
 
   step = Step { status: job.status.title(), since: job.since }
   :agreed(name) = job.status else return step
   Step { ..step, contact: name, introducer: state.name_for_founder(board, job.introducer) }
 }
 
+spec fn shows(state: State, board: Str, job: Job, step: Step) -> Bool {
+  :agreed(name) = job.status
+    else return step == Step { status: job.status.title(), since: job.since }
+  step.contact == name
+    and if step.introducer is some(introducer) {
+      state.founder_may_see(board, job.introducer, introducer)
+    }
+}
+
+spec fn is_a_step(state: State, board: Str, step: Step) -> Bool {
+  any id: Text {
+    state.jobs.row((board, id)) is some(job) and shows(state, board, job, step)
+  }
+}
+
 // `step` is the job that's under way, or the one that reached the company.
-data TargetView is Json { id: Text, company: Text, status: Text, hops_left: Int?, step: Step? }
+pub data TargetView is Json { id: Text, company: Text, status: Text, hops_left: Int?, step: Step? }
 
 fn view(state: State, board: Str, id: Str) -> TargetView {
+  claim if result.step is some(step) { is_a_step(state, board, step) }
+  claim (result.status == "reached")
+    == (state.targets.row((board, id))?.progress is some(:reached(_)))
+
   target = state.targets.get((board, id)) else panic("the id came from the table")
   (status, hops_left, job_id) = match target.progress {
     :pursued(plan) => ("under_way", some(plan.chain.size - 1), some(plan.job))
@@ -50,15 +70,19 @@ fn view(state: State, board: Str, id: Str) -> TargetView {
   TargetView { id, company: target.company, status, hops_left, step }
 }
 
-data Targets is Json { targets: List<TargetView> }
+pub data Targets is Json { targets: List<TargetView> }
 
 fn list(caller: SignedIn<Text>, request: Request, board: Str) -> Targets {
   database.read(request, state => {
     access.viewer(state, caller, board).must_be_founder()
-    Targets {
-      targets: state.targets.all().under(board).keys().map(((_, id)) => view(state, board, id)),
-    }
+    targets_of(state, board)
   })
+}
+
+pub fn targets_of(state: State, board: Str) -> Targets {
+  Targets {
+    targets: state.targets.all().under(board).keys().map(((_, id)) => view(state, board, id)),
+  }
 }
 
 data NewTarget is Json { company: Name }
@@ -96,8 +120,12 @@ fn list_steps(
 ) -> Page<Step> {
   database.read(request, state => {
     access.viewer(state, caller, board).must_be_founder()
-    target = error.found(state.targets.get((board, id)))
-    jobs = state.jobs.all_with_key(it => it.target, (board, target.company_key())).reversed()
-    pages.of(jobs.page(wanted.from, wanted.limit, (_, job) => step_of(state, board, job)))
+    steps_of(state, board, id, wanted)
   })
+}
+
+pub fn steps_of(state: State, board: Str, id: Str, wanted: Wanted) -> Page<Step> {
+  target = error.found(state.targets.get((board, id)))
+  jobs = state.jobs.all_with_key(it => it.target, (board, target.company_key())).reversed()
+  pages.of(jobs.page(wanted.from, wanted.limit, (_, job) => step_of(state, board, job)))
 }
