@@ -77,6 +77,12 @@ fn report(caller: SignedIn<Text>, request: Request, board: Str, id: Str, sent: R
 
 // This is where a name leaves its private card, for the founder to see.
 fn agreement(state: State, member: Member, job: Job) -> Event {
+  // It's the name on the reporter's own card for the job's contact, and not on anyone else's.
+  claim if succeeds {
+    state.contacts.row((member.board, member.person, job.contact)) is some(entry)
+      and result == :agree(member.read_card(entry).name)
+  }
+
   if [job.introducer, job.contact].any(person => state.has_refused(member.board, person)) {
     fail error.conflict("A refusal has closed this route.", code: "route_closed")
   }

@@ -21,6 +21,10 @@ pub State is saved_state.Stored {
     kept_own_contacts = tx.keeps_rule("only a member changes their contacts", own_contacts)
     proved require kept_own_contacts
 
+    named_by_founder = only_founder_names_members(before, after, tx.user_id)
+    kept_names = tx.keeps_rule("only the founder gives a member a name", named_by_founder)
+    proved require kept_names
+
     if not tx.skips_proof {
       proved require after.may_follow(before)
     }
@@ -122,6 +126,39 @@ fn only_own_seat(before: State, after: State, account: Str) -> Bool {
   after.seats.all_changes(before.seats, (_, _, new) => {
     if new is some(seat) { seat.account == account } else { true }
   })
+}
+
+// The founder sees the name in a role, so nobody else may put a supporter's there.
+fn only_founder_names_members(before: State, after: State, account: Str) -> Bool {
+  invited_by_founder = after.invitations.all_changes(
+    before.invitations,
+    ((board, inviter, _), _, new) => {
+      if new?.role is none | some(:supporter) { return true }
+      seat = before.seats.get((board, inviter)) else return false
+      seat.role is :founder(_) and seat.account == account
+    },
+  )
+
+  invited_by_founder and after.seats.all_changes(before.seats, ((board, person), earlier, new) => {
+    seat = new else return true
+    if seat.role is :supporter or earlier?.role == seat.role { return true }
+    if seat.role is :founder(_) and not before.boards.has(board) { return true }
+    was_invited_as(before, board, person, seat.role)
+  })
+}
+
+fn was_invited_as(state: State, board: Str, person: PersonId, role: Role) -> Bool {
+  claim every inviter: PersonId {
+    if state.invitations.row((board, inviter, person)) is some(invitation)
+        and invitation.role == role {
+      result
+    }
+  }
+
+  state.invitations.all()
+    .under(board)
+    .to_list()
+    .any((((_, _, invitee), invitation)) => invitee == person and invitation.role == role)
 }
 
 fn only_own_contacts(before: State, after: State, account: Str) -> Bool {

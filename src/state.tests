@@ -91,6 +91,30 @@ test "only a member changes their contacts, and has 1,000 at most" {
   expect (broken is none) == (account == "ann" and count == 1_000)
 }
 
+fn invite(edit state: State, inviter: Str, invitee: Str, role: Role) {
+  invitation = Invitation { code_hash: invitee, role, expires: Moment.epoch() }
+  state.invitations.put((board, PersonId(inviter), PersonId(invitee)), invitation)
+}
+
+test "only the founder's invitation has a name" {
+  var before = with_job(:silent)
+  seat(edit before, "fay", :founder("Fay"))
+  (account, inviter) = (each("fay", "ann"), each("fay", "ann"))
+  broken =
+    broken_rule(before, account, state => invite(edit state, inviter, "sam", :adviser("Sam")))
+  expect (broken is none) == (account == "fay" and inviter == "fay")
+}
+
+test "a seat has only the name that its invitation gave it" {
+  var before = with_job(:silent)
+  invite(edit before, "fay", "cy", :adviser("Cy"))
+  invite(edit before, "ann", "sam", :supporter)
+  who = each("cy", "sam", "pat")
+  role: Role = each(:adviser("Cy"), :adviser("Sam"), :founder("Cy"))
+  broken = broken_rule(before, who, state => seat(edit state, who, role))
+  expect (broken is none) == (who == "cy" and role == :adviser("Cy"))
+}
+
 test "only a member says how many favors they offer" {
   expect broken_rule(State {}, "ann", state => seat(edit state, "ann", :supporter)) is none
   expect broken_rule(State {}, "fay", state => seat(edit state, "ann", :supporter))
