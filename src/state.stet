@@ -1,5 +1,5 @@
 // The stored data. rules.stet has the rules that every change to it has to pass.
-part promises, rules
+part promises, rules, proofs/promises
 
 import time
 import server/private_rows { Private }
