@@ -30,7 +30,6 @@ pub fn settle(edit state: State, edit tx: Tx, board: Str) {
   planned = drop_broken_plans(edit state, board, reached, survey)
   stop_unwanted_jobs(edit state, board, planned, survey, tx.now)
   plan_targets(edit state, edit tx, board, reached)
-  prove is_planning(old state, state, board)
   proof arrivals_outlast_planning(old state, state, board, reached)
 }
 
@@ -117,6 +116,8 @@ fn drop_broken_plans(
     :pursued(plan) = target.progress else continue
     company = target.company_key()
     if not reached.has(company) and is_worth_pursuing(state, survey, board, company, plan) {
+      // Without this, the invariant takes a long search.
+      prove shows_arrival(target, reached)
       planned.add(plan.job)
     } else {
       set_progress(edit state, board, key.1, target, :no_route)

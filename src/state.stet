@@ -180,11 +180,7 @@ pub fn State.add_job(edit self, board: Str, id: Str, job: Job) {
     @favors_used(key.0, key.1, key.2) <= (old self).favors_used(key.0, key.1, key.2) + added
   } by {
     (earlier, later) = ((old self).asks(key.0, key.1, key.2), @asks(key.0, key.1, key.2))
-    if later.has((board, id)) {
-      no_more_rows(earlier, later, [(board, id)])
-    } else {
-      no_more_rows(earlier, later, [])
-    }
+    if later.has((board, id)) { no_more_rows(earlier, later, [(board, id)]) }
   }
 
   @jobs.insert((board, id), job)

@@ -59,10 +59,6 @@ proof fn arrivals_outlast_planning(before: State, after: State, board: Str, reac
   require shows_arrivals(after, board, reached)
   claim after.targets_follow_yeses(board)
 
-  prove every person: PersonId {
-    before.said_no(board, person) == after.said_no(board, person)
-  }
-
   prove every id: Text {
     every company: CompanyKey {
       before.yes_counts_for(board, id, company) == after.yes_counts_for(board, id, company)

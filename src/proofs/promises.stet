@@ -40,8 +40,6 @@ proof fn no_more_rows(
   require every key: (Text, Text) { earlier.has(key) or added.has(key) or not later.has(key) }
   claim later.size() <= earlier.size() + added.size
 
-  prove every key in later.keys() { later.has(key) and (earlier.keys() + added).has(key) }
-
   pigeonhole(later.keys(), key => key, earlier.keys() + added)
 }
 
