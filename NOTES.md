@@ -7,6 +7,10 @@
 - **Should a yes still name an introducer who has gone?** It doesn't. A yes records who the
   introducer was, but an adviser's name goes when they leave, and a supporter's when they take back
   their own yes. The target stays reached.
+- **Should one member's entry give another member a route?** Mostly it doesn't. If Bo lists Pat at
+  Acme but can't approach Pat, and Ann lists Pat with no company, Ann gets no job for Acme, though
+  Pat's yes to her would reach it. The job would tell her what Bo wrote. But if Pat is a supporter
+  and Bo's hop is ready, the cheapest way to Pat is used, which may be Ann's.
 
 ## Rules that must always hold
 1. Only one approach to a person is ever under way.

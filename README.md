@@ -115,25 +115,57 @@ These are under the same path, for the founder alone. A `DELETE` of that path cl
 
 ## What's proved, and what isn't
 
-**Proved,** trusting the library's sign-in and store:
+Every proof trusts the library's sign-in and store, and covers only the changes that don't panic.
+
+**Proved of every route and timer** (src/promises.stet):
+- Only one approach to a person is under way.
+- No job to or from a person is under way once they've refused, and they aren't on the later hops
+  of any target's chain.
+- No job is offered or claimed beyond its member's favors for the month, and no offer stays out once
+  they offer too few. A job that they had already claimed may go on.
+- A target is reached when, and only when, someone has agreed, hasn't refused, and is listed at that
+  company now or in the record of their yes. It points to such a yes. The function that makes that
+  record is proved to put in just the companies where they were listed.
+
+The first three also have guards on the jobs, which run at every change (src/rules.stet). It's
+proved that no change trips one, so they can't block a report or a timer.
+
+These four are proved to hold on a new server, and to stay true from one change to the next. That
+data from an earlier build starts out right isn't proved, though planning a board is proved to make
+the last three true of it. Which addresses are one person, which names are one company and which
+month a moment is in are only tested.
+
+**Proved of every route and timer, on any saved data** (src/rules.stet):
 - A refusal is never changed or deleted while its board is open.
 - Only the member who had a job can record that its contact agreed, and planning never invents,
   changes or loses a yes or a no.
 - The name and address in a contact list can be read only on behalf of the member who wrote them.
   While that member is on the board, nobody else can change their list or the favors they offer.
-- A step, which is the founder's view of a job, has just a status and a time unless the job records
-  a yes. That her routes show nothing else of a contact is only tested.
+- Only the founder's invitations carry a name, and a member's seat gets one only from an invitation.
 
-**Checked on every change,** which isn't saved if it fails (src/rules.stet). That the planner never
-trips these is only tested.
-- Only one approach to a person is under way.
-- No job to or from a person is under way once they've refused.
-- No job is offered or claimed beyond its member's favors for the month.
+**Proved of what the founder reads** in her members, targets and steps:
+- A step, which is her view of a job, has just a status and a time unless the job records a yes. The
+  name in a yes is the one in its reporter's own entry.
+- A member or an introducer is shown under no name but the one on their seat or in their yes.
+- With the seats, jobs and targets as they are, no contact list or invitation makes any difference
+  to those three replies, or to their refusals (src/privacy.stet).
 
-**Only tested:** that the cheapest chain is chosen (against a search of every chain), that a refusal
-further along a chain ends it, the timers, races, and crashes. So are which targets are reached, and
-that the founder isn't shown anyone else's entry for a person who agreed. Random stories check rules
-1 to 4, 6 and 7 in NOTES.md against what members are sent.
+These are about the functions that make the replies. That the routes send just those views, and that
+no other route or later planning gives away a name or who else lists a person, is only tested. Those
+tests play a scene with two different secrets, and compare what outsiders are sent
+(src/secrets.tests). They leave out guessed addresses, and the first open question in NOTES.md.
+
+**Only checked as each change is saved:** the limits on members, contacts, invitations, targets and
+boards.
+
+**Only tested:**
+- That jobs are offered at all, and that planning doesn't panic. Random stories check after each
+  move that a target with a ready route has a job, and whether each other one is `waiting` or
+  `no_route`. They also check rules 1 to 4, 6 and 7 in NOTES.md against what members are sent.
+- That the cheapest chain is chosen (against a search of every chain), and which of several yeses a
+  target shows.
+- The timers, races and crashes.
+- The upgrade, on data that the first release wrote (src/upgrade.tests).
 
 Each change plans its board again while other writers wait. With the most members, contacts and
 targets, that takes 0.1 to 0.4 seconds (slow/largest.stet).
