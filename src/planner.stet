@@ -106,18 +106,15 @@ fn drop_broken_plans(
     invariant is_planning(old state, state, board)
     invariant every id in planned { (old state).job_avoids_refusals(board, id) }
     invariant every id: Text {
-      if state.targets.row((board, id)) is some(row) and row.progress is :pursued(plan) {
-        (any i in done..targets.size { identical(targets[i], ((board, id), row)) })
-          or (shows_arrival(row, reached)
-            and every i in 2..plan.chain.size { survey.may_approach(plan.chain[i]) })
-      }
+      may_stay(state, board, id, reached, survey)
+        or identical(state.targets.row((board, id)), (old state).targets.row((board, id)))
     }
+
+    invariant every i in 0..done { may_stay(state, board, targets[i].0.1, reached, survey) }
 
     :pursued(plan) = target.progress else continue
     company = target.company_key()
     if not reached.has(company) and is_worth_pursuing(state, survey, board, company, plan) {
-      // Without this, the invariant takes a long search.
-      prove shows_arrival(target, reached)
       planned.add(plan.job)
     } else {
       set_progress(edit state, board, key.1, target, :no_route)

@@ -40,6 +40,13 @@ spec fn shows_arrival(target: Target, reached: Arrivals) -> Bool {
   }
 }
 
+spec fn may_stay(state: State, board: Str, id: Str, reached: Arrivals, survey: Survey) -> Bool {
+  target = state.targets.row((board, id)) else return true
+  :pursued(plan) = target.progress else return true
+  shows_arrival(target, reached)
+    and every i in 2..plan.chain.size { survey.may_approach(plan.chain[i]) }
+}
+
 spec fn pursues_no_arrival(state: State, board: Str, reached: Arrivals) -> Bool {
   every id: Text {
     if state.targets.row((board, id)) is some(target) and target.progress is :pursued(_) {
