@@ -133,3 +133,18 @@ test "nobody else can tell whose entry makes a yes reach a second company" with 
     except: ["DELETE /boards/:board/members/:id"],
   )
 }
+
+test "correcting an entry doesn't show whether someone else lists that person" with scenarios {
+  is_claimed = each(false, true)
+  with_server(() => {
+    fay = found_board("fay")
+    _ = fay.bring_in("bo", favors: 0).knows("pat", at: "Acme")
+    _ = (fay.set_favors(2), fay.aim_at("Acme"))
+    for guess in ["quin", "pat"] {
+      _ = fay.knows(guess, at: "Acme")
+      if is_claimed { _ = fay.claim_latest() }
+      _ = fay.knows(guess, at: none)
+      expect fay.progress() == "no_route" and not fay.get("/jobs").contains("offered")
+    }
+  })
+}
