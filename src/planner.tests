@@ -1,5 +1,5 @@
 import ./job { Status }
-import ./people { Name, PersonId }
+import ./people { Name, PersonId, Warmth }
 import ./samples { board, know, put_job, seat }
 
 // Sam is a member whom the founder doesn't know. Ann can reach Acme through him, and Bo can't.
@@ -115,4 +115,76 @@ test "a board with 20,000 jobs gets no more, and says why" {
   for n in 0..20_000 { put_job(edit state, "cy", "{n}", :passed) }
   expect planned(edit state, edit tx) == ""
   expect progress(state, "Acme") == :board_full
+}
+
+// ## Entries that no route may use
+
+// Ann and Bo are advisers, and Sam is a supporter. The rest aren't members.
+type Lister = ann | bo | sam
+type Person = sam | pat | quin
+type Company = acme | globex | elsewhere
+
+// There's no yes, since that makes everyone's entries for the person count.
+type Move =
+  | list(Lister, Person, Company, Warmth)
+  | unlist(Lister, Person)
+  | offer_favors(Lister, Few)
+  | take_on(Person)
+  | end(Person, Ending)
+
+type Few = Int where 0 <= it <= 2
+type Ending = silent | refused
+
+fn make_move(edit state: State, move: Move) {
+  match move {
+    :list(who, person, company, warmth) => if who.name != person.name {
+      know(edit state, who.name, person.name, at: company.name, warmth: warmth)
+    }
+    :unlist(who, person) =>
+      state.contacts.remove((board, PersonId(who.name), PersonId(person.name)))
+    :offer_favors(who, favors) =>
+      seat(edit state, who.name, if who is :sam { :supporter } else { :adviser(who.name) }, favors)
+    :take_on(person) => set_status(edit state, person.name, :claimed)
+    :end(person, :silent) => set_status(edit state, person.name, :silent)
+    :end(person, :refused) => set_status(edit state, person.name, :refused)
+  }
+}
+
+// Every job and each target's progress after each move, without their ids.
+fn history(take start: State, moves: [Move]) -> List<Text> {
+  var state = start, tx = new_tx(), seen = List<Text>()
+  for move in moves {
+    make_move(edit state, move)
+    settle(edit state, edit tx, board)
+    jobs = state.jobs.all().values().map(job => {
+      "{Text(job.introducer)}>{Text(job.contact)} for {job.target} {job.status.title()}"
+    })
+
+    targets = state.targets.all().values().map(target => match target.progress {
+      :pursued(plan) => plan.chain.map(person => Text(person)).join(">")
+      else => "{target.progress}"
+    })
+
+    seen.push((jobs + targets).join(", "))
+  }
+
+  seen
+}
+
+test "the list of a member who can't be asked changes nobody's jobs, and no target" (
+  moves: List<Move>,
+) {
+  var state = State {}
+  for who in Lister.all { make_move(edit state, :offer_favors(who, 2)) }
+  for company in ["acme", "globex"] { aim_at(edit state, company) }
+
+  // Cy offers no favors, and nobody can introduce Tess. Her entry for a member is left out, since
+  // it may give someone else a route (NOTES.md).
+  seat(edit state, "cy", :adviser("cy"), favors: 0)
+  seat(edit state, "tess", :supporter)
+  var with_lists = copy state
+  for person in Person.all { know(edit with_lists, "cy", person.name, at: "acme") }
+  for name in ["pat", "quin"] { know(edit with_lists, "tess", name, at: "globex") }
+
+  expect history(with_lists, moves) == history(state, moves)
 }
