@@ -34,6 +34,8 @@
 - An offer counts as an approach under way, and stays even if a cheaper chain turns up.
 - A month is a calendar month in UTC, and a job counts in the month when it was offered.
 - Offering fewer favors withdraws a member's latest offers, but no job that they've claimed.
+- A chain breaks when its last introducer stops listing that person at the company, whoever else
+  does. But a chain to a supporter lasts while any member who may approach them lists them there.
 - Older targets get scarce favors first. Nothing is reserved for a chain's later hops.
 - A board is planned again after each change that affects its routes, and at midnight UTC.
 - Company names match whatever their case, and the spaces around them.

@@ -193,8 +193,21 @@ fn is_worth_pursuing(
     }
   }
 
-  entries = state.contacts.all_with_key(it => it.person, (board, chain[chain.size - 1])).values()
-  entries.any(contact => contact.company == company)
+  ends_at(state, survey, board, chain, company)
+}
+
+// This goes by the entries that could give a new chain the same end. Any other would show that it's
+// there by keeping the chain alive.
+fn ends_at(state: State, survey: Survey, board: Str, chain: Chain, company: CompanyKey) -> Bool {
+  (from, last) = (chain[chain.size - 2], chain[chain.size - 1])
+  if state.contacts.get((board, from, last))?.company == company { return true }
+
+  // A member is reached in the cheapest way, which may not be through whoever lists them there.
+  if not state.seats.has((board, last)) { return false }
+  entries = state.contacts.all_with_key(it => it.person, (board, last)).to_list()
+  entries.any((((_, lister, _), entry)) => {
+    entry.company == company and survey.allows(lister, last, :open)
+  })
 }
 
 // ## Offering jobs

@@ -65,6 +65,19 @@ test "a target waits for a person who is being approached, and their yes opens i
   expect planned(edit state, edit tx) == "sam>pat sam>quin"
 }
 
+test "a job for a supporter rests on another member's entry only while that hop is open" {
+  var state = two_hops(), tx = new_tx()
+  know(edit state, "sam", "pat")
+  know(edit state, "bo", "sam", at: "Acme", warmth: :cool)
+  expect planned(edit state, edit tx) == "ann>sam"
+
+  offers = state.jobs.all().keys()
+  seat(edit state, "bo", :adviser("bo"), favors: 1)
+  expect planned(edit state, edit tx) == "ann>sam" and state.jobs.all().keys() == offers
+  seat(edit state, "bo", :adviser("bo"), favors: 0)
+  expect planned(edit state, edit tx) == "" and progress(state, "Acme") == :no_route
+}
+
 test "the best-connected adviser doesn't get every job" {
   var state = State {}, tx = new_tx()
   for name in ["ann", "bo"] { seat(edit state, name, :adviser(name)) }
