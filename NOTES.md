@@ -7,6 +7,19 @@
 - **Should a yes still name an introducer who has gone?** It doesn't. A yes records who the
   introducer was, but an adviser's name goes when they leave, and a supporter's when they take back
   their own yes. The target stays reached.
+- **Should a no hide a yes that was given to someone else?** If Sam agrees to Bo, and Ann then
+  reports his no on an older job, his routes close and he reaches no target. But the founder still
+  sees Bo's step as `agreed`, and Sam's name there, on her list of members and as an introducer. A
+  no on Bo's own job hides all of those. The alternative is to show both as `refused`.
+- **Who reports a no once the introducer has gone?** Nobody can. So a target stays reached though
+  its contact has changed their mind, and someone who refuses a member who has left may be
+  approached again after 14 days. The alternative is to let the founder record a no on a named step,
+  and a former member on their own job.
+- **Is an account that comes back under another address the same person?** It isn't, so it gets
+  that month's favors again, and its own refusal no longer closes routes through it. The alternative
+  is to tie an account to the address that it first used on a board.
+- **Should the founder be able to make a supporter an adviser?** Her invitation gets 409, so he has
+  to leave first, which deletes his contacts and that invitation.
 - **Should one member's entry give another member a route?** Mostly it doesn't. If Bo lists Pat at
   Acme but can't approach Pat, and Ann lists Pat with no company, Ann gets no job for Acme, though
   Pat's yes to her would reach it. The job would tell her what Bo wrote. But if Pat is a supporter

@@ -64,7 +64,13 @@ Any member, including the founder, can try an address that they've guessed.
   unless the person is resting after a silence or is known to the founder already.
 - If they list it at a target company, and that person has agreed, the target is reached. The
   founder then sees which name goes with the address. Another member may see their offer withdrawn.
-- Using an invitation for it shows whether that person is a member.
+- If they list it and get a job for a company where they didn't list it, that person is a supporter.
+- If they list it beside another contact, the one who gets the job can show whether that person was
+  approached in the last 90 days.
+- If they claim a job for it and falsely report a yes, each target where anyone lists that person is
+  reached, which the founder sees.
+- Using an invitation for it shows whether that person is a member. An invitation that has gone by
+  the time it's used or revoked shows that they've left or been removed.
 
 ## The API
 
@@ -122,7 +128,8 @@ Every proof trusts the library's sign-in and store, and covers only the changes 
 - No job to or from a person is under way once they've refused, and they aren't on the later hops
   of any target's chain.
 - No job is offered or claimed beyond its member's favors for the month, and no offer stays out once
-  they offer too few. A job that they had already claimed may go on.
+  they offer too few. A job that they had already claimed may go on. A member here is an address, so
+  one who comes back under another starts afresh.
 - A target is reached when, and only when, someone has agreed, hasn't refused, and is listed at that
   company now or in the record of their yes. It points to such a yes. The function that makes that
   record is proved to put in just the companies where they were listed.
@@ -153,7 +160,8 @@ month a moment is in are only tested.
 These are about the functions that make the replies. That the routes send just those views, and that
 no other route or later planning gives away a name or who else lists a person, is only tested. Those
 tests play a scene with two different secrets, and compare what outsiders are sent
-(src/secrets.tests). They leave out guessed addresses, and the first open question in NOTES.md.
+(src/secrets.tests). They leave out the guesses listed above, and the first open question in
+NOTES.md.
 
 **Only checked as each change is saved:** the limits on members, contacts, invitations, targets and
 boards.
@@ -164,6 +172,8 @@ boards.
   `no_route`. They also check rules 1 to 4, 6 and 7 in NOTES.md against what members are sent.
 - That the cheapest chain is chosen (against a search of every chain), and which of several yeses a
   target shows.
+- That the list of a member who offers no favors changes no job or target, until someone agrees.
+- Who may report a no, remove a member, close a board or take a seat.
 - The timers, races and crashes.
 - The upgrade, on data that the first release wrote (src/upgrade.tests).
 

@@ -61,8 +61,8 @@ fn leave(caller: SignedIn<Text>, request: Request, board: Str) -> Response {
   })
 }
 
-// Their jobs stay, so the answers that they brought still hold, and coming back gives them no fresh
-// favors.
+// Their jobs stay, so the answers that they brought still hold, and coming back under the same
+// address gives them no fresh favors.
 pub fn unseat(edit state: State, edit tx: Tx, board: Str, person: PersonId) {
   if state.seats.get((board, person))?.role is some(:founder(_)) {
     fail error.conflict("A board can't lose its founder.", code: "is_founder")
