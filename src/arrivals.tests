@@ -1,12 +1,7 @@
 import server/scenarios { day, kill, start }
-import ./scenes { Seated, found_board, skip_ahead, two_ways_to_pat, with_server }
+import ./scenes { fay_ann_and_bo, skip_ahead, two_ways_to_pat, with_server }
 
 const by_pat = "reached pat through ann"
-
-fn fay_ann_and_bo() -> (Seated, Seated, Seated) {
-  fay = found_board("fay")
-  (fay, fay.bring_in("ann", favors: 3), fay.bring_in("bo", favors: 3))
-}
 
 test "someone who moves before their yes reaches only the new company" with scenarios {
   with_server(() => {

@@ -117,6 +117,20 @@ pub fn Seated.outcomes(self) -> List<Text> {
   })
 }
 
+data StepFields { status: Text, id: Text?, contact: Text?, introducer: Text? }
+data Steps is Json { items: List<StepFields> }
+
+// A target's steps, newest first. Each is its status, and then whichever other fields it has.
+pub fn Seated.steps(self, target: Str) -> List<Text> {
+  json.decode<Steps>(@get("/targets/{target}/steps").body).items.map(step => {
+    var text = copy step.status
+    if step.contact is some(name) { text += " {name}" }
+    if step.introducer is some(name) { text += " through {name}" }
+    if step.id is not none { text += " with an id" }
+    text
+  })
+}
+
 // Everything that the founder can read about the board's people.
 pub fn Seated.founders_replies(self) -> List<Reply> {
   targets = @get("/targets")
@@ -135,6 +149,12 @@ pub fn Seated.claim_latest(self) -> Text { @post("/jobs/{@latest("id")}/claim").
 
 pub fn Seated.report(self, job: Str, answer: Str) -> Reply {
   @post("/jobs/{job}/answer", json.object().put("answer", answer).finish())
+}
+
+// Returns Fay and her advisers Ann and Bo, who offer 3 favors each.
+pub fn fay_ann_and_bo() -> (Seated, Seated, Seated) {
+  fay = found_board("fay")
+  (fay, fay.bring_in("ann", favors: 3), fay.bring_in("bo", favors: 3))
 }
 
 // Returns Fay and her advisers Ann and Bo. Both know Pat at Acme, and Ann has been offered the job.

@@ -1,19 +1,24 @@
-// Starts the server on a data folder that the first release (commit f8393b5) wrote in a scene.
-//
-// It has two boards with the same story, one of Fay and Ann, and one of "fay2" and "ann2". Pat
-// agreed at Acme and was then moved to Globex, where Ann still has an offer for Quin, since that
-// release didn't count the yes there. Raj at Initech has refused, and Ann has claimed Sue at Hooli.
+// Starts the server on data folders that earlier builds wrote in a scene.
 import server/scenarios {
-  anonymous, becomes_true, hour, kill, move_clock, set_disk_fault, start, stored_rows,
+  anonymous, becomes_true, day, hour, kill, move_clock, set_disk_fault, start, stored_rows,
 }
 import ./main
 import ./scenes { Seated, log_in }
 
+// This is from the first release (commit f8393b5).
+//
+// It has two boards with the same story, one of Fay and Ann, and one of "fay2" and "ann2". Pat
+// agreed at Acme and was then moved to Globex, where Ann still has an offer for Quin, since that
+// release didn't count the yes there. Raj at Initech has refused, and Ann has claimed Sue at Hooli.
 const first_release = embed "../golden/first_release/"
 
-fn with_old_data(scene: fn()) {
-  paths = first_release.map(((name, _)) => "data/{name}")
-  files = List.filled_by(paths.size, i => (paths[i][..], first_release[i].1[..]))
+// This is from commit c064fe5. On the sixteenth day the supporter Sam agreed to Bo, and Ann then
+// reported his no on her older job.
+const no_after_yes = embed "../golden/no_after_yes/"
+
+fn with_old_data(folder: [(Str, [u8])], scene: fn()) {
+  paths = folder.map(((name, _)) => "data/{name}")
+  files = List.filled_by(paths.size, i => (paths[i][..], folder[i].1[..]))
   scenarios.run(main.main, autostart: false, files: files, () => {
     move_clock(hour)  // It's still the same day, so no timer is due.
     scene()
@@ -26,7 +31,7 @@ fn returning(name: Str) -> Seated {
 }
 
 test "the first release's boards are planned again before the server listens" with scenarios {
-  with_old_data(() => {
+  with_old_data(first_release, () => {
     // The timer would plan them too, but on a slow disk it can't have finished yet.
     set_disk_fault(:slow(1s))
     start([])
@@ -36,7 +41,7 @@ test "the first release's boards are planned again before the server listens" wi
 }
 
 test "the first release's answers and jobs still count" with scenarios {
-  with_old_data(() => {
+  with_old_data(first_release, () => {
     start([])
     if each(false, true) {
       kill()
@@ -53,5 +58,17 @@ test "the first release's answers and jobs still count" with scenarios {
       expect ann.report(ann.latest("id"), "agreed").status() == 200
       expect fay.outcomes()[3] == "reached sue through ann{suffix}"
     }
+  })
+}
+
+test "a no that an earlier build saved takes back the yes on another job" with scenarios {
+  with_old_data(no_after_yes, () => {
+    move_clock(day * 15)
+    start([])
+    (fay, bo) = (returning("fay"), returning("bo"))
+    expect fay.progress() == "no_route"
+    expect fay.steps(fay.get("/targets").text_at("targets.0.id")) == ["refused", "refused"]
+    expect not fay.founders_replies().any(reply => reply.contains("sam"))
+    expect bo.latest("status") == "refused"
   })
 }
