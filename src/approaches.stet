@@ -29,6 +29,9 @@ data JobView is Json {
 }
 
 fn view(state: State, member: Member, id: Str, job: Job) -> JobView {
+  claim result.status == state.shown_status(member.board, job).title()
+  claim if state.said_no(member.board, job.contact) { result.status != "agreed" }
+
   entry = state.contacts.get(member.key(job.contact))
   JobView {
     id,

@@ -99,7 +99,15 @@ pub spec fn State.asks_within_favors(self, before: State, board: Str) -> Bool {
   }
 }
 
-// ## The founder doesn't see a contact's name until they agree
+// ## Someone is shown as a yes, and named to the founder, only from their yes until their no
+
+pub spec fn State.is_standing_yes(self, board: Str, job: Job) -> Bool {
+  job.status is :agreed(_) and not @said_no(board, job.contact)
+}
+
+pub spec fn State.shown_status(self, board: Str, job: Job) -> Status {
+  if job.status is :agreed(_) and @said_no(board, job.contact) { :refused } else { job.status }
+}
 
 pub spec fn State.founder_may_see(self, board: Str, person: PersonId, name: Str) -> Bool {
   (@seats.row((board, person))?.role is some(:founder(given) | :adviser(given)) and given == name)
@@ -108,6 +116,7 @@ pub spec fn State.founder_may_see(self, board: Str, person: PersonId, name: Str)
         and job.contact == person
         and job.status is :agreed(agreed)
         and agreed == name
+        and not @said_no(board, person)
     }
 }
 
@@ -121,8 +130,7 @@ pub spec fn State.lists_at(self, board: Str, person: PersonId, company: CompanyK
 
 pub spec fn State.yes_counts_for(self, board: Str, id: Str, company: CompanyKey) -> Bool {
   job = @jobs.row((board, id)) else return false
-  job.status is :agreed(_)
-    and not @said_no(board, job.contact)
+  @is_standing_yes(board, job)
     and (job.companies_at_yes.has(company) or @lists_at(board, job.contact, company))
 }
 

@@ -5,7 +5,7 @@ import time
 import server/private_rows { Private }
 import server/saved_state { Tx }
 import server/store { InMemory, Index, Table }
-import ./job { Job, month_of }
+import ./job { Job, Status, month_of }
 import ./people { Card, CompanyKey, Name, PersonId, Warmth }
 import ./routing { Chain }
 

@@ -43,7 +43,8 @@ type Story {
   offers: Map<Text, Offer> = Map(),
   sightings: List<Sighting> = [],
   entries: Map<(Int, Text), Text> = Map(),  // where each member lists each person
-  yeses: List<Yes> = [],
+  yeses: List<Yes> = [],                    // those that stand
+  refused_jobs: Set<Text> = Set(),
   refused: Set<Text> = Set(),
 }
 
@@ -146,10 +147,17 @@ fn Story.work_on_a_job(edit self, who: Int) {
     @yeses.push(Yes { job: job.id, who, contact, companies: @listed_at(contact) })
   }
 
-  if answer == "refused" {
-    @refused.add(contact)
-    @yeses.retain(yes => yes.job != job.id)
+  if answer == "refused" { @hear_no(job.id, contact) }
+}
+
+fn Story.hear_no(edit self, job: Str, person: Str) {
+  @refused.add(person)
+  @refused_jobs.add(job)
+  for yes in @yeses {
+    if yes.contact == person { @refused_jobs.add(yes.job) }
   }
+
+  @yeses.retain(yes => yes.contact != person)
 }
 
 fn Story.offer(self, job: Job) -> Offer {
@@ -164,6 +172,8 @@ fn Story.check_jobs(edit self) {
     for job in jobs {
       unchanged = earlier.first_where(it => it.job.id == job.id and it.job.status == job.status)
       @sightings.push(Sighting { who, job, since: unchanged?.since else @today })
+      expect (job.status == "agreed") == @yeses.any(yes => yes.job == job.id)
+      expect (job.status == "refused") == @refused_jobs.has(job.id)
     }
 
     for job in jobs.filter(it => not @offers.has(it.id)) {
@@ -207,10 +217,7 @@ fn Story.check_targets(self) {
   targets = @founder.get("/targets")
   for i, outcome in @founder.outcomes() {
     company = targets.text_at("targets.{i}.company")
-    counted = @yeses.filter(yes => {
-      not @refused.has(yes.contact) and (yes.companies + @listed_at(yes.contact)).has(company)
-    })
-
+    counted = @yeses.filter(yes => (yes.companies + @listed_at(yes.contact)).has(company))
     if first_offered(counted) is some(yes) {
       expect outcome == "reached {alias(yes.who, yes.contact)} through {@known_as(yes.who)}"
     } else {

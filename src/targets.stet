@@ -28,6 +28,10 @@ pub data Step is Json {
 
 fn step_of(state: State, board: Str, job: Job) -> Step {
   claim shows(state, board, job, result)
+  claim if state.shown_status(board, job) == job.status { result.since == job.since }
+  claim if state.said_no(board, job.contact) {
+    result.status != "agreed" and result.contact is none
+  }
 
   step = Step { status: job.status.title(), since: job.since }
   :agreed(name) = job.status else return step
@@ -35,9 +39,10 @@ fn step_of(state: State, board: Str, job: Job) -> Step {
 }
 
 spec fn shows(state: State, board: Str, job: Job, step: Step) -> Bool {
-  :agreed(name) = job.status
-    else return step == Step { status: job.status.title(), since: job.since }
-  step.contact == name
+  status = state.shown_status(board, job)
+  :agreed(name) = status else return step == Step { status: status.title(), since: step.since }
+  step.status == "agreed"
+    and step.contact == name
     and if step.introducer is some(introducer) {
       state.founder_may_see(board, job.introducer, introducer)
     }
