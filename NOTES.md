@@ -7,10 +7,6 @@
 - **Should a yes still name an introducer who has gone?** It doesn't. A yes records who the
   introducer was, but an adviser's name goes when they leave, and a supporter's when they take back
   their own yes. The target stays reached.
-- **Should a no hide a yes that was given to someone else?** If Sam agrees to Bo, and Ann then
-  reports his no on an older job, his routes close and he reaches no target. But the founder still
-  sees Bo's step as `agreed`, and Sam's name there, on her list of members and as an introducer. A
-  no on Bo's own job hides all of those. The alternative is to show both as `refused`.
 - **Who reports a no once the introducer has gone?** Nobody can. So a target stays reached though
   its contact has changed their mind, and someone who refuses a member who has left may be
   approached again after 14 days. The alternative is to let the founder record a no on a named step,
@@ -34,6 +30,8 @@
 6. A company is reached when, and only when, a person listed there, now or at their yes, has agreed
    and not refused.
 7. The founder never learns who else lists that person, or under what name.
+8. Once a person has refused, no job shows them as having agreed, and the founder sees no name for
+   them but one that she gave.
 
 ## Other rules
 - The rules hold within a board. Each founder has her own, and boards share nothing.
@@ -60,6 +58,8 @@
 - After a silence, or a job that's called off, nobody approaches that person for 14 days.
 - A member isn't offered the same contact for 90 days after a pass or a silence, or 14 after a lapse.
 - A late yes or no counts, and calls off any newer approach. A no can follow a yes, and is final.
+- A no makes every job with that person's yes `refused`, from the time of their first no. Its member
+  isn't told who reported it. The yeses that the person brought from others still count.
 - A claimed job is called off if its member leaves or refuses. It goes on if its target is dropped
   or its chain breaks further along, and a broken chain's target gets another route at once.
 - A yes can't be reported for a contact whom the member has deleted, until they're listed again.

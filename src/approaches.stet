@@ -35,7 +35,7 @@ fn view(state: State, member: Member, id: Str, job: Job) -> JobView {
   entry = state.contacts.get(member.key(job.contact))
   JobView {
     id,
-    status: job.status.title(),
+    status: state.as_it_stands(member.board, job).status.title(),
     target: job.target,
     contact: entry.map(contact => contacts.view(member, job.contact, contact)),
     deadline: job.deadline(),
@@ -106,7 +106,7 @@ fn moved_on(state: State, board: Str, job: Job, event: Event, now: Moment) -> Jo
     }
   }
 
-  var next = job.after(event, now)
+  var next = state.as_it_stands(board, job).after(event, now)
     else fail error.conflict("The job's status doesn't allow that.", code: "wrong_status")
   if event is :agree(_) {
     next.companies_at_yes = state.companies_of(board, job.contact)

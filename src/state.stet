@@ -209,14 +209,27 @@ pub fn State.has_refused(self, board: Str, person: PersonId) -> Bool {
   @jobs.count_by(it => it.refused, (board, person)) > 0
 }
 
-// The founder has a name for those whom she invited herself, and those who have agreed.
+// A no takes back every yes that the person gave. Those rows aren't rewritten, so a job has to go
+// through this before it's shown or moved on.
+pub fn State.as_it_stands(self, board: Str, job: Job) -> Job {
+  claim result.status == @shown_status(board, job)
+  claim identical(result, Job { ..job, status: result.status, since: result.since })
+  claim if result.status == job.status { result.since == job.since }
+
+  if job.status is not :agreed(_) or not @has_refused(board, job.contact) { return job }
+  refusals = @jobs.all_with_key(it => it.refused, (board, job.contact)).values()
+  since = refusals.map(it => it.since).min() else panic("the person has refused")
+  Job { ..job, status: :refused, since }
+}
+
+// The founder has a name for those whom she invited herself, and those whose yes stands.
 pub fn State.name_for_founder(self, board: Str, person: PersonId) -> Name? {
   claim if result is some(name) { @founder_may_see(board, person, name) }
 
   if @seats.get((board, person))?.role is some(:founder(name) | :adviser(name)) { return name }
   (key, job) = try @jobs.all_with_key(it => it.agreed, (board, person)).limit(1).to_list().first()
   prove key == (board, key.1)
-  :agreed(name) = job.status else return none
+  :agreed(name) = @as_it_stands(board, job).status else return none
   name
 }
 

@@ -33,8 +33,9 @@ fn step_of(state: State, board: Str, job: Job) -> Step {
     result.status != "agreed" and result.contact is none
   }
 
-  step = Step { status: job.status.title(), since: job.since }
-  :agreed(name) = job.status else return step
+  shown = state.as_it_stands(board, job)
+  step = Step { status: shown.status.title(), since: shown.since }
+  :agreed(name) = shown.status else return step
   Step { ..step, contact: name, introducer: state.name_for_founder(board, job.introducer) }
 }
 
