@@ -1,25 +1,9 @@
 # Notes
 
 ## Open questions
-- **May the founder infer who else lists a person?** No reply tells her (rule 7). But rule 6 makes
-  a target follow everyone's entries, so if she removes a member and a target stops being reached,
-  she can tell that they listed that person there. Rule 6 is kept.
-- **Should a yes still name an introducer who has gone?** It doesn't. A yes records who the
-  introducer was, but an adviser's name goes when they leave, and a supporter's when they take back
-  their own yes. The target stays reached.
-- **Who reports a no once the introducer has gone?** Nobody can. So a target stays reached though
-  its contact has changed their mind, and someone who refuses a member who has left may be
-  approached again after 14 days. The alternative is to let the founder record a no on a named step,
-  and a former member on their own job.
-- **Is an account that comes back under another address the same person?** It isn't, so it gets
-  that month's favors again, and its own refusal no longer closes routes through it. The alternative
-  is to tie an account to the address that it first used on a board.
-- **Should the founder be able to make a supporter an adviser?** Her invitation gets 409, so he has
-  to leave first, which deletes his contacts and that invitation.
-- **Should one member's entry give another member a route?** Mostly it doesn't. If Bo lists Pat at
-  Acme but can't approach Pat, and Ann lists Pat with no company, Ann gets no job for Acme, though
-  Pat's yes to her would reach it. The job would tell her what Bo wrote. But if Pat is a supporter
-  and Bo's hop is ready, the cheapest way to Pat is used, which may be Ann's.
+- **Does an adviser who once said yes lose his name as an introducer when he leaves?** The name that
+  the founder gave goes. But while his own yes stands she still has the name in it, so the yeses
+  that he brought show that one, as a supporter's do. The alternative is to show none.
 
 ## Rules that must always hold
 1. Only one approach to a person is ever under way.
@@ -29,19 +13,28 @@
 5. Nobody else can read or change my contact list.
 6. A company is reached when, and only when, a person listed there, now or at their yes, has agreed
    and not refused.
-7. The founder never learns who else lists that person, or under what name.
+7. No reply tells the founder who else lists that person, or under what name.
 8. Once a person has refused, no job shows them as having agreed, and the founder sees no name for
    them but one that she gave.
+9. A no is recorded only by a member who approached that person, or by the founder after that
+   person's yes.
+10. Only a supporter's own acceptance of the founder's invitation makes him an adviser, and it gives
+    him no fresh favors.
 
 ## Other rules
 - The rules hold within a board. Each founder has her own, and boards share nothing.
 - The member who approached a contact reports their answer, and is believed. The service sends no
   mail, so it confirms neither an answer nor an email address.
+- The founder may record a no on a step that shows a yes, even if its introducer or its target has
+  gone. It has every effect of the introducer's, and uses no favor.
+- Someone who has left reports nothing.
 - Two contacts are one person when their email addresses match, ignoring case. Someone who is listed
-  under two addresses counts as two people.
+  under two addresses counts as two people, and an account that returns under another starts afresh.
 - A favor is a job that's offered to a member, whether or not they take it. Being approached isn't
   one. An offer that the service withdraws before it's claimed disappears, and gives its favor back.
 - A guess at an address may be confirmed, in the ways that README.md lists.
+- A member's going may show the founder whom they listed.
+- One member's entry gives another member no route, except to a supporter.
 - An offer counts as an approach under way, and stays even if a cheaper chain turns up.
 - A month is a calendar month in UTC, and a job counts in the month when it was offered.
 - Offering fewer favors withdraws a member's latest offers, but no job that they've claimed.
@@ -64,8 +57,12 @@
   or its chain breaks further along, and a broken chain's target gets another route at once.
 - A yes can't be reported for a contact whom the member has deleted, until they're listed again.
 - The founder sees who made an introduction only once the contact agrees. A supporter is on her
-  list of members, but has no name there until they agree. Members see only their own jobs.
+  list of members, and has a name there only while their yes stands. Members see only their own jobs.
+- A yes loses its introducer's name when an adviser leaves.
 - The founder may list contacts and offer favors too. She offers none at first, and can't leave.
 - An invitation isn't an approach. Its code works once, for 14 days, and ends if it's issued again
   or the person at either end leaves.
+- A supporter who accepts the founder's invitation for his own address becomes an adviser, with the
+  name that she gave and the favors that he sends. He keeps his member id, contacts, jobs and
+  invitations, the favors that he has used, and his yes or no. Inviting him tells her nothing.
 - Leaving deletes a member's contacts. Their jobs stay, with the names of those who agreed.
