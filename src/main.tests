@@ -68,6 +68,7 @@ fn set_up_customer(name: Str) -> Customer {
     leavers: [(spare.client, removal)],
     refused: [
       (adviser.client, "/boards/:board/targets/*"),
+      (adviser.client, "/boards/:board/steps/*"),
       (adviser.client, "/boards/:board/members/*"),
     ],
   }

@@ -131,6 +131,8 @@ pub fn Seated.steps(self, target: Str) -> List<Text> {
   })
 }
 
+pub fn Seated.refuse(self, step: Str) -> Reply { @post("/steps/{step}/refuse") }
+
 // Everything that the founder can read about the board's people.
 pub fn Seated.founders_replies(self) -> List<Reply> {
   targets = @get("/targets")

@@ -82,7 +82,7 @@ fn Story.has_agreed(self, person: Str) -> Bool { @yeses.any(yes => yes.contact =
 fn Story.make_move(edit self) {
   who = Sim.below(4)
   member = @members[who]
-  match Sim.below(15) {
+  match Sim.below(16) {
     0 => @leave_and_come_back(who)
     1 => {
       person = someone_but(who)
@@ -106,8 +106,20 @@ fn Story.make_move(edit self) {
       @members = @members.map(it => it.log_in_again())
     }
     5..=7 => _ = @list(who, someone_but(who))
+    8 => @refuse_a_step(who)
     else => @work_on_a_job(who)
   }
+}
+
+// The founder tries the id of one of this member's jobs, whatever its status.
+fn Story.refuse_a_step(edit self, who: Int) {
+  jobs = jobs_of(@members[who])
+  if jobs.is_empty() { return }
+
+  job = sim.one_of(jobs)
+  is_yes = @yeses.any(yes => yes.job == job.id)
+  expect @founder.refuse(job.id).status() == if is_yes { 200 } else { 404 }
+  if is_yes { @hear_no(job.id, @offer(job).contact) }
 }
 
 fn Story.leave_and_come_back(edit self, who: Int) {

@@ -15,19 +15,21 @@ pub fn add_routes(edit router: http.Router<Text>) {
   router.write("POST /boards/:board/targets", add)
   router.write("DELETE /boards/:board/targets/:id", delete)
   router.read("GET /boards/:board/targets/:id/steps", list_steps)
+  router.write("POST /boards/:board/steps/:id/refuse", refuse)
 }
 
 // A job, as the founder sees it. The introducer is hidden along with the contact, or enough targets
 // would show her where each member has contacts.
 pub data Step is Json {
+  id: Text? = none,  // the job's, while it shows a yes
   status: Text,
   since: Moment,
   contact: Text? = none,
   introducer: Text? = none,
 }
 
-fn step_of(state: State, board: Str, job: Job) -> Step {
-  claim shows(state, board, job, result)
+fn step_of(state: State, board: Str, id: Str, job: Job) -> Step {
+  claim shows(state, board, id, job, result)
   claim if state.shown_status(board, job) == job.status { result.since == job.since }
   claim if state.said_no(board, job.contact) {
     result.status != "agreed" and result.contact is none
@@ -36,13 +38,14 @@ fn step_of(state: State, board: Str, job: Job) -> Step {
   shown = state.as_it_stands(board, job)
   step = Step { status: shown.status.title(), since: shown.since }
   :agreed(name) = shown.status else return step
-  Step { ..step, contact: name, introducer: state.name_for_founder(board, job.introducer) }
+  Step { ..step, id, contact: name, introducer: state.name_for_founder(board, job.introducer) }
 }
 
-spec fn shows(state: State, board: Str, job: Job, step: Step) -> Bool {
+spec fn shows(state: State, board: Str, id: Str, job: Job, step: Step) -> Bool {
   status = state.shown_status(board, job)
   :agreed(name) = status else return step == Step { status: status.title(), since: step.since }
   step.status == "agreed"
+    and step.id == id
     and step.contact == name
     and if step.introducer is some(introducer) {
       state.founder_may_see(board, job.introducer, introducer)
@@ -51,7 +54,7 @@ spec fn shows(state: State, board: Str, job: Job, step: Step) -> Bool {
 
 spec fn is_a_step(state: State, board: Str, step: Step) -> Bool {
   any id: Text {
-    state.jobs.row((board, id)) is some(job) and shows(state, board, job, step)
+    state.jobs.row((board, id)) is some(job) and shows(state, board, id, job, step)
   }
 }
 
@@ -72,7 +75,7 @@ fn view(state: State, board: Str, id: Str) -> TargetView {
     :board_full => ("board_full", none, none)
   }
 
-  step = job_id.map(it => step_of(state, board, state.job(board, it)))
+  step = job_id.map(it => step_of(state, board, it, state.job(board, it)))
   TargetView { id, company: target.company, status, hops_left, step }
 }
 
@@ -133,5 +136,26 @@ fn list_steps(
 pub fn steps_of(state: State, board: Str, id: Str, wanted: Wanted) -> Page<Step> {
   target = error.found(state.targets.get((board, id)))
   jobs = state.jobs.all_with_key(it => it.target, (board, target.company_key())).reversed()
-  pages.of(jobs.page(wanted.from, wanted.limit, (_, job) => step_of(state, board, job)))
+  pages.of(jobs.page(wanted.from, wanted.limit, (key, job) => step_of(state, board, key.1, job)))
+}
+
+// After a yes the founder does the talking, so she may be the one who hears a change of mind.
+fn refuse(caller: SignedIn<Text>, request: Request, board: Str, id: Str) -> Response {
+  database.write(request, caller, (state, tx) => {
+    access.writer(state, tx, board).must_be_founder()
+    job = standing_yes(state, board, id).after(:refuse, tx.now) else panic("a no can follow a yes")
+    state.update_job(board, id, job)
+    planner.settle(edit state, edit tx, board)
+    http.json_of(200, step_of(state, board, id, job))
+  })
+}
+
+// Any other job gets the same 404 as an id that's made up.
+fn standing_yes(state: State, board: Str, id: Str) -> Job {
+  claim succeeds == (state.jobs.row((board, id)) is some(job) and state.is_standing_yes(board, job))
+  claim if succeeds { identical(state.jobs.row((board, id)), some(result)) }
+
+  job = state.jobs.get((board, id)) else fail error.not_found()
+  if state.as_it_stands(board, job).status is not :agreed(_) { fail error.not_found() }
+  job
 }
