@@ -100,6 +100,7 @@ fn moved_on(state: State, board: Str, job: Job, event: Event, now: Moment) -> Jo
     result.account == job.account and result.comes_from(job) and job.status is not :refused
   }
 
+  claim if succeeds and result.status is :refused { job.status.was_approached() }
   claim if succeeds and result.status is :agreed(name) {
     event == :agree(name) and every company: CompanyKey {
       result.companies_at_yes.has(company) == state.lists_at(board, job.contact, company)

@@ -13,6 +13,10 @@ pub State is saved_state.Stored {
     kept_own_yes = tx.keeps_rule("only the introducer says that a contact agreed", own_yes)
     proved require kept_own_yes
 
+    heard_no = only_hearer_records_no(before, after, tx.user_id)
+    kept_heard_no = tx.keeps_rule("a no is recorded only by someone who could hear it", heard_no)
+    proved require kept_heard_no
+
     own_seat = only_own_seat(before, after, tx.user_id)
     kept_own_seat = tx.keeps_rule("only a member says how many favors they offer", own_seat)
     proved require kept_own_seat
@@ -119,6 +123,21 @@ fn only_introducer_reports_yes(before: State, after: State, account: Str) -> Boo
   after.jobs.all_changes(before.jobs, (_, earlier, new) => {
     job = new else return true
     job.status is not :agreed(_) or (earlier is some(had) and had.account == account)
+  })
+}
+
+// That's a member who approached the person, or the founder after their yes.
+fn only_hearer_records_no(before: State, after: State, account: Str) -> Bool {
+  after.jobs.all_changes(before.jobs, ((board, _), earlier, new) => {
+    job = new else return true
+    if job.status is not :refused { return true }
+    had = earlier else return false
+    (_, seat) = before.seats.find(it => it.account, (account, board)) else return false
+    had.contact == job.contact and match had.status {
+      :agreed(_) => had.account == account or seat.role is :founder(_)
+      :claimed | :silent | :called_off => had.account == account
+      :offered | :passed | :lapsed | :refused => false
+    }
   })
 }
 

@@ -82,6 +82,36 @@ test "nobody can record a yes for a job that they never had" {
   ) == "only the introducer says that a contact agreed"
 }
 
+test "a no comes from the member who approached that person, or from the founder after a yes" {
+  status: job.Status =
+    each(:offered, :passed, :lapsed, :claimed, :silent, :called_off, :agreed("Pat"))
+  var before = with_job(status)
+  seat(edit before, "fay", :founder("Fay"))
+  before.seats.put(("other", PersonId("gus")), Seat {
+    id: "gus",
+    account: "gus",
+    role: :founder("Gus"),
+    favors_per_month: 0,
+  })
+
+  account = each("ann", "bo", "fay", "gus", "")
+  broken = broken_rule(before, account, state => put_job(edit state, "ann", "pat", :refused))
+  expect (broken is none)
+    == ((account == "ann" and status.was_approached())
+      or (account == "fay" and status is :agreed(_)))
+}
+
+test "a no isn't recorded by someone who has left, or without a job for that person" {
+  var before = with_job(:silent)
+  rule = "a no is recorded only by someone who could hear it"
+  expect broken_rule(before, "ann", state => put_job(edit state, "ann", "quin", :refused)) == rule
+  for_quin = Job { ..before.job(board, "ann pat"), contact: PersonId("quin"), status: :refused }
+  expect broken_rule(before, "ann", state => state.jobs.put((board, "ann pat"), for_quin)) == rule
+
+  before.seats.remove((board, PersonId("ann")))
+  expect broken_rule(before, "ann", state => put_job(edit state, "ann", "pat", :refused)) == rule
+}
+
 test "only a member changes their contacts, and has 1,000 at most" {
   (account, count) = (each("ann", "bo"), each(1_000, 1_001))
   broken = broken_rule(with_job(:silent), account, state => {
