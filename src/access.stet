@@ -47,6 +47,13 @@ pub fn Member.role_for_invitee(self, name: Name?) -> Role {
   :adviser(error.check_field("name", name, "is needed"))
 }
 
+// Whether an invitation may give the caller `seat`, which is made out to their account. Nobody gets
+// a second seat or someone else's, but a supporter's own may become an adviser's.
+pub fn may_take_seat(state: State, key: (Text, PersonId), seat: Seat) -> Bool {
+  held = state.seats.get(key) else return not state.seats.has_conflict(key, seat)
+  held.account == seat.account and held.role is :supporter and seat.role is :adviser(_)
+}
+
 // `contact` has to be from the member's own list.
 pub fn Member.read_card(self, contact: Contact) -> Card {
   claim contact.card.owner == @reader.owner

@@ -1,4 +1,5 @@
-// Joining a board. Any member may invite someone, and hands them the code in their own way.
+// Joining a board. Any member may invite someone, and hands them the code in their own way. The
+// founder may also invite a supporter, to make him an adviser.
 import codec
 import error
 import json { Json }
@@ -69,18 +70,18 @@ fn accept(caller: SignedIn<Text>, request: Request, acceptance: Acceptance) -> R
 
     (board, _, invitee) = key
     seat = Seat {
-      id: tx.new_id(),
+      id: state.seats.get((board, invitee))?.id else tx.new_id(),
       account: tx.user_id,
       role: invitation.role,
       favors_per_month: acceptance.favors_per_month,
     }
 
-    if state.seats.has((board, invitee)) or state.seats.has_conflict((board, invitee), seat) {
+    if not access.may_take_seat(state, (board, invitee), seat) {
       fail error.conflict("You're on this board already.", code: "already_member")
     }
 
     state.invitations.remove(key)
-    state.seats.insert((board, invitee), seat)
+    state.seats.put((board, invitee), seat)
     planner.settle(edit state, edit tx, board)
     Created(boards.view(state, access.writer(state, tx, board))).respond()
   })

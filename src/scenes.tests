@@ -49,8 +49,12 @@ pub fn found_board(name: Str) -> Seated {
   Seated { board: client.post("/boards", body).text_at("id"), client }
 }
 
-pub fn Seated.invite(self, name: Str) -> Reply {
-  @post("/invitations", json.object().put("name", name).put("email", email_of(name)).finish())
+// `called` gives the same address another name.
+pub fn Seated.invite(self, name: Str, called: Str? = none) -> Reply {
+  @post(
+    "/invitations",
+    json.object().put("name", called else name).put("email", email_of(name)).finish(),
+  )
 }
 
 pub fn use_code(client: TestClient, code: Str, favors: Int = 5) -> Reply {

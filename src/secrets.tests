@@ -42,6 +42,28 @@ test "nobody else can tell who a supporter is, if they haven't agreed" with scen
   })
 }
 
+// The supporter stays. His going would end the invitation, which README.md lists as a way to guess.
+test "the founder can't tell whether the address that she has invited is a supporter's"
+    with scenarios {
+  set_time_limit(5m)
+  two_worlds.run(with_server, worlds => {
+    fay = found_board("fay")
+    (ann, bo, client) = (fay.bring_in("ann"), fay.bring_in("bo"), sign_up("supporter"))
+    _ = fay.aim_at("Acme")
+    _ = worlds.secretly_either(
+      owner: ann.client,
+      outsiders: [fay.client],
+      () => bring_in_as(ann, client, "samira"),
+      () => bring_in_as(ann, client, "tessa"),
+    )
+
+    expect fay.invite("samira").status() == 201
+    _ = fay.founders_replies()
+    try_to_pass([fay], ann.claim_latest())
+    remove_member(fay, bo, 2)
+  })
+}
+
 // The supporter joins under this name's address, and lists someone at Acme.
 fn bring_in_as(inviter: Seated, client: scenarios.TestClient, name: Str) -> Reply {
   expect use_code(client, inviter.invite(name).text_at("code")).status() == 201

@@ -6,7 +6,7 @@ import time
 import server/scenarios { checkpoint, day }
 import ./scenes { Seated, found_board, skip_ahead, use_code, with_server }
 
-// The first four are members, and the founder knows the first two.
+// The first four are members, and the first two are always advisers.
 const people: List<Text> = ["annika", "boris", "samira", "tessa", "patrick", "quinn", "rajiv"]
 const companies: List<Text> = ["Acme", "Globex", "Initech"]
 
@@ -39,6 +39,7 @@ type Story {
   founder: Seated,
   members: List<Seated>,
   favors: List<Int>,
+  advisers: Set<Text> = Set.of(people[..2]),
   today: Int = 0,
   offers: Map<Text, Offer> = Map(),
   sightings: List<Sighting> = [],
@@ -82,7 +83,7 @@ fn Story.has_agreed(self, person: Str) -> Bool { @yeses.any(yes => yes.contact =
 fn Story.make_move(edit self) {
   who = Sim.below(4)
   member = @members[who]
-  match Sim.below(16) {
+  match Sim.below(17) {
     0 => @leave_and_come_back(who)
     1 => {
       person = someone_but(who)
@@ -107,6 +108,7 @@ fn Story.make_move(edit self) {
     }
     5..=7 => _ = @list(who, someone_but(who))
     8 => @refuse_a_step(who)
+    9 => @accept_founders_invitation(who)
     else => @work_on_a_job(who)
   }
 }
@@ -122,10 +124,19 @@ fn Story.refuse_a_step(edit self, who: Int) {
   if is_yes { @hear_no(job.id, @offer(job).contact) }
 }
 
+fn Story.accept_founders_invitation(edit self, who: Int) {
+  (code, favors) = (@founder.invite(people[who]).text_at("code"), Sim.below(4))
+  was_supporter = @advisers.add(people[who])
+  expect use_code(@members[who].client, code, favors).status()
+    == if was_supporter { 201 } else { 409 }
+  if was_supporter { @favors[who] = favors }
+}
+
 fn Story.leave_and_come_back(edit self, who: Int) {
   member = @members[who]
   expect member.delete("/seat").status() == 204
   @entries.retain(((lister, _), _) => lister != who)
+  if who >= 2 { _ = @advisers.swap_remove(people[who]) }
   inviter = if who < 2 { @founder } else { @members[who - 2] }
   code = inviter.invite(people[who]).text_at("code")
   expect use_code(member.client, code, @favors[who]).status() == 201
@@ -199,7 +210,7 @@ fn Story.check_jobs(edit self) {
       Offer { contact, month } = @offer(job)
       expect approached.add(contact)
       expect not @refused.has(contact) and not @refused.has(member.client.name)
-      expect who < 2 or @has_agreed(member.client.name)
+      expect @is_known(member.client.name) and not @is_known(contact)
       if job.status == "offered" {
         expect jobs.count(it => @offer(it).month == month) <= @favors[who]
       }
@@ -209,7 +220,7 @@ fn Story.check_jobs(edit self) {
 
 fn Story.check_names(self) {
   for reply in @founder.founders_replies() {
-    for name in people[2..] { expect @has_agreed(name) or not reply.contains(name) }
+    for name in people[2..] { expect @is_known(name) or not reply.contains(name) }
     for (who, person), _ in @entries {
       was_reported = @yeses.any(yes => yes.who == who and yes.contact == person)
       expect was_reported or not reply.contains(alias(who, person))
@@ -220,7 +231,7 @@ fn Story.check_names(self) {
 // The founder named her advisers herself, and knows a supporter by the name that their yes gave
 // her.
 fn Story.known_as(self, who: Int) -> Text {
-  if who < 2 { return people[who] }
+  if @advisers.has(people[who]) { return people[who] }
   yes = first_offered(@yeses.filter(it => it.contact == people[who])) else return "someone unnamed"
   alias(yes.who, yes.contact)
 }
@@ -243,7 +254,7 @@ fn Story.check_targets(self) {
 // A hop is open if it's worth waiting for, and ready if it could be offered now.
 type Need = open | ready
 
-fn Story.is_known(self, person: Str) -> Bool { people[..2].has(person) or @has_agreed(person) }
+fn Story.is_known(self, person: Str) -> Bool { @advisers.has(person) or @has_agreed(person) }
 
 fn Story.was_tried(self, who: Int, person: Str) -> Bool {
   @sightings.any(
