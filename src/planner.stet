@@ -16,7 +16,7 @@ import ./survey { Survey, ties_at }
 const max_jobs = 20_000
 
 pub fn settle(edit state: State, edit tx: Tx, board: Str) {
-  claim same_answers(old state, state)
+  claim same_answers(old state, state), same_used_favors(old state, state)
   claim state.is_settled(board)
   claim every before: State {
     if (old state).is_edit_of(before, board) { state.may_follow(before) }
@@ -42,6 +42,18 @@ spec fn same_answers(before: State, after: State) -> Bool {
 }
 
 spec fn is_answered(job: Job?) -> Bool { job?.status is some(:agreed(_) | :refused) }
+
+// Nor does it give back a favor, except by withdrawing an offer.
+spec fn same_used_favors(before: State, after: State) -> Bool {
+  every key: (Text, Text) {
+    if before.jobs.row(key) is some(had) and had.status is not :offered {
+      after.jobs.row(key) is some(job)
+        and job.introducer == had.introducer
+        and job.offered_at == had.offered_at
+        and job.status is not :offered
+    }
+  }
+}
 
 // ## Stopping jobs
 

@@ -21,6 +21,14 @@ pub State is saved_state.Stored {
     kept_own_seat = tx.keeps_rule("only a member says how many favors they offer", own_seat)
     proved require kept_own_seat
 
+    same_seats = seats_last(before, after)
+    kept_seats =
+      tx.keeps_rule("a seat keeps its member, and only a supporter's changes its role", same_seats)
+    proved require kept_seats
+
+    kept_favors = tx.keeps_rule("a used favor is never given back", used_favors_last(before, after))
+    proved require kept_favors
+
     own_contacts = only_own_contacts(before, after, tx.user_id)
     kept_own_contacts = tx.keeps_rule("only a member changes their contacts", own_contacts)
     proved require kept_own_contacts
@@ -147,6 +155,26 @@ fn only_own_seat(before: State, after: State, account: Str) -> Bool {
   })
 }
 
+fn seats_last(before: State, after: State) -> Bool {
+  after.seats.all_changes(before.seats, (_, earlier, new) => {
+    (some(had), some(seat)) = (earlier, new) else return true
+    is_promotion = had.role is :supporter and seat.role is :adviser(_)
+    seat.id == had.id and seat.account == had.account and (seat.role == had.role or is_promotion)
+  })
+}
+
+// Only an offer that's still out may be withdrawn. Any other job goes on counting for its member.
+fn used_favors_last(before: State, after: State) -> Bool {
+  after.jobs.all_changes(before.jobs, ((board, _), earlier, new) => {
+    had = earlier else return true
+    if had.status is :offered or not after.boards.has(board) { return true }
+    new is some(job)
+      and job.introducer == had.introducer
+      and job.offered_at == had.offered_at
+      and job.status is not :offered
+  })
+}
+
 // The founder sees the name in a role, so nobody else may put a supporter's there.
 fn only_founder_names_members(before: State, after: State, account: Str) -> Bool {
   invited_by_founder = after.invitations.all_changes(
@@ -162,22 +190,22 @@ fn only_founder_names_members(before: State, after: State, account: Str) -> Bool
     seat = new else return true
     if seat.role is :supporter or earlier?.role == seat.role { return true }
     if seat.role is :founder(_) and not before.boards.has(board) { return true }
-    was_invited_as(before, board, person, seat.role)
+    used_invitation(before, after, board, person, seat.role)
   })
 }
 
-fn was_invited_as(state: State, board: Str, person: PersonId, role: Role) -> Bool {
+fn used_invitation(before: State, after: State, board: Str, person: PersonId, role: Role) -> Bool {
   claim every inviter: PersonId {
-    if state.invitations.row((board, inviter, person)) is some(invitation)
-        and invitation.role == role {
+    if before.invitations.row((board, inviter, person)) is some(invitation)
+        and invitation.role == role
+        and after.invitations.row((board, inviter, person)) is none {
       result
     }
   }
 
-  state.invitations.all()
-    .under(board)
-    .to_list()
-    .any((((_, _, invitee), invitation)) => invitee == person and invitation.role == role)
+  before.invitations.all().under(board).to_list().any(((key, invitation)) => {
+    key.2 == person and invitation.role == role and not after.invitations.has(key)
+  })
 }
 
 fn only_own_contacts(before: State, after: State, account: Str) -> Bool {

@@ -141,8 +141,55 @@ test "a seat has only the name that its invitation gave it" {
   invite(edit before, "ann", "sam", :supporter)
   who = each("cy", "sam", "pat")
   role: Role = each(:adviser("Cy"), :adviser("Sam"), :founder("Cy"))
-  broken = broken_rule(before, who, state => seat(edit state, who, role))
+  broken = broken_rule(before, who, state => {
+    _ = state.invitations.remove_range(:under(board))
+    seat(edit state, who, role)
+  })
+
   expect (broken is none) == (who == "cy" and role == :adviser("Cy"))
+}
+
+test "a supporter becomes an adviser only by using up his invitation himself" {
+  var before = with_job(:silent)
+  invite(edit before, "fay", "pat", :adviser("Pat"))
+  (account, is_used) = (each("pat", "fay", ""), each(false, true))
+  broken = broken_rule(before, account, state => {
+    if is_used { _ = state.invitations.remove_range(:under(board)) }
+    seat(edit state, "pat", :adviser("Pat"))
+  })
+
+  expect (broken is none) == (account == "pat" and is_used)
+}
+
+test "a seat keeps its id and its account, and an adviser his role" {
+  var before = State {}
+  seat(edit before, "cy", :adviser("Cy"))
+  had = Seat { id: "cy", account: "cy", role: :adviser("Cy"), favors_per_month: 5 }
+  row = each(
+    Seat { ..had, id: "new" },
+    Seat { ..had, account: "eve" },
+    Seat { ..had, role: :supporter },
+    Seat { ..had, role: :adviser("Cyril") },
+  )
+
+  expect broken_rule(before, row.account, state => state.seats.put((board, PersonId("cy")), row))
+    == "a seat keeps its member, and only a supporter's changes its role"
+}
+
+test "a used favor is never given back" {
+  before = with_job(each(:passed, :lapsed, :claimed, :silent))
+  key = (board, "ann pat")
+  (had, rule) = (before.job(board, "ann pat"), "a used favor is never given back")
+  expect broken_rule(with_job(:offered), "ann", state => state.jobs.remove(key)) is none
+  expect broken_rule(before, "ann", state => state.jobs.remove(key)) == rule
+
+  row = each(
+    Job { ..had, introducer: PersonId("bo") },
+    Job { ..had, offered_at: had.offered_at - 24h },
+    Job { ..had, status: :offered },
+  )
+
+  expect broken_rule(before, "ann", state => state.jobs.put(key, row)) == rule
 }
 
 test "only a member says how many favors they offer" {

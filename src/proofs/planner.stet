@@ -7,6 +7,7 @@ spec fn is_planning(before: State, after: State, board: Str) -> Bool {
   identical(before.seats, after.seats)
     and identical(before.contacts, after.contacts)
     and same_answers(before, after)
+    and same_used_favors(before, after)
     and after.has_same_other_boards(before, board)
     and adds_only_offers(before, after, board)
     and after.asks_within_favors(before, board)
