@@ -56,9 +56,21 @@ fn main() {
 
   timed("claiming a job and reporting a yes", () => ann.finish_job("agreed"))
 
-  // Every supporter is listed at C0, so one of them is the one who agreed.
+  // Ann's cheapest hops are to outsiders, so none of these is the one who agreed.
   timed("moving 98 contacts", () => for n in 0..98 { fay.knows("s{n}", "A member", "C0") })
-  if fay.count_targets("reached") != 1 { panic("the yes didn't follow its contact") }
+  if fay.count_targets("reached") != 1 { panic("the yes should reach just one target") }
+
+  timed("recording the founder's no", () => fay.refuse_a_yes())
+  if fay.count_targets("reached") != 0 { panic("the no didn't take back the yes") }
+
+  timed(
+    "making 98 supporters advisers",
+    () => for n in 0..98 {
+      supporters[n].accept(fay.invite("s{n}", "An adviser"), favors: 100)
+    },
+  )
+
+  if fay.count_targets("under_way") != 200 { panic("the new advisers weren't offered jobs") }
 
   timed("closing the board", () => {
     _ = fay.client.request("/boards/{fay.board}", web.Request { method: "DELETE" })

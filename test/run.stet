@@ -1,4 +1,5 @@
 // Takes the built server along a chain of two hops, with the longest names, and kills it halfway.
+// The supporter in the middle then becomes an adviser, and the founder takes back the last yes.
 import exec
 import unix
 import ./service
@@ -18,6 +19,10 @@ fn main() {
   server = service.start()
   sam.finish_job("agreed")
   if fay.count_targets("reached") != 1 { panic("the chain didn't reach its target") }
+
+  sam.accept(fay.invite("sam", name: longest), favors: 100)
+  fay.refuse_a_yes()
+  if fay.count_targets("no_route") != 1 { panic("the founder's no didn't close the route") }
 
   // On Windows, :term is a kill.
   stopped = exec.stop(server, :term, 10s)

@@ -34,11 +34,20 @@ pub fn found_board() -> Member {
 }
 
 pub fn Member.bring_in(self, name: Str, favors: Int) -> Member {
-  invitee = json.object().put("name", name).put("email", "{name}@x.test").finish()
-  code = @client.post_json<Invitation>("/boards/{@board}/invitations", invitee).code
-  client = sign_up(name)
+  member = Member { client: sign_up(name), board: @board }
+  member.accept(@invite(name, name), favors)
+  member
+}
+
+// Returns the code.
+pub fn Member.invite(self, mailbox: Str, name: Str) -> Text {
+  invitee = json.object().put("name", name).put("email", "{mailbox}@x.test").finish()
+  @client.post_json<Invitation>("/boards/{@board}/invitations", invitee).code
+}
+
+pub fn Member.accept(self, code: Str, favors: Int) {
   acceptance = json.object().put("code", code).put("favors_per_month", favors).finish()
-  Member { board: client.post_json<Made>("/invitations/accept", acceptance).id, client }
+  _ = @client.post_json<Made>("/invitations/accept", acceptance)
 }
 
 pub fn Member.knows(self, mailbox: Str, name: Str, company: Str) {
@@ -70,9 +79,17 @@ pub fn Member.finish_job(self, answer: Str) {
   )
 }
 
-data Target { status: Text }
+data Step { id: Text? }
+data Target { status: Text, step: Step? }
 data Targets is Json { targets: List<Target> }
 
 pub fn Member.count_targets(self, status: Str) -> Int {
   @client.get_json<Targets>("/boards/{@board}/targets").targets.count(it => it.status == status)
+}
+
+// Records a no on the step of the first target that has been reached.
+pub fn Member.refuse_a_yes(self) {
+  targets = @client.get_json<Targets>("/boards/{@board}/targets").targets
+  id = targets.filter_map(it => it.step?.id).first() else panic("no target has been reached")
+  _ = @client.request("/boards/{@board}/steps/{id}/refuse", web.Request { method: "POST" })
 }
