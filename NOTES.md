@@ -1,6 +1,10 @@
 # Notes
 
 ## Open questions
+- **May the founder use an invitation to test whether an address is a supporter's?** Inviting him
+  tells her nothing. But his code gets 409 from a second account of hers, as the ticket requires,
+  where a free address gets 201. And if he leaves or is removed, revoking it gets 404. Both are kept,
+  as guesses that README.md lists. Hiding the first would take confirming addresses by mail.
 - **Does an adviser who once said yes lose his name as an introducer when he leaves?** The name that
   the founder gave goes. But while his own yes stands she still has the name in it, so the yeses
   that he brought show that one, as a supporter's do. The alternative is to show none.

@@ -4,7 +4,7 @@ An HTTP service where a founder's supporters claim introductions one hop at a ti
 whom they could approach and how many favors they can spare. For each company that the founder
 wants to reach, the service picks a chain and offers its next hop to one member as a job. A yes
 opens new routes, and a silence or a no sends the chain another way. The founder sees the progress,
-and a name only once that person has agreed.
+and a name only while that person's yes stands.
 
 ## Running it
 
@@ -42,6 +42,9 @@ else invites are *supporters*. A supporter lists contacts too, but is offered no
 has introduced them to the founder. So if Ann lists Sam, and Sam is a supporter who lists Pat at
 Acme, the chain is Ann to Sam and then Sam to Pat. People are matched by email address.
 
+To make a supporter an adviser, the founder invites the address of his seat, and he accepts. He
+keeps his seat and all that goes with it, including the favors that he has used this month.
+
 The cheapest chain wins. A hop costs 4 if it's `close`, 7 if `warm` and 12 if `cool`, plus 2 for
 each time that the person at either end was asked in the last 90 days. An offer lapses after 3 days,
 and a claimed job counts as silent after 7. NOTES.md has the finer rules.
@@ -56,6 +59,28 @@ several it's the one that was offered first. Its list of steps has only the jobs
 The service can't tell when somebody moved, so a correction made after the yes doesn't take the old
 company back. Correct an entry before you report the yes. An entry that's added after the yes counts
 only for as long as it's there.
+
+## When someone changes their mind
+
+A no is final, and may follow a yes. A member who approached the person reports it on their job, or
+the founder records it on a step that shows the yes, by that step's `id`. Every job with that
+person's yes is then `refused`, and the founder is shown no name for them but one that she gave. The
+yeses that they brought from other people still count.
+
+The name in a yes on another job is hidden, and stays in the data until the board closes. A request
+that's repeated within a day under its `idempotency-key` gets its first reply, with any yes in it.
+
+## Limits
+
+- No reply tells the founder who else lists a person, but a member's going may. If she removes one
+  and a target stops being reached, they listed that person there.
+- A yes loses its introducer's name when an adviser leaves, unless his own yes gives her one.
+- Someone who has left reports nothing. If they hear a no from a person who never said yes, nobody
+  can record it, and that person may be approached again after 14 days.
+- A person is an address, so an account that returns under another starts afresh. It gets that
+  month's favors again, and its own no doesn't follow it. It can still see and answer its old jobs.
+- One member's entry gives another member no route, except to a supporter. If Bo lists Pat at Acme
+  but can't approach Pat, and Ann lists Pat with no company, Ann gets no job for Acme.
 
 ## What a guessed address can reveal
 
@@ -83,7 +108,7 @@ Send the token from `/join` or `/login` as a bearer token. A field marked `?` is
 | `DELETE /me` | `password` | Deletes the account, and closes its boards |
 | `POST /boards` | `title`, `name`, `email`, `favors_per_month?` | Starts a board, as its founder |
 | `GET /boards` | | Lists your boards |
-| `POST /invitations/accept` | `code`, `favors_per_month` | Joins a board |
+| `POST /invitations/accept` | `code`, `favors_per_month` | Joins a board, or makes a supporter an adviser |
 | `GET /healthz` | | Says whether the server is ready |
 
 These are under `/boards/:board`, for any member. A `GET` of that path shows your seat.
@@ -108,12 +133,15 @@ These are under the same path, for the founder alone. A `DELETE` of that path cl
 | `POST /targets` | `company` | Adds a target |
 | `GET /targets` | | Shows each target's `status`, `hops_left` and current `step` |
 | `GET /targets/:id/steps` | | Lists its jobs, newest first, in pages |
+| `POST /steps/:id/refuse` | | Records a no from the person whose yes that step shows |
 | `DELETE /targets/:id` | | Drops it |
 | `GET /members`, `DELETE /members/:id` | | Lists the members, or removes one |
 
 - A target is `under_way`, `reached`, `waiting` (for a favor or a person to come free), `no_route`
   or `board_full`.
 - A job is `offered`, `passed`, `lapsed`, `claimed`, `silent`, `called_off`, `agreed` or `refused`.
+- A step has a `status` and a `since`. While it shows a yes it also has an `id`, a `contact` and, if
+  the founder has a name for them, an `introducer`. Refusing any other id gets the same 404.
 - A page has `items` and `next`. Pass `next` as `?from=`, and set the size with `?limit=`.
 - An error has a code in `error`, and a `message`.
 - A board holds 100 members, 200 targets and 20,000 jobs. A member may have 1,000 contacts, 100
@@ -146,22 +174,30 @@ month a moment is in are only tested.
 - A refusal is never changed or deleted while its board is open.
 - Only the member who had a job can record that its contact agreed, and planning never invents,
   changes or loses a yes or a no.
+- A no is recorded only by a member who approached that person and is on the board, or by the
+  founder on a job with that person's yes.
 - The name and address in a contact list can be read only on behalf of the member who wrote them.
   While that member is on the board, nobody else can change their list or the favors they offer.
 - Only the founder's invitations carry a name, and a member's seat gets one only from an invitation.
+- A seat keeps its id and its account. Its role changes only from supporter to adviser, in a change
+  that's made by that account and uses up an adviser's invitation for that address.
+- While a board is open, no change gives back a favor, except by withdrawing an offer.
 
 **Proved of what the founder reads** in her members, targets and steps:
-- A step, which is her view of a job, has just a status and a time unless the job records a yes. The
-  name in a yes is the one in its reporter's own entry.
-- A member or an introducer is shown under no name but the one on their seat or in their yes.
+- A step, which is her view of a job, has just a status and a time unless the job records a yes and
+  that person hasn't refused. Then it has the job's id and the name in the yes, which is the one in
+  its reporter's own entry.
+- Once a person has refused, every job with their yes is shown as `refused`, to her and to its
+  member.
+- A member or an introducer is shown under no name but the one on their seat, or the one in their
+  yes if they haven't refused.
 - With the seats, jobs and targets as they are, no contact list or invitation makes any difference
   to those three replies, or to their refusals (src/privacy.stet).
 
 These are about the functions that make the replies. That the routes send just those views, and that
 no other route or later planning gives away a name or who else lists a person, is only tested. Those
 tests play a scene with two different secrets, and compare what outsiders are sent
-(src/secrets.tests). They leave out the guesses listed above, and the first open question in
-NOTES.md.
+(src/secrets.tests). They leave out the guesses listed above, and what a member's going shows.
 
 **Only checked as each change is saved:** the limits on members, contacts, invitations, targets and
 boards.
@@ -169,13 +205,15 @@ boards.
 **Only tested:**
 - That jobs are offered at all, and that planning doesn't panic. Random stories check after each
   move that a target with a ready route has a job, and whether each other one is `waiting` or
-  `no_route`. They also check rules 1 to 4, 6 and 7 in NOTES.md against what members are sent.
+  `no_route`. They also check rules 1 to 4 and 6 to 8 in NOTES.md against what members are sent.
 - That the cheapest chain is chosen (against a search of every chain), and which of several yeses a
   target shows.
 - That the list of a member who offers no favors changes no job or target, until someone agrees.
-- Who may report a no, remove a member, close a board or take a seat.
+- Who may remove a member, close a board or take a free seat, and that an invitation needs its code.
+- That the founder's no and a supporter's acceptance go through, what they reply, and the time on a
+  yes that was taken back.
 - The timers, races and crashes.
-- The upgrade, on data that the first release wrote (src/upgrade.tests).
+- The upgrade, on data that earlier builds wrote (src/upgrade.tests).
 
 Each change plans its board again while other writers wait. With the most members, contacts and
 targets, that takes 0.1 to 0.4 seconds (slow/largest.stet).
