@@ -3,8 +3,8 @@
 ## Open questions
 - **May the founder use an invitation to test whether an address is a supporter's?** Inviting him
   tells her nothing. But his code gets 409 from a second account of hers, as the ticket requires,
-  where a free address gets 201. And if he leaves or is removed, revoking it gets 404. Both are kept,
-  as guesses that README.md lists. Hiding the first would take confirming addresses by mail.
+  where a free address gets 201. And if he leaves or is removed, revoking it gets 404. Both are
+  kept, as guesses that README.md lists. Hiding the first would take confirming addresses by mail.
 - **Does an adviser who once said yes lose his name as an introducer when he leaves?** The name that
   the founder gave goes. But while his own yes stands she still has the name in it, so the yeses
   that he brought show that one, as a supporter's do. The alternative is to show none.
@@ -61,7 +61,8 @@
   or its chain breaks further along, and a broken chain's target gets another route at once.
 - A yes can't be reported for a contact whom the member has deleted, until they're listed again.
 - The founder sees who made an introduction only once the contact agrees. A supporter is on her
-  list of members, and has a name there only while their yes stands. Members see only their own jobs.
+  list of members, and has a name there only while their yes stands.
+- Members see only their own jobs.
 - A yes loses its introducer's name when an adviser leaves.
 - The founder may list contacts and offer favors too. She offers none at first, and can't leave.
 - An invitation isn't an approach. Its code works once, for 14 days, and ends if it's issued again
