@@ -1,13 +1,7 @@
 # Notes
 
 ## Open questions
-- **May the founder use an invitation to test whether an address is a supporter's?** Inviting him
-  tells her nothing. But his code gets 409 from a second account of hers, as the ticket requires,
-  where a free address gets 201. And if he leaves or is removed, revoking it gets 404. Both are
-  kept, as guesses that README.md lists. Hiding the first would take confirming addresses by mail.
-- **Does an adviser who once said yes lose his name as an introducer when he leaves?** The name that
-  the founder gave goes. But while his own yes stands she still has the name in it, so the yeses
-  that he brought show that one, as a supporter's do. The alternative is to show none.
+None.
 
 ## Rules that must always hold
 1. Only one approach to a person is ever under way.
@@ -15,8 +9,8 @@
 3. Nobody is asked for more favors in a month than they offered.
 4. The founder doesn't see a contact's name until that contact agrees.
 5. Nobody else can read or change my contact list.
-6. A company is reached when, and only when, a person listed there, now or at their yes, has agreed
-   and not refused.
+6. A target is reached when, and only when, someone who fits it, now or at their yes, has agreed,
+   hasn't refused and isn't set aside for it.
 7. No reply tells the founder who else lists that person, or under what name.
 8. Once a person has refused, no job shows them as having agreed, and the founder sees no name for
    them but one that she gave.
@@ -24,6 +18,8 @@
    person's yes.
 10. Only a supporter's own acceptance of the founder's invitation makes him an adviser, and it gives
     him no fresh favors.
+11. Setting someone aside changes no one's answer, and no other target's being reached.
+12. Only the founder changes what a target asks for, or who's set aside.
 
 ## Other rules
 - The rules hold within a board. Each founder has her own, and boards share nothing.
@@ -36,20 +32,28 @@
   under two addresses counts as two people, and an account that returns under another starts afresh.
 - A favor is a job that's offered to a member, whether or not they take it. Being approached isn't
   one. An offer that the service withdraws before it's claimed disappears, and gives its favor back.
-- A guess at an address may be confirmed, in the ways that README.md lists.
+- A guess at an address may be confirmed, in the ways that README.md lists. So the founder may use
+  an invitation to test whether an address is a supporter's.
+- By varying a target's departments, the founder may learn which ones have a route or a yes.
 - A member's going may show the founder whom they listed.
 - One member's entry gives another member no route, except to a supporter.
 - An offer counts as an approach under way, and stays even if a cheaper chain turns up.
 - A month is a calendar month in UTC, and a job counts in the month when it was offered.
 - Offering fewer favors withdraws a member's latest offers, but no job that they've claimed.
-- A chain breaks when its last introducer stops listing that person at the company, whoever else
-  does. But a chain to a supporter lasts while any member who may approach them lists them there.
-- Older targets get scarce favors first. Nothing is reserved for a chain's later hops.
-- A board is planned again after each change that affects its routes, and at midnight UTC.
+- An entry fits a target if it gives that company and, unless the target lists none, one of its
+  departments. Both come from one entry. A chain's earlier hops may be anyone.
+- A chain breaks when its last introducer's entry for that person stops fitting, whoever else's
+  does. But a chain to a supporter lasts while any member who may approach them has one that fits.
+- Older targets get scarce favors first, and changing one keeps its place. Nothing is reserved for a
+  chain's later hops.
+- A board is planned again after each change that affects its routes, and at midnight UTC. Changing
+  only an ask isn't one, and nor is a call that leaves the same people set aside.
+- An offered or claimed job shows the ask of whichever target its company has now, even if that
+  target has been added again or the job's chain has broken. An ask is kept as it's written.
 - Company names match whatever their case, and the spaces around them.
 - Reaching a target withdraws its offer, but a job that's claimed goes on.
 - A yes that the first release saved counts as listed, at that yes, at just the company that its job
-  was given when it was offered.
+  was given when it was offered. Entries and yeses from before departments are in `unknown`.
 - Nobody whom the founder already knows is approached, so an adviser doesn't reach a target by
   working there.
 - After a silence, or a job that's called off, nobody approaches that person for 14 days.
@@ -57,13 +61,17 @@
 - A late yes or no counts, and calls off any newer approach. A no can follow a yes, and is final.
 - A no makes every job with that person's yes `refused`, from the time of their first no. Its member
   isn't told who reported it. The yeses that the person brought from others still count.
+- Setting a yes aside covers all of that person's yeses, for that target alone, and any of them will
+  undo it. It isn't a no, and no member is told. Someone who refuses no longer takes one of the
+  target's 20 places.
 - A claimed job is called off if its member leaves or refuses. It goes on if its target is dropped
   or its chain breaks further along, and a broken chain's target gets another route at once.
 - A yes can't be reported for a contact whom the member has deleted, until they're listed again.
 - The founder sees who made an introduction only once the contact agrees. A supporter is on her
   list of members, and has a name there only while their yes stands.
 - Members see only their own jobs.
-- A yes loses its introducer's name when an adviser leaves.
+- A yes loses its introducer's name when an adviser leaves. But while a yes of his own stands, the
+  yeses that he brought show the name in that one.
 - The founder may list contacts and offer favors too. She offers none at first, and can't leave.
 - An invitation isn't an approach. Its code works once, for 14 days, and ends if it's issued again
   or the person at either end leaves.
