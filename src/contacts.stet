@@ -6,7 +6,7 @@ import server/private_rows { Private }
 import server/verbs { Verbs }
 import ./access { Member }
 import ./pages { Page, Wanted }
-import ./people { Card, Email, Name, PersonId, Warmth }
+import ./people { Card, Department, Email, Name, PersonId, Warmth }
 import ./planner
 import ./state { Contact, database }
 
@@ -16,11 +16,25 @@ pub fn add_routes(edit router: http.Router<Text>) {
   router.write("DELETE /boards/:board/contacts/:id", delete)
 }
 
-pub data ContactView is Json { id: Text, name: Text, email: Text, company: Text?, warmth: Warmth }
+pub data ContactView is Json {
+  id: Text,
+  name: Text,
+  email: Text,
+  company: Text?,
+  department: Department,
+  warmth: Warmth,
+}
 
 pub fn view(member: Member, id: PersonId, contact: Contact) -> ContactView {
   Card { name, email, company } = member.read_card(contact)
-  ContactView { id: Text(id), name, email, company, warmth: contact.warmth }
+  ContactView {
+    id: Text(id),
+    name,
+    email,
+    company,
+    department: contact.department,
+    warmth: contact.warmth,
+  }
 }
 
 fn list(caller: SignedIn<Text>, request: Request, board: Str, wanted: Wanted) -> Page<ContactView> {
@@ -33,7 +47,13 @@ fn list(caller: SignedIn<Text>, request: Request, board: Str, wanted: Wanted) ->
   })
 }
 
-data Entry is Json { name: Name, email: Email, company: Name?, warmth: Warmth }
+data Entry is Json {
+  name: Name,
+  email: Email,
+  company: Name?,
+  department: Department = :unknown,
+  warmth: Warmth,
+}
 
 // Adds a contact, or replaces the member's entry for the same address.
 fn save(caller: SignedIn<Text>, request: Request, board: Str, entry: Entry) -> Response {
@@ -45,6 +65,7 @@ fn save(caller: SignedIn<Text>, request: Request, board: Str, entry: Entry) -> R
     contact = Contact {
       warmth: entry.warmth,
       company: entry.company.map(people.company_key),
+      department: entry.department,
       card: Private(tx.user_id, Card {
         name: entry.name,
         email: entry.email,

@@ -19,6 +19,25 @@ test "a member adds, changes and deletes a contact" with scenarios {
   })
 }
 
+test "an entry has one of the departments, which is unknown unless it's given" with scenarios {
+  with_server(() => {
+    ann = found_board("fay").bring_in("ann")
+    words =
+      "executive engineering product sales marketing finance operations hr legal other unknown"
+    for word in words.words() {
+      expect ann.save_contact("pat", department: word).text_at("department") == word
+    }
+
+    _ = ann.knows("pat", department: "finance")
+    for word in ["Finance", "support", ""] {
+      expect ann.save_contact("pat", department: word).status() == 400
+    }
+
+    expect ann.get("/contacts").text_at("items.0.department") == "finance"
+    expect ann.save_contact("pat").text_at("department") == "unknown"
+  })
+}
+
 test "not even the founder can read or change a member's list" with scenarios {
   with_server(() => {
     fay = found_board("fay")

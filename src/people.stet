@@ -29,6 +29,20 @@ pub data Card { name: Name, email: Email, company: Name? }
 // How well a member knows a contact.
 pub type Warmth = close | warm | cool
 
+// A target lists its departments in this order.
+pub type Department =
+  | executive
+  | engineering
+  | product
+  | sales
+  | marketing
+  | finance
+  | operations
+  | hr
+  | legal
+  | other
+  | unknown
+
 pub type CompanyKey = distinct Text
 
 pub fn company_key(name: Name) -> CompanyKey { CompanyKey(unicode.name_key(name)) }

@@ -76,8 +76,9 @@ pub fn Seated.knows(
   at: Str? = "Elsewhere",
   warmth: Str = "warm",
   called: Str? = none,
+  department: Str? = none,
 ) -> Text {
-  @save_contact(name, at, warmth, called).text_at("id")
+  @save_contact(name, at, warmth, called, department).text_at("id")
 }
 
 // `called` gives the same address another name.
@@ -87,14 +88,15 @@ pub fn Seated.save_contact(
   at: Str? = "Elsewhere",
   warmth: Str = "warm",
   called: Str? = none,
+  department: Str? = none,
 ) -> Reply {
-  body = json.object()
+  var body = json.object()
     .put("name", called else name)
     .put("email", email_of(name))
     .put("company", at)
     .put("warmth", warmth)
-    .finish()
-  @post("/contacts", body)
+  if department is some(word) { body = body.put("department", word) }
+  @post("/contacts", body.finish())
 }
 
 // Adds a target, and returns its id.

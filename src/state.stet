@@ -6,7 +6,7 @@ import server/private_rows { Private }
 import server/saved_state { Tx }
 import server/store { InMemory, Index, Table }
 import ./job { Job, Status, month_of }
-import ./people { Card, CompanyKey, Name, PersonId, Warmth }
+import ./people { Card, CompanyKey, Department, Name, PersonId, Warmth }
 import ./routing { Chain }
 
 // Nearly every key begins with a board's id.
@@ -93,7 +93,13 @@ pub InvitationIndexes is store.Indexes<PairKey, Invitation> {
 // ## Contacts
 
 // Routes are planned without the card, which only the member who wrote it can read.
-pub data Contact { warmth: Warmth, company: CompanyKey?, card: Private<Card> }
+pub data Contact {
+  warmth: Warmth,
+  company: CompanyKey?,
+  department: Department = :unknown,
+  card: Private<Card>,
+}
+
 pub data ContactIndexes { person: Index<(Text, PersonId)>, company: Index<(Text, CompanyKey)> }
 
 pub ContactIndexes is store.Indexes<PairKey, Contact> {
