@@ -8,7 +8,7 @@ import ./access { Member }
 import ./contacts { ContactView }
 import ./job { Event, Job }
 import ./pages { Page, Wanted }
-import ./people { CompanyKey }
+import ./people { Position }
 import ./planner
 import ./state { State, database }
 
@@ -102,15 +102,15 @@ fn moved_on(state: State, board: Str, job: Job, event: Event, now: Moment) -> Jo
 
   claim if succeeds and result.status is :refused { job.status.was_approached() }
   claim if succeeds and result.status is :agreed(name) {
-    event == :agree(name) and every company: CompanyKey {
-      result.companies_at_yes.has(company) == state.lists_at(board, job.contact, company)
+    event == :agree(name) and every position: Position {
+      result.positions_at_yes.has(position) == state.lists_at(board, job.contact, position)
     }
   }
 
   var next = state.as_it_stands(board, job).after(event, now)
     else fail error.conflict("The job's status doesn't allow that.", code: "wrong_status")
   if event is :agree(_) {
-    next.companies_at_yes = state.companies_of(board, job.contact)
+    next.positions_at_yes = state.positions_of(board, job.contact)
   }
 
   next

@@ -26,7 +26,8 @@ pub fn of(state: State, board: Str) -> Arrivals {
 
     ((_, id), job) = (row.key(), row.value())
     if refused.has(job.contact) { continue }
-    add_yes(edit arrivals, id, job.companies_at_yes + state.companies_of(board, job.contact))
+    positions = job.positions_at_yes + state.positions_of(board, job.contact)
+    add_yes(edit arrivals, id, positions.map(it => it.company))
   }
 
   arrivals

@@ -1,7 +1,7 @@
 // A job is one hop of a chain: a member is asked to approach one of their contacts.
 import time
 import server/store
-import ./people { CompanyKey, Name, PersonId }
+import ./people { CompanyKey, Name, PersonId, Position }
 
 pub data Job {
   introducer: PersonId,
@@ -10,8 +10,8 @@ pub data Job {
   target: Name,  // the company that the chain leads to
   offered_at: Moment,
   status: Status,
-  since: Moment,                            // when it got that status
-  companies_at_yes: List<CompanyKey> = [],  // where the contact was listed when they agreed
+  since: Moment,                          // when it got that status
+  positions_at_yes: List<Position> = [],  // where the contact was listed when they agreed
 }
 
 pub type Status =
@@ -122,10 +122,22 @@ data JobV1 {
 
 pub JobV1 is store.Row
 
-pub Job is store.Row {
+// A second-version yes has only the companies, since entries had no departments.
+data JobV2 {
+  introducer: PersonId,
+  account: Text,
+  contact: PersonId,
+  target: Name,
+  offered_at: Moment,
+  status: Status,
+  since: Moment,
+  companies_at_yes: List<CompanyKey> = [],
+}
+
+pub JobV2 is store.Row {
   version = 2
-  fn upgrade(take old: JobV1) -> Job {
-    Job {
+  fn upgrade(take old: JobV1) -> JobV2 {
+    JobV2 {
       introducer: old.introducer,
       account: old.account,
       contact: old.contact,
@@ -138,6 +150,25 @@ pub Job is store.Row {
       } else {
         []
       },
+    }
+  }
+}
+
+pub Job is store.Row {
+  version = 3
+  fn upgrade(take old: JobV2) -> Job {
+    Job {
+      introducer: old.introducer,
+      account: old.account,
+      contact: old.contact,
+      target: old.target,
+      offered_at: old.offered_at,
+      status: old.status,
+      since: old.since,
+      positions_at_yes: old.companies_at_yes.map(company => Position {
+        company,
+        department: :unknown,
+      }),
     }
   }
 }

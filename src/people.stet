@@ -46,3 +46,6 @@ pub type Department =
 pub type CompanyKey = distinct Text
 
 pub fn company_key(name: Name) -> CompanyKey { CompanyKey(unicode.name_key(name)) }
+
+// Where one entry says that someone works.
+pub data Position { company: CompanyKey, department: Department }

@@ -122,16 +122,20 @@ pub spec fn State.founder_may_see(self, board: Str, person: PersonId, name: Str)
 
 // ## A company is reached when, and only when, someone there has agreed
 
-pub spec fn State.lists_at(self, board: Str, person: PersonId, company: CompanyKey) -> Bool {
+pub spec fn State.lists_at(self, board: Str, person: PersonId, position: Position) -> Bool {
   any member: PersonId {
-    @contacts.row((board, member, person)) is some(entry) and entry.company == company
+    @contacts.row((board, member, person)) is some(entry)
+      and entry.company == position.company
+      and entry.department == position.department
   }
 }
 
 pub spec fn State.yes_counts_for(self, board: Str, id: Str, company: CompanyKey) -> Bool {
   job = @jobs.row((board, id)) else return false
-  @is_standing_yes(board, job)
-    and (job.companies_at_yes.has(company) or @lists_at(board, job.contact, company))
+  @is_standing_yes(board, job) and any position: Position {
+    position.company == company
+      and (job.positions_at_yes.has(position) or @lists_at(board, job.contact, position))
+  }
 }
 
 pub spec fn State.progress_follows_yeses(

@@ -6,7 +6,7 @@ import server/private_rows { Private }
 import server/saved_state { Tx }
 import server/store { InMemory, Index, Table }
 import ./job { Job, Status, month_of }
-import ./people { Card, CompanyKey, Department, Name, PersonId, Warmth }
+import ./people { Card, CompanyKey, Department, Name, PersonId, Position, Warmth }
 import ./routing { Chain }
 
 // Nearly every key begins with a board's id.
@@ -110,24 +110,29 @@ pub ContactIndexes is store.Indexes<PairKey, Contact> {
   }
 }
 
-// Each company where some member lists this person.
-pub fn State.companies_of(self, board: Str, person: PersonId) -> List<CompanyKey> {
-  claim every company: CompanyKey { result.has(company) == @lists_at(board, person, company) }
+pub fn Contact.position(self) -> Position? {
+  Position { company: try @company, department: @department }
+}
 
-  var companies = Set<CompanyKey>()
+// Each position in which some member lists this person.
+pub fn State.positions_of(self, board: Str, person: PersonId) -> List<Position> {
+  claim every position: Position { result.has(position) == @lists_at(board, person, position) }
+
+  var positions = Set<Position>()
   for row in @contacts.all_with_key(it => it.person, (board, person)) {
-    invariant every company in companies { @lists_at(board, person, company) }
+    invariant every position in positions { @lists_at(board, person, position) }
     invariant every member: PersonId {
-      if @contacts.row((board, member, person))?.company is some(company) {
-        companies.has(company) or _rest.rows_left().has((board, member, person))
+      if @contacts.row((board, member, person)) is some(entry)
+          and entry.position() is some(position) {
+        positions.has(position) or _rest.rows_left().has((board, member, person))
       }
     }
 
     prove row.key() == (board, row.key().1, person)
-    if row.read(contact => contact.company) is some(company) { companies.add(company) }
+    if row.read(contact => contact.position()) is some(position) { positions.add(position) }
   }
 
-  companies.keys()
+  positions.keys()
 }
 
 // ## Jobs

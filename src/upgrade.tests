@@ -16,6 +16,10 @@ const first_release = embed "../golden/first_release/"
 // reported his no on her older job.
 const no_after_yes = embed "../golden/no_after_yes/"
 
+// This is from commit 6e203ce. Ann reported Pat's yes for Acme and deleted her entry, and Bo has
+// been offered Quin at Globex.
+const before_departments = embed "../golden/before_departments/"
+
 fn with_old_data(folder: [(Str, [u8])], scene: fn()) {
   paths = folder.map(((name, _)) => "data/{name}")
   files = List.filled_by(paths.size, i => (paths[i][..], folder[i].1[..]))
@@ -70,5 +74,18 @@ test "a no that an earlier build saved takes back the yes on another job" with s
     expect fay.steps(fay.get("/targets").text_at("targets.0.id")) == ["refused", "refused"]
     expect not fay.founders_replies().any(reply => reply.contains("sam"))
     expect bo.latest("status") == "refused"
+  })
+}
+
+test "what was saved before departments keeps its status, and is in the unknown one"
+    with scenarios {
+  with_old_data(before_departments, () => {
+    start([])
+    (fay, bo) = (returning("fay"), returning("bo"))
+    if each(false, true) { expect bo.set_favors(3).status() == 200 }  // This plans the board again.
+    expect fay.outcomes() == ["reached pat through ann", "under_way"]
+    expect bo.latest("id") == "0668a13e0ad2c1df8ecc8b981ec4933a"
+      and bo.latest("status") == "offered"
+    expect bo.latest("contact.department") == "unknown"
   })
 }

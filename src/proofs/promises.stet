@@ -75,8 +75,8 @@ pub proof fn same_board_keeps_promises(before: State, after: State, board: Str) 
   }
 
   prove every person: PersonId {
-    every company: CompanyKey {
-      before.lists_at(board, person, company) == after.lists_at(board, person, company)
+    every position: Position {
+      before.lists_at(board, person, position) == after.lists_at(board, person, position)
     }
   }
 
