@@ -1,24 +1,29 @@
-// Which companies have been reached, and by which yes. A yes counts until its contact refuses, for
-// each company where any member lists them now, or did when it was reported.
-import ./people { CompanyKey, PersonId }
-import ./state { State }
+// Which targets have been reached, and by which yes. A yes counts until its contact refuses, for
+// each target that any member's entry for them fits now, or did when it was reported.
+import ./people { CompanyKey, PersonId, Position }
+import ./state { Search, State }
 
-// For each company that's reached, the id of the first job whose yes counts for it.
+// For the company of each target that's reached, the id of the first job whose yes counts for it.
 pub type Arrivals = Map<CompanyKey, Text>
+
+// A board has one target at most for each company.
+type Searches = Map<CompanyKey, Search>
 
 pub fn of(state: State, board: Str) -> Arrivals {
   claim are_right(result, state, board)
 
-  refused = refusers(state, board)
+  (searches, refused) = (searches_of(state, board), refusers(state, board))
   var arrivals: Arrivals = Map()
   for row in state.jobs.all_with_key(it => it.yeses, board) {
     invariant every company: CompanyKey {
-      if arrivals.get(company) is some(id) { state.yes_counts_for(board, id, company) }
+      if searches.get(company) is some(search) and arrivals.get(company) is some(id) {
+        state.yes_counts_for(board, id, search)
+      }
     }
 
     invariant every company: CompanyKey {
       every id: Text {
-        if state.yes_counts_for(board, id, company) {
+        if searches.get(company) is some(search) and state.yes_counts_for(board, id, search) {
           arrivals.has(company) or _rest.rows_left().has((board, id))
         }
       }
@@ -26,35 +31,60 @@ pub fn of(state: State, board: Str) -> Arrivals {
 
     ((_, id), job) = (row.key(), row.value())
     if refused.has(job.contact) { continue }
-    positions = job.positions_at_yes + state.positions_of(board, job.contact)
-    add_yes(edit arrivals, id, positions.map(it => it.company))
+    add_yes(
+      edit arrivals,
+      searches,
+      id,
+      job.positions_at_yes + state.positions_of(board, job.contact),
+    )
   }
 
   arrivals
 }
 
 pub spec fn are_right(arrivals: Arrivals, state: State, board: Str) -> Bool {
-  every company: CompanyKey {
-    if arrivals.get(company) is some(id) {
-      state.yes_counts_for(board, id, company)
-    } else {
-      every id: Text { not state.yes_counts_for(board, id, company) }
+  every id: Text {
+    if state.targets.row((board, id)) is some(target) and target.search() returns search {
+      is_right_about(arrivals, state, board, search)
     }
   }
 }
 
-fn add_yes(edit arrivals: Arrivals, id: Str, companies: [CompanyKey]) {
+pub spec fn is_right_about(arrivals: Arrivals, state: State, board: Str, search: Search) -> Bool {
+  if arrivals.get(search.company) is some(id) { return state.yes_counts_for(board, id, search) }
+  every id: Text { not state.yes_counts_for(board, id, search) }
+}
+
+fn add_yes(edit arrivals: Arrivals, searches: Searches, id: Str, positions: [Position]) {
   claim every company: CompanyKey {
-    if companies.has(company) and not (old arrivals).has(company) {
+    fits = searches.get(company) is some(search) and any position in positions {
+      position.company == company and search.wants(position.department)
+    }
+
+    if fits and not (old arrivals).has(company) {
       arrivals.get(company) == id
     } else {
       arrivals.get(company) == (old arrivals).get(company)
     }
   }
 
-  for company in companies {
-    if not arrivals.has(company) { arrivals[company] = id }
+  for position in positions {
+    search = searches.get(position.company) else continue
+    if search.wants(position.department) and not arrivals.has(position.company) {
+      arrivals[position.company] = id
+    }
   }
+}
+
+fn searches_of(state: State, board: Str) -> Searches {
+  var searches: Searches = Map()
+  for (_, target) in state.targets.all().under(board).to_list() {
+    search = target.search()
+    if searches.has(search.company) { panic("a company has one target") }
+    searches[search.company] = search
+  }
+
+  searches
 }
 
 fn refusers(state: State, board: Str) -> Set<PersonId> {

@@ -5,12 +5,12 @@ part proofs/planner
 import server/saved_state { Tx }
 import ./arrivals { Arrivals }
 import ./job { Job }
-import ./people { CompanyKey, PersonId }
+import ./people { PersonId }
 import ./routing { Chain }
 import ./state {
-  Plan, Progress, State, Target, old_jobs_use_no_more_favors, same_board_keeps_promises,
+  Plan, Progress, Search, State, Target, old_jobs_use_no_more_favors, same_board_keeps_promises,
 }
-import ./survey { Survey, ties_at }
+import ./survey { Survey, fitting_ties }
 
 // Planning reads all of a board's jobs, so this keeps one board from holding up the others.
 const max_jobs = 20_000
@@ -125,8 +125,8 @@ fn drop_broken_plans(
     invariant every i in 0..done { may_stay(state, board, targets[i].0.1, reached, survey) }
 
     :pursued(plan) = target.progress else continue
-    company = target.company_key()
-    if not reached.has(company) and is_worth_pursuing(state, survey, board, company, plan) {
+    search = target.search()
+    if not reached.has(search.company) and is_worth_pursuing(state, survey, board, search, plan) {
       planned.add(plan.job)
     } else {
       set_progress(edit state, board, key.1, target, :no_route)
@@ -177,13 +177,7 @@ fn may_go_on(state: State, survey: Survey, board: Str, job: Job) -> Bool {
     and survey.may_approach(job.contact)
 }
 
-fn is_worth_pursuing(
-  state: State,
-  survey: Survey,
-  board: Str,
-  company: CompanyKey,
-  plan: Plan,
-) -> Bool {
+fn is_worth_pursuing(state: State, survey: Survey, board: Str, search: Search, plan: Plan) -> Bool {
   proved require survey.has_seen_jobs(state, board)
   claim if result { state.job_avoids_refusals(board, plan.job) }
   claim if result {
@@ -205,20 +199,20 @@ fn is_worth_pursuing(
     }
   }
 
-  ends_at(state, survey, board, chain, company)
+  ends_at(state, survey, board, chain, search)
 }
 
 // This goes by the entries that could give a new chain the same end. Any other would show that it's
 // there by keeping the chain alive.
-fn ends_at(state: State, survey: Survey, board: Str, chain: Chain, company: CompanyKey) -> Bool {
+fn ends_at(state: State, survey: Survey, board: Str, chain: Chain, search: Search) -> Bool {
   (from, last) = (chain[chain.size - 2], chain[chain.size - 1])
-  if state.contacts.get((board, from, last))?.company == company { return true }
+  if state.contacts.get((board, from, last)) is some(entry) and entry.fits(search) { return true }
 
   // A member is reached in the cheapest way, which may not be through whoever lists them there.
   if not state.seats.has((board, last)) { return false }
   entries = state.contacts.all_with_key(it => it.person, (board, last)).to_list()
   entries.any((((_, lister, _), entry)) => {
-    entry.company == company and survey.allows(lister, last, :open)
+    entry.fits(search) and survey.allows(lister, last, :open)
   })
 }
 
@@ -247,9 +241,9 @@ fn plan_targets(edit state: State, edit tx: Tx, board: Str, reached: Arrivals) {
 
     if target.progress is :pursued(_) { continue }
 
-    company = target.company_key()
-    ties = if reached.has(company) { [] } else { ties_at(state, board, company) }
-    progress: Progress = if reached.get(company) is some(id) {
+    search = target.search()
+    ties = if reached.has(search.company) { [] } else { fitting_ties(state, board, search) }
+    progress: Progress = if reached.get(search.company) is some(id) {
       :reached(id)
     } else if state.jobs.count_under(board) >= max_jobs {
       :board_full

@@ -120,7 +120,7 @@ pub spec fn State.founder_may_see(self, board: Str, person: PersonId, name: Str)
     }
 }
 
-// ## A company is reached when, and only when, someone there has agreed
+// ## A target is reached when, and only when, someone who fits it has agreed
 
 pub spec fn State.lists_at(self, board: Str, person: PersonId, position: Position) -> Bool {
   any member: PersonId {
@@ -130,10 +130,14 @@ pub spec fn State.lists_at(self, board: Str, person: PersonId, position: Positio
   }
 }
 
-pub spec fn State.yes_counts_for(self, board: Str, id: Str, company: CompanyKey) -> Bool {
+pub spec fn Search.is_met_by(self, position: Position) -> Bool {
+  position.company == @company and (@departments.size == 0 or @departments.has(position.department))
+}
+
+pub spec fn State.yes_counts_for(self, board: Str, id: Str, search: Search) -> Bool {
   job = @jobs.row((board, id)) else return false
   @is_standing_yes(board, job) and any position: Position {
-    position.company == company
+    search.is_met_by(position)
       and (job.positions_at_yes.has(position) or @lists_at(board, job.contact, position))
   }
 }
@@ -141,17 +145,15 @@ pub spec fn State.yes_counts_for(self, board: Str, id: Str, company: CompanyKey)
 pub spec fn State.progress_follows_yeses(
   self,
   board: Str,
-  company: CompanyKey,
+  search: Search,
   progress: Progress,
 ) -> Bool {
-  if progress is :reached(id) { return @yes_counts_for(board, id, company) }
-  every id: Text { not @yes_counts_for(board, id, company) }
+  if progress is :reached(id) { return @yes_counts_for(board, id, search) }
+  every id: Text { not @yes_counts_for(board, id, search) }
 }
 
 pub spec fn State.target_follows_yeses(self, board: Str, target: Target) -> Bool {
-  if target.company_key() returns company {
-    @progress_follows_yeses(board, company, target.progress)
-  }
+  if target.search() returns search { @progress_follows_yeses(board, search, target.progress) }
 }
 
 pub spec fn State.targets_follow_yeses(self, board: Str) -> Bool {

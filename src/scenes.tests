@@ -30,8 +30,12 @@ pub fn Seated.post(self, path: Str, body: Str = "") -> Reply {
   @client.post("/boards/{@board}{path}", body)
 }
 
+pub fn Seated.put(self, path: Str, body: Str = "") -> Reply {
+  @client.put("/boards/{@board}{path}", body)
+}
+
 pub fn Seated.set_favors(self, favors: Int) -> Reply {
-  @client.put("/boards/{@board}/favors", json.object().put("favors_per_month", favors).finish())
+  @put("/favors", json.object().put("favors_per_month", favors).finish())
 }
 
 // A session lasts 30 days.
@@ -100,9 +104,29 @@ pub fn Seated.save_contact(
 }
 
 // Adds a target, and returns its id.
-pub fn Seated.aim_at(self, company: Str) -> Text {
-  @post("/targets", json.object().put("company", company).finish()).text_at("id")
+pub fn Seated.aim_at(self, company: Str, departments: List<Text> = []) -> Text {
+  var body = json.object().put("company", company)
+  if not departments.is_empty() { body = body.put("departments", departments) }
+  @post("/targets", body.finish()).text_at("id")
 }
+
+// Changes a target's departments, and returns its status.
+pub fn Seated.look_in(self, target: Str, departments: List<Text>) -> Text {
+  reply = @put("/targets/{target}", json.object().put("departments", departments).finish())
+  expect reply.status() == 200 and reply.text_at("id") == target
+  reply.text_at("status")
+}
+
+// The member's jobs, newest first. Each is its status, and its contact if that's still listed.
+pub fn Seated.jobs(self) -> List<Text> {
+  json.decode<Jobs>(@get("/jobs").body).items.map(job => {
+    if job.contact is some(contact) { "{job.status} {contact.name}" } else { job.status }
+  })
+}
+
+data Contact { name: Text }
+data Job { status: Text, contact: Contact? }
+data Jobs is Json { items: List<Job> }
 
 // Each target's status, oldest first.
 pub fn Seated.progress(self) -> Text {

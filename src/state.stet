@@ -252,9 +252,24 @@ pub fn State.favors_asked(self, board: Str, member: PersonId, month: time.Date) 
 
 // ## Targets
 
-pub data Target { company: Name, progress: Progress }
+pub data Target { company: Name, departments: List<Department> = [], progress: Progress }
 
 pub fn Target.company_key(self) -> CompanyKey { people.company_key(@company) }
+
+// Whom a target is looking for, which is all that planning goes by. No departments means anyone.
+pub data Search { company: CompanyKey, departments: List<Department> }
+
+pub fn Target.search(self) -> Search {
+  Search { company: @company_key(), departments: @departments }
+}
+
+pub fn Search.wants(self, department: Department) -> Bool {
+  @departments.is_empty() or @departments.has(department)
+}
+
+pub fn Contact.fits(self, search: Search) -> Bool {
+  @company == search.company and search.wants(@department)
+}
 
 pub type Progress =
   | no_route

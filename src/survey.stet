@@ -1,9 +1,9 @@
 // What the planner needs to know about a board at one moment: which hops may be used, and what each
 // costs. A hop is *open* if it's worth waiting for, and *ready* if it could be offered right now.
 import ./job { Job, month_of }
-import ./people { CompanyKey, PersonId, Warmth }
+import ./people { PersonId, Warmth }
 import ./routing { Hop, Reach }
-import ./state { Contact, PairKey, State }
+import ./state { Contact, PairKey, Search, State }
 
 // How long an ask counts against asking the same person again.
 const memory = 24h * 90
@@ -104,10 +104,14 @@ fn tie_of(key: PairKey, contact: Contact) -> Tie {
   Tie { from, to, warmth: contact.warmth }
 }
 
-pub fn ties_at(state: State, board: Str, company: CompanyKey) -> List<Tie> {
-  state.contacts
-    .all_with_key(it => it.company, (board, company))
-    .map(row => tie_of(row.key(), row.value()))
+pub fn fitting_ties(state: State, board: Str, search: Search) -> List<Tie> {
+  var ties = List<Tie>()
+  for row in state.contacts.all_with_key(it => it.company, (board, search.company)) {
+    entry = row.value()
+    if entry.fits(search) { ties.push(tie_of(row.key(), entry)) }
+  }
+
+  ties
 }
 
 // For a job that has been offered since the survey was made.

@@ -6,13 +6,14 @@ import server/verbs { Verbs }
 import ./access
 import ./job { Job }
 import ./pages { Page, Wanted }
-import ./people { Name }
+import ./people { Department, Name }
 import ./planner
 import ./state { State, Target, database }
 
 pub fn add_routes(edit router: http.Router<Text>) {
   router.read("GET /boards/:board/targets", list)
   router.write("POST /boards/:board/targets", add)
+  router.write("PUT /boards/:board/targets/:id", change)
   router.write("DELETE /boards/:board/targets/:id", delete)
   router.read("GET /boards/:board/targets/:id/steps", list_steps)
   router.write("POST /boards/:board/steps/:id/refuse", refuse)
@@ -59,7 +60,14 @@ spec fn is_a_step(state: State, board: Str, step: Step) -> Bool {
 }
 
 // `step` is the job that's under way, or the one that reached the company.
-pub data TargetView is Json { id: Text, company: Text, status: Text, hops_left: Int?, step: Step? }
+pub data TargetView is Json {
+  id: Text,
+  company: Text,
+  departments: List<Department>,
+  status: Text,
+  hops_left: Int?,
+  step: Step?,
+}
 
 fn view(state: State, board: Str, id: Str) -> TargetView {
   claim if result.step is some(step) { is_a_step(state, board, step) }
@@ -76,7 +84,14 @@ fn view(state: State, board: Str, id: Str) -> TargetView {
   }
 
   step = job_id.map(it => step_of(state, board, it, state.job(board, it)))
-  TargetView { id, company: target.company, status, hops_left, step }
+  TargetView {
+    id,
+    company: target.company,
+    departments: target.departments,
+    status,
+    hops_left,
+    step,
+  }
 }
 
 pub data Targets is Json { targets: List<TargetView> }
@@ -94,12 +109,22 @@ pub fn targets_of(state: State, board: Str) -> Targets {
   }
 }
 
-data NewTarget is Json { company: Name }
+fn in_order(departments: [Department]) -> List<Department> {
+  Department.all.filter(department => departments.has(department))
+}
+
+data NewTarget is Json { company: Name, departments: List<Department> = [] }
 
 fn add(caller: SignedIn<Text>, request: Request, board: Str, new: NewTarget) -> Response {
   database.write(request, caller, (state, tx) => {
     access.writer(state, tx, board).must_be_founder()
-    (id, target) = (tx.new_id(), Target { company: new.company, progress: :no_route })
+    id = tx.new_id()
+    target = Target {
+      company: new.company,
+      departments: in_order(new.departments),
+      progress: :no_route,
+    }
+
     if state.targets.has_conflict((board, id), target) {
       fail error.conflict("That company is a target already.", code: "already_target")
     }
@@ -107,6 +132,18 @@ fn add(caller: SignedIn<Text>, request: Request, board: Str, new: NewTarget) -> 
     state.targets.insert((board, id), target)
     planner.settle(edit state, edit tx, board)
     Created(view(state, board, id)).respond()
+  })
+}
+
+data Wish is Json { departments: List<Department> = [] }
+
+fn change(caller: SignedIn<Text>, request: Request, board: Str, id: Str, wish: Wish) -> Response {
+  database.write(request, caller, (state, tx) => {
+    access.writer(state, tx, board).must_be_founder()
+    target = error.found(state.targets.get((board, id)))
+    state.targets.put((board, id), Target { ..target, departments: in_order(wish.departments) })
+    planner.settle(edit state, edit tx, board)
+    http.json_of(200, view(state, board, id))
   })
 }
 

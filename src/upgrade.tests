@@ -58,6 +58,7 @@ test "the first release's answers and jobs still count" with scenarios {
       _ = ann.knows("raj", at: "Initech")
       expect fay.outcomes() == [by_pat, by_pat, "no_route", "under_way"]
       expect not ann.get("/jobs").contains("quin")
+      expect fay.look_in(fay.get("/targets").text_at("targets.0.id"), ["unknown"]) == "reached"
 
       expect ann.report(ann.latest("id"), "agreed").status() == 200
       expect fay.outcomes()[3] == "reached sue through ann{suffix}"
@@ -87,5 +88,13 @@ test "what was saved before departments keeps its status, and is in the unknown 
     expect bo.latest("id") == "0668a13e0ad2c1df8ecc8b981ec4933a"
       and bo.latest("status") == "offered"
     expect bo.latest("contact.department") == "unknown"
+
+    targets = fay.get("/targets")
+    expect targets.json_at("targets.0.departments") == "[]"
+    acme = targets.text_at("targets.0.id")
+    expect fay.look_in(acme, ["unknown"]) == "reached"
+      and fay.look_in(acme, ["finance"]) == "no_route"
+    _ = bo.knows("pat", at: "Acme", department: "finance")
+    expect fay.progress() == "reached under_way"
   })
 }

@@ -68,8 +68,8 @@ proof fn arrivals_outlast_planning(before: State, after: State, board: Str, reac
   claim after.targets_follow_yeses(board)
 
   prove every id: Text {
-    every company: CompanyKey {
-      before.yes_counts_for(board, id, company) == after.yes_counts_for(board, id, company)
+    every search: Search {
+      before.yes_counts_for(board, id, search) == after.yes_counts_for(board, id, search)
     }
   }
 }

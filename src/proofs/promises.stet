@@ -81,8 +81,8 @@ pub proof fn same_board_keeps_promises(before: State, after: State, board: Str) 
   }
 
   prove every id: Text {
-    every company: CompanyKey {
-      before.yes_counts_for(board, id, company) == after.yes_counts_for(board, id, company)
+    every search: Search {
+      before.yes_counts_for(board, id, search) == after.yes_counts_for(board, id, search)
     }
   }
 
