@@ -10,7 +10,7 @@ import ./job { Event, Job }
 import ./pages { Page, Wanted }
 import ./people { Position }
 import ./planner
-import ./state { State, database }
+import ./state { Ask, State, database }
 
 pub fn add_routes(edit router: http.Router<Text>) {
   router.read("GET /boards/:board/jobs", list)
@@ -24,6 +24,7 @@ data JobView is Json {
   id: Text,
   status: Text,
   target: Text,
+  ask: Text?,
   contact: ContactView?,
   deadline: Moment?,
 }
@@ -37,9 +38,16 @@ fn view(state: State, member: Member, id: Str, job: Job) -> JobView {
     id,
     status: state.as_it_stands(member.board, job).status.title(),
     target: job.target,
+    ask: ask_for(state, member.board, job),
     contact: entry.map(contact => contacts.view(member, job.contact, contact)),
     deadline: job.deadline(),
   }
+}
+
+fn ask_for(state: State, board: Str, job: Job) -> Ask? {
+  if not job.status.is_under_way() { return none }
+  (_, target) = try state.targets.find(it => it.company, (board, people.company_key(job.target)))
+  target.ask
 }
 
 fn list(caller: SignedIn<Text>, request: Request, board: Str, wanted: Wanted) -> Page<JobView> {

@@ -252,7 +252,15 @@ pub fn State.favors_asked(self, board: Str, member: PersonId, month: time.Date) 
 
 // ## Targets
 
-pub data Target { company: Name, departments: List<Department> = [], progress: Progress }
+// What the founder wants of the company, for introducers to read.
+pub type Ask = Text where 1 <= it.char_count() <= 1_000, "must be 1 to 1,000 characters"
+
+pub data Target {
+  company: Name,
+  departments: List<Department> = [],
+  ask: Ask? = none,
+  progress: Progress,
+}
 
 pub fn Target.company_key(self) -> CompanyKey { people.company_key(@company) }
 

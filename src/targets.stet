@@ -2,13 +2,14 @@
 import error
 import json { Json }
 import server/http { Created, Reply, Request, Response, SignedIn }
+import server/saved_state { Tx }
 import server/verbs { Verbs }
 import ./access
 import ./job { Job }
 import ./pages { Page, Wanted }
 import ./people { Department, Name }
 import ./planner
-import ./state { State, Target, database }
+import ./state { Ask, State, Target, database }
 
 pub fn add_routes(edit router: http.Router<Text>) {
   router.read("GET /boards/:board/targets", list)
@@ -64,6 +65,7 @@ pub data TargetView is Json {
   id: Text,
   company: Text,
   departments: List<Department>,
+  ask: Text?,
   status: Text,
   hops_left: Int?,
   step: Step?,
@@ -88,6 +90,7 @@ fn view(state: State, board: Str, id: Str) -> TargetView {
     id,
     company: target.company,
     departments: target.departments,
+    ask: target.ask,
     status,
     hops_left,
     step,
@@ -113,7 +116,7 @@ fn in_order(departments: [Department]) -> List<Department> {
   Department.all.filter(department => departments.has(department))
 }
 
-data NewTarget is Json { company: Name, departments: List<Department> = [] }
+data NewTarget is Json { company: Name, departments: List<Department> = [], ask: Ask? }
 
 fn add(caller: SignedIn<Text>, request: Request, board: Str, new: NewTarget) -> Response {
   database.write(request, caller, (state, tx) => {
@@ -122,6 +125,7 @@ fn add(caller: SignedIn<Text>, request: Request, board: Str, new: NewTarget) -> 
     target = Target {
       company: new.company,
       departments: in_order(new.departments),
+      ask: new.ask,
       progress: :no_route,
     }
 
@@ -135,16 +139,24 @@ fn add(caller: SignedIn<Text>, request: Request, board: Str, new: NewTarget) -> 
   })
 }
 
-data Wish is Json { departments: List<Department> = [] }
+data Wish is Json { departments: List<Department> = [], ask: Ask? }
 
 fn change(caller: SignedIn<Text>, request: Request, board: Str, id: Str, wish: Wish) -> Response {
   database.write(request, caller, (state, tx) => {
     access.writer(state, tx, board).must_be_founder()
     target = error.found(state.targets.get((board, id)))
-    state.targets.put((board, id), Target { ..target, departments: in_order(wish.departments) })
-    planner.settle(edit state, edit tx, board)
+    changed = Target { ..target, departments: in_order(wish.departments), ask: wish.ask }
+    replace_target(edit state, edit tx, board, id, changed)
     http.json_of(200, view(state, board, id))
   })
+}
+
+// Planning may make an offer just because time has passed, so it's left out if the search is the
+// same.
+fn replace_target(edit state: State, edit tx: Tx, board: Str, id: Str, target: Target) {
+  earlier = state.targets.get((board, id)) else panic("the target has been found")
+  state.targets.put((board, id), target)
+  if target.search() != earlier.search() { planner.settle(edit state, edit tx, board) }
 }
 
 fn delete(caller: SignedIn<Text>, request: Request, board: Str, id: Str) -> Response {
