@@ -1,5 +1,6 @@
 // Which targets have been reached, and by which yes. A yes counts until its contact refuses, for
-// each target that any member's entry for them fits now, or did when it was reported.
+// each target that any member's entry for them fits now, or did when it was reported, unless
+// they're set aside for it.
 import ./people { CompanyKey, PersonId, Position }
 import ./state { Search, State }
 
@@ -35,6 +36,7 @@ pub fn of(state: State, board: Str) -> Arrivals {
       edit arrivals,
       searches,
       id,
+      job.contact,
       job.positions_at_yes + state.positions_of(board, job.contact),
     )
   }
@@ -55,13 +57,21 @@ pub spec fn is_right_about(arrivals: Arrivals, state: State, board: Str, search:
   every id: Text { not state.yes_counts_for(board, id, search) }
 }
 
-fn add_yes(edit arrivals: Arrivals, searches: Searches, id: Str, positions: [Position]) {
+fn add_yes(
+  edit arrivals: Arrivals,
+  searches: Searches,
+  id: Str,
+  person: PersonId,
+  positions: [Position],
+) {
   claim every company: CompanyKey {
-    fits = searches.get(company) is some(search) and any position in positions {
-      position.company == company and search.wants(position.department)
-    }
+    counts = searches.get(company) is some(search)
+      and not search.set_aside.has(person)
+      and any position in positions {
+        position.company == company and search.wants(position.department)
+      }
 
-    if fits and not (old arrivals).has(company) {
+    if counts and not (old arrivals).has(company) {
       arrivals.get(company) == id
     } else {
       arrivals.get(company) == (old arrivals).get(company)
@@ -70,7 +80,8 @@ fn add_yes(edit arrivals: Arrivals, searches: Searches, id: Str, positions: [Pos
 
   for position in positions {
     search = searches.get(position.company) else continue
-    if search.wants(position.department) and not arrivals.has(position.company) {
+    if arrivals.has(position.company) { continue }
+    if search.wants(position.department) and not search.set_aside.has(person) {
       arrivals[position.company] = id
     }
   }

@@ -31,7 +31,7 @@ test "the member who can reach the right department is told what the founder wan
     changed = fay.put("/targets/{acme}", `{"departments":["unknown","finance","finance"]}`)
     expect changed.text_at("id") == acme
       and changed.json_at("departments") == `["finance","unknown"]`
-    expect not changed.body.contains(`"ask"`)
+    expect not changed.body.contains(`"ask"`) and changed.json_at("set_aside") == "[]"
     expect bo.jobs() == ["offered raj", "passed quin"] and not shows_an_ask(bo)
   })
 }

@@ -1,10 +1,11 @@
 // Tests of the server as a whole: races, failures, and every route as the wrong caller.
+import json
 import tasks
 import server/access_test { Customer }
 import server/request_search
 import server/scenarios { anonymous }
 import server/two_worlds
-import ./scenes { found_board, two_ways_to_pat, with_server }
+import ./scenes { aside_routes, found_board, two_ways_to_pat, with_server }
 
 test "members who list the same person at once get one job between them" with scenarios {
   with_server(() => {
@@ -46,10 +47,14 @@ fn set_up_customer(name: Str) -> Customer {
     (founder.bring_in("{name}-adviser", favors: 4), founder.bring_in("{name}-spare"))
   for n in 0..5 {
     _ = adviser.knows("{name}-contact{n}", at: "{name} company {n}")
-    _ = founder.aim_at("{name} company {n}")
+    target = founder.aim_at("{name} company {n}")
     match n {
       0 => _ = adviser.post("/jobs/{adviser.latest("id")}/pass")
-      1 => _ = adviser.report(adviser.claim_latest(), "agreed")
+      1 => {
+        step = adviser.report(adviser.claim_latest(), "agreed").text_at("id")
+        _ = (founder.set_aside(target, step), founder.bring_back(target, step))
+        _ = founder.put("/targets/{target}", json.object().put("ask", "{name}'s ask").finish())
+      }
       2 => _ = adviser.claim_latest()
       else => {}
     }
@@ -103,11 +108,12 @@ test "nobody else can tell whom Ann is approaching" with scenarios {
       ),
     )
     id = ann.claim_latest()
+    fay.try_aside_routes([bo], id)
     removal = "/members/{fay.get("/members").text_at("members.1.id")}"
     for outsider in [bo, fay] {
       _ = (outsider.get("/members"), outsider.post("/jobs/{id}/pass"), outsider.delete(removal))
     }
 
     _ = anonymous().delete("/boards/{fay.board}{removal}")
-  })
+  }, except: aside_routes)
 }

@@ -120,7 +120,7 @@ pub spec fn State.founder_may_see(self, board: Str, person: PersonId, name: Str)
     }
 }
 
-// ## A target is reached when, and only when, someone who fits it has agreed
+// ## A target is reached when, and only when, someone who fits it has agreed and isn't set aside
 
 pub spec fn State.lists_at(self, board: Str, person: PersonId, position: Position) -> Bool {
   any member: PersonId {
@@ -136,10 +136,12 @@ pub spec fn Search.is_met_by(self, position: Position) -> Bool {
 
 pub spec fn State.yes_counts_for(self, board: Str, id: Str, search: Search) -> Bool {
   job = @jobs.row((board, id)) else return false
-  @is_standing_yes(board, job) and any position: Position {
-    search.is_met_by(position)
-      and (job.positions_at_yes.has(position) or @lists_at(board, job.contact, position))
-  }
+  @is_standing_yes(board, job)
+    and not search.set_aside.has(job.contact)
+    and any position: Position {
+      search.is_met_by(position)
+        and (job.positions_at_yes.has(position) or @lists_at(board, job.contact, position))
+    }
 }
 
 pub spec fn State.progress_follows_yeses(

@@ -245,6 +245,12 @@ fn check_quotas(before: State, after: State, edit tx: Tx) {
 
   tx.guard_rule("target quota", few_targets, message: "A board has room for 200 targets.")
 
+  few_set_aside = after.targets.all_changes(before.targets, (_, _, new) => {
+    if new is some(target) { target.set_aside.size <= 20 } else { true }
+  })
+
+  tx.guard_rule("set-aside quota", few_set_aside, message: "A target can have 20 people set aside.")
+
   few_boards = after.seats.all_new_values(
     before.seats,
     seat => seat.account,

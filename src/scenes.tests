@@ -161,7 +161,41 @@ pub fn Seated.steps(self, target: Str) -> List<Text> {
   })
 }
 
+pub fn Seated.set_aside(self, target: Str, step: Str) -> Reply {
+  @put("/targets/{target}/aside/{step}")
+}
+
+pub fn Seated.bring_back(self, target: Str, step: Str) -> Reply {
+  @delete("/targets/{target}/aside/{step}")
+}
+
+// The ids of the steps that are set aside for the target at this place in the list.
+pub fn Seated.ids_set_aside(self, place: Int = 0) -> List<Text> {
+  (reply, list) = (@get("/targets"), "targets.{place}.set_aside")
+  List.filled_by(reply.int_at("{list}.size"), i => reply.text_at("{list}.{i}.id"))
+}
+
 pub fn Seated.refuse(self, step: Str) -> Reply { @post("/steps/{step}/refuse") }
+
+// two_worlds can't make up requests for these, which have three ids in their path: it outgrows
+// what a test may pass to stet. Its scenes leave them out, and call `try_aside_routes` instead.
+pub const aside_routes: List<Str> = [
+  "PUT /boards/:board/targets/:id/aside/:step",
+  "DELETE /boards/:board/targets/:id/aside/:step",
+]
+
+// The others and then the founder try to set this job aside for each target, and to undo that.
+pub fn Seated.try_aside_routes(self, others: [Seated], job: Str) {
+  targets = @get("/targets")
+  for i in 0..targets.int_at("targets.size") {
+    target = targets.text_at("targets.{i}.id")
+    for other in others {
+      _ = (other.set_aside(target, job), other.bring_back(target, job))
+    }
+
+    _ = (@set_aside(target, job), @founders_replies(), @bring_back(target, job))
+  }
+}
 
 // Everything that the founder can read about the board's people.
 pub fn Seated.founders_replies(self) -> List<Reply> {

@@ -2,7 +2,7 @@
 // it is sent anything different, by any route.
 import server/scenarios { Reply, anonymous }
 import server/two_worlds
-import ./scenes { Seated, email_of, found_board, sign_up, use_code, with_server }
+import ./scenes { Seated, aside_routes, email_of, found_board, sign_up, use_code, with_server }
 
 // two_worlds can't make up these two requests for itself.
 fn try_to_pass(outsiders: [Seated], job: Str) {
@@ -15,7 +15,7 @@ fn remove_member(founder: Seated, outsider: Seated, position: Int) {
 }
 
 test "nobody else can tell who a supporter is, if they haven't agreed" with scenarios {
-  set_time_limit(5m)
+  set_time_limit(20m)
   refuses = each(false, true)
   two_worlds.run(with_server, worlds => {
     fay = found_board("fay")
@@ -38,14 +38,15 @@ test "nobody else can tell who a supporter is, if they haven't agreed" with scen
     }
 
     try_to_pass([fay, bo], id)
+    fay.try_aside_routes([bo], id)
     remove_member(fay, bo, 3)
-  })
+  }, except: aside_routes)
 }
 
 // The supporter stays. His going would end the invitation, which README.md lists as a way to guess.
 test "the founder can't tell whether the address that she has invited is a supporter's"
     with scenarios {
-  set_time_limit(5m)
+  set_time_limit(20m)
   two_worlds.run(with_server, worlds => {
     fay = found_board("fay")
     (ann, bo, client) = (fay.bring_in("ann"), fay.bring_in("bo"), sign_up("supporter"))
@@ -60,8 +61,9 @@ test "the founder can't tell whether the address that she has invited is a suppo
     expect fay.invite("samira").status() == 201
     _ = fay.founders_replies()
     try_to_pass([fay], ann.claim_latest())
+    fay.try_aside_routes([], ann.latest("id"))
     remove_member(fay, bo, 2)
-  })
+  }, except: aside_routes)
 }
 
 // The supporter joins under this name's address, and lists someone at Acme.
@@ -72,7 +74,7 @@ fn bring_in_as(inviter: Seated, client: scenarios.TestClient, name: Str) -> Repl
 }
 
 test "a yes shows neither a contact's address nor who refuses the next hop" with scenarios {
-  set_time_limit(5m)
+  set_time_limit(20m)
   two_worlds.run(with_server, worlds => {
     fay = found_board("fay")
     (ann, bo) = (fay.bring_in("ann"), fay.bring_in("bo"))
@@ -92,8 +94,13 @@ test "a yes shows neither a contact's address nor who refuses the next hop" with
 
     expect fay.outcomes() == ["reached Raj through sam"]
     try_to_pass([fay, ann, bo], sam.latest("id"))
+    jobs = sam.get("/jobs")
+    for job in [jobs.text_at("items.0.id"), jobs.text_at("items.1.id"), ann.latest("id")] {
+      fay.try_aside_routes([ann, bo], job)
+    }
+
     remove_member(fay, bo, 3)
-  })
+  }, except: aside_routes)
 }
 
 fn list_two(member: Seated, first: Str, second: Str) -> Reply {
@@ -114,7 +121,7 @@ fn report_yes(member: Seated) {
 }
 
 test "nobody else can tell that Bo also lists someone who agreed" with scenarios {
-  set_time_limit(5m)
+  set_time_limit(20m)
   is_after_yes = each(false, true)
   two_worlds.run(with_server, worlds => {
     (fay, ann, bo, _) = pat_is_approached()
@@ -128,13 +135,14 @@ test "nobody else can tell that Bo also lists someone who agreed" with scenarios
     if not is_after_yes { report_yes(ann) }
     _ = (fay.founders_replies(), bo.get("/contacts"))
     try_to_pass([fay, ann], ann.latest("id"))
+    fay.try_aside_routes([ann], ann.latest("id"))
     remove_member(fay, ann, 2)
-  })
+  }, except: aside_routes)
 }
 
-// Removing Bo would show it, which NOTES.md has as an open question.
+// Removing Bo would show it, which README.md lists as a limit.
 test "nobody else can tell whose entry makes a yes reach a second company" with scenarios {
-  set_time_limit(5m)
+  set_time_limit(20m)
   is_after_yes = each(false, true)
   two_worlds.run(
     with_server,
@@ -151,8 +159,9 @@ test "nobody else can tell whose entry makes a yes reach a second company" with 
       if not is_after_yes { report_yes(ann) }
       expect fay.outcomes() == ["reached pat through ann", "reached pat through ann"]
       try_to_pass([fay, ann], ann.latest("id"))
+      fay.try_aside_routes([ann], ann.latest("id"))
     },
-    except: ["DELETE /boards/:board/members/:id"],
+    except: aside_routes + ["DELETE /boards/:board/members/:id"],
   )
 }
 

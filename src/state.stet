@@ -259,16 +259,18 @@ pub data Target {
   company: Name,
   departments: List<Department> = [],
   ask: Ask? = none,
+  // Someone who has since refused stays until the list next changes.
+  set_aside: List<PersonId> = [],
   progress: Progress,
 }
 
 pub fn Target.company_key(self) -> CompanyKey { people.company_key(@company) }
 
 // Whom a target is looking for, which is all that planning goes by. No departments means anyone.
-pub data Search { company: CompanyKey, departments: List<Department> }
+pub data Search { company: CompanyKey, departments: List<Department>, set_aside: List<PersonId> }
 
 pub fn Target.search(self) -> Search {
-  Search { company: @company_key(), departments: @departments }
+  Search { company: @company_key(), departments: @departments, set_aside: @set_aside }
 }
 
 pub fn Search.wants(self, department: Department) -> Bool {

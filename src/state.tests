@@ -242,3 +242,13 @@ test "a board has room for 200 targets" {
 test "a first-version board is planned again at startup" (saved: BoardV1) {
   expect Board.upgrade(saved) == Board { title: saved.title, review_at: review_at_startup }
 }
+
+test "a target can have 20 people set aside" {
+  count = each(20, 21)
+  set_aside = List.filled_by(count, n => PersonId("{n}"))
+  broken = broken_rule(State {}, "fay", state => {
+    state.targets.put((board, "acme"), Target { company: "Acme", set_aside, progress: :no_route })
+  })
+
+  expect (broken is none) == (count == 20)
+}

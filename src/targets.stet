@@ -7,7 +7,7 @@ import server/verbs { Verbs }
 import ./access
 import ./job { Job }
 import ./pages { Page, Wanted }
-import ./people { Department, Name }
+import ./people { Department, Name, PersonId }
 import ./planner
 import ./state { Ask, State, Target, database }
 
@@ -16,6 +16,8 @@ pub fn add_routes(edit router: http.Router<Text>) {
   router.write("POST /boards/:board/targets", add)
   router.write("PUT /boards/:board/targets/:id", change)
   router.write("DELETE /boards/:board/targets/:id", delete)
+  router.write("PUT /boards/:board/targets/:id/aside/:step", set_aside)
+  router.write("DELETE /boards/:board/targets/:id/aside/:step", bring_back)
   router.read("GET /boards/:board/targets/:id/steps", list_steps)
   router.write("POST /boards/:board/steps/:id/refuse", refuse)
 }
@@ -69,10 +71,12 @@ pub data TargetView is Json {
   status: Text,
   hops_left: Int?,
   step: Step?,
+  set_aside: List<Step>,
 }
 
 fn view(state: State, board: Str, id: Str) -> TargetView {
   claim if result.step is some(step) { is_a_step(state, board, step) }
+  claim every step in result.set_aside { is_a_step(state, board, step) }
   claim (result.status == "reached")
     == (state.targets.row((board, id))?.progress is some(:reached(_)))
 
@@ -94,7 +98,20 @@ fn view(state: State, board: Str, id: Str) -> TargetView {
     status,
     hops_left,
     step,
+    set_aside: steps_set_aside(state, board, target),
   }
+}
+
+fn steps_set_aside(state: State, board: Str, target: Target) -> List<Step> {
+  claim every step in result { is_a_step(state, board, step) }
+
+  yeses = still_set_aside(state, board, target)
+    .flat_map(person => state.jobs.all_with_key(it => it.agreed, (board, person)).keys())
+  yeses.sorted().map(((_, id)) => step_of(state, board, id, state.job(board, id)))
+}
+
+fn still_set_aside(state: State, board: Str, target: Target) -> List<PersonId> {
+  target.set_aside.filter(person => not state.has_refused(board, person))
 }
 
 pub data Targets is Json { targets: List<TargetView> }
@@ -149,6 +166,39 @@ fn change(caller: SignedIn<Text>, request: Request, board: Str, id: Str, wish: W
     replace_target(edit state, edit tx, board, id, changed)
     http.json_of(200, view(state, board, id))
   })
+}
+
+fn set_aside(caller: SignedIn<Text>, request: Request, board: Str, id: Str, step: Str) -> Response {
+  database.write(request, caller, (state, tx) => {
+    access.writer(state, tx, board).must_be_founder()
+    mark_yes(edit state, edit tx, board, id, step, is_aside: true)
+    http.json_of(200, view(state, board, id))
+  })
+}
+
+fn bring_back(
+  caller: SignedIn<Text>,
+  request: Request,
+  board: Str,
+  id: Str,
+  step: Str,
+) -> Response {
+  database.write(request, caller, (state, tx) => {
+    access.writer(state, tx, board).must_be_founder()
+    mark_yes(edit state, edit tx, board, id, step, is_aside: false)
+    http.json_of(200, view(state, board, id))
+  })
+}
+
+// Says whether the person whose yes `step` shows is set aside for the target `id`.
+fn mark_yes(edit state: State, edit tx: Tx, board: Str, id: Str, step: Str, is_aside: Bool) {
+  target = error.found(state.targets.get((board, id)))
+  person = standing_yes(state, board, step).contact
+  if target.set_aside.has(person) == is_aside { return }
+
+  var aside = still_set_aside(state, board, target).filter(other => other != person)
+  if is_aside { aside.push(person) }
+  replace_target(edit state, edit tx, board, id, Target { ..target, set_aside: aside })
 }
 
 // Planning may make an offer just because time has passed, so it's left out if the search is the
