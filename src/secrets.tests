@@ -2,7 +2,9 @@
 // it is sent anything different, by any route.
 import server/scenarios { Reply, anonymous }
 import server/two_worlds
-import ./scenes { Seated, aside_routes, email_of, found_board, sign_up, use_code, with_server }
+import ./scenes {
+  Seated, aside_routes, email_of, fay_ann_and_bo, found_board, sign_up, use_code, with_server,
+}
 
 // two_worlds can't make up these two requests for itself.
 fn try_to_pass(outsiders: [Seated], job: Str) {
@@ -162,6 +164,31 @@ test "nobody else can tell whose entry makes a yes reach a second company" with 
       fay.try_aside_routes([ann], ann.latest("id"))
     },
     except: aside_routes + ["DELETE /boards/:board/members/:id"],
+  )
+}
+
+// Varying the target's departments would show it, which README.md lists as a limit.
+test "nobody else can tell an entry's department, even after a yes" with scenarios {
+  set_time_limit(20m)
+  two_worlds.run(
+    with_server,
+    worlds => {
+      (fay, ann, bo) = fay_ann_and_bo()
+      _ = fay.aim_at("Acme", ["finance", "legal"])
+      _ = worlds.secretly_either(
+        owner: ann.client,
+        outsiders: [fay.client, bo.client],
+        () => ann.save_contact("pat", at: "Acme", department: "finance"),
+        () => ann.save_contact("pat", at: "Acme", department: "legal"),
+      )
+
+      id = ann.claim_latest()
+      expect ann.report(id, "agreed").status() == 200 and fay.progress() == "reached"
+      try_to_pass([fay, bo], id)
+      fay.try_aside_routes([bo], id)
+      remove_member(fay, bo, 2)
+    },
+    except: aside_routes + ["PUT /boards/:board/targets/:id"],
   )
 }
 

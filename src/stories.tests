@@ -9,12 +9,13 @@ import ./scenes { Seated, found_board, skip_ahead, use_code, with_server }
 // The first four are members, and the first two are always advisers.
 const people: List<Text> = ["annika", "boris", "samira", "tessa", "patrick", "quinn", "rajiv"]
 const companies: List<Text> = ["Acme", "Globex", "Initech"]
+const departments: List<Text> = ["sales", "finance", "unknown"]
 
 // Each member has a name of their own for a person.
 fn alias(who: Int, person: Str) -> Text { "{person} no. {who}" }
 
 data Contact { email: Text }
-data Job { id: Text, status: Text, target: Text, contact: Contact?, deadline: Moment? }
+data Job { id: Text, status: Text, target: Text, ask: Text?, contact: Contact?, deadline: Moment? }
 data Jobs is Json { items: List<Job> }
 
 fn jobs_of(member: Seated) -> List<Job> {
@@ -29,8 +30,13 @@ data Offer { contact: Text, month: time.YearMonth }
 // A job of the member `who`, as it was last seen. `since` is the day when it got its status.
 data Sighting { who: Int, job: Job, since: Int }
 
-// `companies` is where the contact was listed when the member `who` reported it.
-data Yes { job: Text, who: Int, contact: Text, companies: List<Text> }
+data Entry { company: Text, department: Text }
+
+// `entries` is everyone's for the contact, when the member `who` reported it.
+data Yes { job: Text, who: Int, contact: Text, entries: List<Entry> }
+
+// What the founder has said of a target.
+data Target { id: Text, departments: List<Text> = [], ask: Text? = none, aside: Set<Text> = Set() }
 
 // Ids sort in the order in which they were made.
 fn first_offered(yeses: [Yes]) -> Yes? { yeses.min_by(yes => yes.job[..]) }
@@ -43,8 +49,9 @@ type Story {
   today: Int = 0,
   offers: Map<Text, Offer> = Map(),
   sightings: List<Sighting> = [],
-  entries: Map<(Int, Text), Text> = Map(),  // where each member lists each person
-  yeses: List<Yes> = [],                    // those that stand
+  targets: Map<Text, Target> = Map(),        // by company
+  entries: Map<(Int, Text), Entry> = Map(),  // where each member lists each person
+  yeses: List<Yes> = [],                     // those that stand
   refused_jobs: Set<Text> = Set(),
   refused: Set<Text> = Set(),
 }
@@ -55,8 +62,24 @@ fn Story.new() -> Story {
   members: List<Seated> = [annika, boris, annika.bring_in("samira", 2), boris.bring_in("tessa", 2)]
   var story = Story { founder, members, favors: [2, 2, 2, 2] }
   for who in 0..4 { story.fill_list(who) }
-  for company in companies { _ = story.founder.aim_at(company) }
+  for company in companies { story.aim_at(company) }
   story
+}
+
+fn some_departments() -> List<Text> { departments.filter(_ => Sim.below(3) == 0) }
+
+fn Story.aim_at(edit self, company: Str) {
+  wanted = some_departments()
+  @targets[company] = Target { id: @founder.aim_at(company, wanted), departments: wanted }
+}
+
+fn Story.target(self, company: Str) -> Target {
+  @targets.get(company) else panic("every company is a target")
+}
+
+fn Story.fits(self, entry: Entry, company: Str) -> Bool {
+  wanted = @target(company).departments
+  entry.company == company and (wanted == [] or wanted.has(entry.department))
 }
 
 fn Story.fill_list(edit self, who: Int) {
@@ -69,12 +92,13 @@ fn someone_but(who: Int) -> Text { sim.one_of(people.filter(name => name != peop
 fn Story.list(edit self, who: Int, person: Str) -> Text {
   is_member = people[..4].has(person)
   company = if is_member and Sim.below(4) > 0 { "Elsewhere" } else { companies[Sim.below(3)] }
-  @entries[(who, person)] = company
+  department = sim.one_of(departments)
+  @entries[(who, person)] = Entry { company, department }
   warmth = ["close", "warm", "cool"][Sim.below(3)]
-  @members[who].knows(person, company, warmth, called: alias(who, person))
+  @members[who].knows(person, company, warmth, called: alias(who, person), department: department)
 }
 
-fn Story.listed_at(self, person: Str) -> List<Text> {
+fn Story.entries_for(self, person: Str) -> List<Entry> {
   [0, 1, 2, 3].filter_map(who => @entries.get((who, person)))
 }
 
@@ -83,7 +107,7 @@ fn Story.has_agreed(self, person: Str) -> Bool { @yeses.any(yes => yes.contact =
 fn Story.make_move(edit self) {
   who = Sim.below(4)
   member = @members[who]
-  match Sim.below(17) {
+  match Sim.below(24) {
     0 => @leave_and_come_back(who)
     1 => {
       person = someone_but(who)
@@ -97,7 +121,7 @@ fn Story.make_move(edit self) {
     3 => {
       targets = @founder.get("/targets")
       expect @founder.delete("/targets/{targets.text_at("targets.0.id")}").status() == 204
-      _ = @founder.aim_at(targets.text_at("targets.0.company"))
+      @aim_at(targets.text_at("targets.0.company"))
     }
     4 => {
       days = [2, 8, 29][Sim.below(3)]
@@ -109,8 +133,39 @@ fn Story.make_move(edit self) {
     5..=7 => _ = @list(who, someone_but(who))
     8 => @refuse_a_step(who)
     9 => @accept_founders_invitation(who)
+    10 | 11 => @change_target(sim.one_of(companies))
+    12..=14 => @mark_a_step(who, sim.one_of(companies))
     else => @work_on_a_job(who)
   }
+}
+
+fn Story.change_target(edit self, company: Str) {
+  ask: Text? = if Sim.below(3) == 0 { none } else { "Ask no. {Sim.below(9)}" }
+  target = Target { ..@target(company), departments: some_departments(), ask }
+  body = json.object().put("departments", target.departments).put("ask", ask).finish()
+  expect @founder.put("/targets/{target.id}", body).status() == 200
+  @targets[company] = target
+}
+
+// The founder sets aside a yes or else one of this member's jobs, or undoes that.
+fn Story.mark_a_step(edit self, who: Int, company: Str) {
+  steps = @yeses.map(yes => yes.job) + jobs_of(@members[who]).first_items(1).map(job => job.id)
+  if steps.is_empty() { return }
+
+  var target = @target(company)
+  (step, is_aside) = (sim.one_of(steps), Sim.below(3) > 0)
+  reply = if is_aside {
+    @founder.set_aside(target.id, step)
+  } else {
+    @founder.bring_back(target.id, step)
+  }
+
+  yes = @yeses.first_where(it => it.job == step)
+  expect reply.status() == if yes is none { 404 } else { 200 }
+
+  person = yes?.contact else return
+  if is_aside { target.aside.add(person) } else { _ = target.aside.swap_remove(person) }
+  @targets[company] = target
 }
 
 // The founder tries the id of one of this member's jobs, whatever its status.
@@ -167,7 +222,7 @@ fn Story.work_on_a_job(edit self, who: Int) {
   expect status == 200
   contact = @offer(job).contact
   if answer == "agreed" {
-    @yeses.push(Yes { job: job.id, who, contact, companies: @listed_at(contact) })
+    @yeses.push(Yes { job: job.id, who, contact, entries: @entries_for(contact) })
   }
 
   if answer == "refused" { @hear_no(job.id, contact) }
@@ -197,6 +252,7 @@ fn Story.check_jobs(edit self) {
       @sightings.push(Sighting { who, job, since: unchanged?.since else @today })
       expect (job.status == "agreed") == @yeses.any(yes => yes.job == job.id)
       expect (job.status == "refused") == @refused_jobs.has(job.id)
+      expect job.ask == if job.is_under_way() { @target(job.target).ask } else { none }
     }
 
     for job in jobs.filter(it => not @offers.has(it.id)) {
@@ -240,7 +296,15 @@ fn Story.check_targets(self) {
   targets = @founder.get("/targets")
   for i, outcome in @founder.outcomes() {
     company = targets.text_at("targets.{i}.company")
-    counted = @yeses.filter(yes => (yes.companies + @listed_at(yes.contact)).has(company))
+    aside = @target(company).aside
+    steps_aside = @yeses.filter(yes => aside.has(yes.contact)).map(yes => yes.job)
+    expect @founder.ids_set_aside(i) == steps_aside.sorted()
+
+    counted = @yeses.filter(yes => {
+      entries = yes.entries + @entries_for(yes.contact)
+      not aside.has(yes.contact) and entries.any(entry => @fits(entry, company))
+    })
+
     if first_offered(counted) is some(yes) {
       expect outcome == "reached {alias(yes.who, yes.contact)} through {@known_as(yes.who)}"
     } else {
@@ -297,7 +361,7 @@ fn Story.has_route(self, company: Str, need: Need) -> Bool {
     }
   }
 
-  last_hops = hops.filter(hop => @entries.get(hop) == company)
+  last_hops = hops.filter(hop => @entries.get(hop) is some(entry) and @fits(entry, company))
   last_hops.any(
     ((who, person)) => members_in_reach.has(people[who]) or members_in_reach.has(person)
   )
@@ -314,6 +378,7 @@ fn Story.check_routes(self) {
     if status == "under_way" {
       step = targets.text_at("targets.{i}.step.status")
       expect jobs.any(job => job.status == step)
+      expect step != "offered" or @has_route(company, :open)
       expect offers == if step == "offered" { 1 } else { 0 }
       continue
     }
@@ -329,7 +394,7 @@ test "the rules hold all through a random story" (_seed: u64) with scenarios {
   set_time_limit(5m)
   with_server(() => {
     var story = Story()
-    for _ in 0..50 {
+    for _ in 0..60 {
       story.check_jobs()
       story.check_names()
       story.check_targets()
