@@ -60,6 +60,15 @@ fn main() {
   timed("moving 98 contacts", () => for n in 0..98 { fay.knows("s{n}", "A member", "C0") })
   if fay.count_targets("reached") != 1 { panic("the yes should reach just one target") }
 
+  (target, step) = fay.first_yes()
+  timed("changing a target's departments", () => fay.look_in(target, ["finance"]))
+  if fay.count_targets("reached") != 0 { panic("a yes in another department still counts") }
+  fay.look_in(target, ["finance", "unknown"])
+  timed("changing only its ask", () => fay.look_in(target, ["finance", "unknown"]))
+  timed("setting a yes aside", () => fay.set_aside(target, step))
+  if fay.count_targets("reached") != 0 { panic("a yes that's set aside still counts") }
+  timed("undoing that", () => fay.bring_back(target, step))
+
   timed("recording the founder's no", () => fay.refuse_a_yes())
   if fay.count_targets("reached") != 0 { panic("the no didn't take back the yes") }
 

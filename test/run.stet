@@ -1,5 +1,6 @@
 // Takes the built server along a chain of two hops, with the longest names, and kills it halfway.
-// The supporter in the middle then becomes an adviser, and the founder takes back the last yes.
+// The founder then changes the target and sets its yes aside, the supporter in the middle becomes
+// an adviser, and she takes back the last yes.
 import exec
 import unix
 import ./service
@@ -11,7 +12,7 @@ fn main() {
   ann = fay.bring_in("ann", favors: 1)
   sam = ann.bring_in("sam", favors: 1)
   ann.knows("sam", name: "Sam", company: "Initech")
-  sam.knows("pat", name: longest, company: longest)
+  sam.knows("pat", name: longest, company: longest, department: "finance")
   fay.aim_at(longest)
   ann.finish_job("agreed")
 
@@ -19,6 +20,14 @@ fn main() {
   server = service.start()
   sam.finish_job("agreed")
   if fay.count_targets("reached") != 1 { panic("the chain didn't reach its target") }
+
+  (target, step) = fay.first_yes()
+  fay.look_in(target, ["legal"])
+  if fay.count_targets("no_route") != 1 { panic("a yes in another department still counts") }
+  fay.look_in(target, ["legal", "finance"])
+  fay.set_aside(target, step)
+  if fay.count_targets("no_route") != 1 { panic("a yes that's set aside still counts") }
+  fay.bring_back(target, step)
 
   sam.accept(fay.invite("sam", name: longest), favors: 100)
   fay.refuse_a_yes()

@@ -50,11 +50,12 @@ pub fn Member.accept(self, code: Str, favors: Int) {
   _ = @client.post_json<Made>("/invitations/accept", acceptance)
 }
 
-pub fn Member.knows(self, mailbox: Str, name: Str, company: Str) {
+pub fn Member.knows(self, mailbox: Str, name: Str, company: Str, department: Str = "unknown") {
   entry = json.object()
     .put("name", name)
     .put("email", "{mailbox}@x.test")
     .put("company", company)
+    .put("department", department)
     .put("warmth", "warm")
     .finish()
   _ = @client.post_json<Made>("/boards/{@board}/contacts", entry)
@@ -80,16 +81,42 @@ pub fn Member.finish_job(self, answer: Str) {
 }
 
 data Step { id: Text? }
-data Target { status: Text, step: Step? }
+data Target { id: Text, status: Text, step: Step? }
 data Targets is Json { targets: List<Target> }
 
 pub fn Member.count_targets(self, status: Str) -> Int {
   @client.get_json<Targets>("/boards/{@board}/targets").targets.count(it => it.status == status)
 }
 
-// Records a no on the step of the first target that has been reached.
-pub fn Member.refuse_a_yes(self) {
+// The ids of the first target that has been reached, and of its step.
+pub fn Member.first_yes(self) -> (Text, Text) {
   targets = @client.get_json<Targets>("/boards/{@board}/targets").targets
-  id = targets.filter_map(it => it.step?.id).first() else panic("no target has been reached")
-  _ = @client.request("/boards/{@board}/steps/{id}/refuse", web.Request { method: "POST" })
+  targets.filter_map(it => (it.id, try it.step?.id)).first()
+    else panic("no target has been reached")
+}
+
+pub fn Member.refuse_a_yes(self) {
+  (_, step) = @first_yes()
+  _ = @client.request("/boards/{@board}/steps/{step}/refuse", web.Request { method: "POST" })
+}
+
+// Gives the target these departments, and the longest ask.
+pub fn Member.look_in(self, target: Str, departments: List<Text>) {
+  wish = json.object().put("departments", departments).put("ask", "𝒜".repeat(1_000)).finish()
+  _ = @client.request("/boards/{@board}/targets/{target}", web.Request {
+    method: "PUT",
+    body: :json(wish),
+  })
+}
+
+pub fn Member.set_aside(self, target: Str, step: Str) {
+  _ = @client.request("/boards/{@board}/targets/{target}/aside/{step}", web.Request {
+    method: "PUT",
+  })
+}
+
+pub fn Member.bring_back(self, target: Str, step: Str) {
+  _ = @client.request("/boards/{@board}/targets/{target}/aside/{step}", web.Request {
+    method: "DELETE",
+  })
 }
