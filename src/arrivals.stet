@@ -32,13 +32,13 @@ pub fn of(state: State, board: Str) -> Arrivals {
 
     ((_, id), job) = (row.key(), row.value())
     if refused.has(job.contact) { continue }
-    add_yes(
-      edit arrivals,
-      searches,
-      id,
-      job.contact,
-      job.positions_at_yes + state.positions_of(board, job.contact),
-    )
+    spec person = job.contact
+    positions = job.positions_at_yes + state.positions_of(board, job.contact)
+    prove every search: Search {
+      state.yes_counts_for(board, id, search) == counts(search, person, positions)
+    }
+
+    add_yes(edit arrivals, searches, id, job.contact, positions)
   }
 
   arrivals
@@ -57,6 +57,16 @@ pub spec fn is_right_about(arrivals: Arrivals, state: State, board: Str, search:
   every id: Text { not state.yes_counts_for(board, id, search) }
 }
 
+spec fn is_by_company(searches: Searches) -> Bool {
+  every company: CompanyKey {
+    if searches.get(company) is some(search) { search.company == company }
+  }
+}
+
+spec fn counts(search: Search, person: PersonId, positions: [Position]) -> Bool {
+  not search.set_aside.has(person) and any position in positions { search.is_met_by(position) }
+}
+
 fn add_yes(
   edit arrivals: Arrivals,
   searches: Searches,
@@ -64,14 +74,11 @@ fn add_yes(
   person: PersonId,
   positions: [Position],
 ) {
+  proved require is_by_company(searches)
   claim every company: CompanyKey {
-    counts = searches.get(company) is some(search)
-      and not search.set_aside.has(person)
-      and any position in positions {
-        position.company == company and search.wants(position.department)
-      }
-
-    if counts and not (old arrivals).has(company) {
+    if searches.get(company) is some(search)
+        and counts(search, person, positions)
+        and not (old arrivals).has(company) {
       arrivals.get(company) == id
     } else {
       arrivals.get(company) == (old arrivals).get(company)
@@ -88,6 +95,13 @@ fn add_yes(
 }
 
 fn searches_of(state: State, board: Str) -> Searches {
+  claim is_by_company(result)
+  claim every id: Text {
+    if state.targets.row((board, id)) is some(target) and target.search() returns search {
+      identical(result.get(search.company), some(search))
+    }
+  }
+
   var searches: Searches = Map()
   for (_, target) in state.targets.all().under(board).to_list() {
     search = target.search()

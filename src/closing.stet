@@ -70,6 +70,7 @@ fn give_up_a_seat(edit state: State, edit tx: Tx, _account: Str) -> Bool {
   prove state.may_follow(state)
   seats = state.seats.all_by(it => it.account).under(tx.user_id).to_list()
   ((board, person), seat) = seats.first() else return false
+  prove identical(state.seats.row((board, person)), some(seat)) and seat.account == tx.user_id
   if seat.role is :founder(_) {
     close_board(edit state, edit tx, board)
   } else {

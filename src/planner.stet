@@ -17,6 +17,7 @@ const max_jobs = 20_000
 
 pub fn settle(edit state: State, edit tx: Tx, board: Str) {
   claim same_answers(old state, state), same_used_favors(old state, state)
+  claim same_targets(old state, state)
   claim state.is_settled(board)
   claim every before: State {
     if (old state).is_edit_of(before, board) { state.may_follow(before) }
@@ -34,7 +35,7 @@ pub fn settle(edit state: State, edit tx: Tx, board: Str) {
 }
 
 // Planning never invents, changes or loses a contact's answer.
-spec fn same_answers(before: State, after: State) -> Bool {
+pub spec fn same_answers(before: State, after: State) -> Bool {
   every key: (Text, Text) {
     (earlier, later) = (before.jobs.row(key), after.jobs.row(key))
     identical(earlier, later) or not (is_answered(earlier) or is_answered(later))
@@ -51,6 +52,17 @@ spec fn same_used_favors(before: State, after: State) -> Bool {
         and job.introducer == had.introducer
         and job.offered_at == had.offered_at
         and job.status is not :offered
+    }
+  }
+}
+
+// And all that it changes in a target is the progress.
+spec fn same_targets(before: State, after: State) -> Bool {
+  every key: (Text, Text) {
+    if before.targets.row(key) is some(had) {
+      after.targets.row(key) is some(target) and target.only_progressed_from(had)
+    } else {
+      after.targets.row(key) is none
     }
   }
 }
@@ -91,6 +103,7 @@ fn call_off(edit state: State, board: Str, id: Str, now: Moment) {
 }
 
 fn set_progress(edit state: State, board: Str, id: Str, target: Target, progress: Progress) {
+  proved require state.targets.row((board, id)) is some(row) and target.only_progressed_from(row)
   claim is_planning(old state, state, board)
   claim if (old state).has_only_fair_plans(board)
       and (old state).chain_avoids_refusals(board, progress) {

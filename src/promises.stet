@@ -164,6 +164,18 @@ pub spec fn State.targets_follow_yeses(self, board: Str) -> Bool {
   }
 }
 
+pub spec fn Target.only_progressed_from(self, earlier: Target) -> Bool {
+  identical(self, Target { ..earlier, progress: @progress })
+}
+
+pub spec fn State.is_reached_alike(self, before: State, key: (Text, Text)) -> Bool {
+  had = before.targets.row(key) else return @targets.row(key) is none
+  target = @targets.row(key) else return false
+  if had.search() returns _ {
+    (target.progress is :reached(_)) == (had.progress is :reached(_))
+  }
+}
+
 // ## All of them
 
 // Planning makes this true of any board.

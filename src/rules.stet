@@ -37,6 +37,10 @@ pub State is saved_state.Stored {
     kept_names = tx.keeps_rule("only the founder gives a member a name", named_by_founder)
     proved require kept_names
 
+    founders_targets = only_founder_changes_targets(before, after, tx.user_id)
+    kept_targets = tx.keeps_rule("only the founder changes whom a target seeks", founders_targets)
+    proved require kept_targets
+
     if not tx.skips_proof {
       proved require after.may_follow(before)
     }
@@ -205,6 +209,21 @@ fn used_invitation(before: State, after: State, board: Str, person: PersonId, ro
 
   before.invitations.all().under(board).to_list().any(((key, invitation)) => {
     key.2 == person and invitation.role == role and not after.invitations.has(key)
+  })
+}
+
+// Anyone's change may move a target's progress. All the rest is hers, and so is adding or dropping
+// it.
+fn only_founder_changes_targets(before: State, after: State, account: Str) -> Bool {
+  after.targets.all_changes(before.targets, ((board, _), earlier, new) => {
+    if earlier is some(had)
+        and new is some(target)
+        and target == Target { ..had, progress: target.progress } {
+      return true
+    }
+
+    (_, seat) = before.seats.find(it => it.account, (account, board)) else return false
+    seat.role is :founder(_)
   })
 }
 

@@ -228,9 +228,47 @@ test "a member can have 100 invitations out" {
   expect (broken is none) == (count == 100)
 }
 
+fn with_founder() -> State {
+  var state = with_job(:silent)
+  seat(edit state, "fay", :founder("Fay"))
+  state
+}
+
+test "only a board's founder adds, drops or changes a target, apart from its progress" {
+  var before = with_founder()
+  seat(edit before, "cy", :adviser("Cy"))
+  before.seats.put(("other", PersonId("gus")), Seat {
+    id: "gus",
+    account: "gus",
+    role: :founder("Gus"),
+    favors_per_month: 0,
+  })
+
+  key = (board, "acme")
+  had = Target { company: "Acme", progress: :no_route }
+  before.targets.put(key, had)
+  account = each("fay", "cy", "ann", "gus", "")
+  expect broken_rule(before, account, state => state.targets.put(key, Target {
+    ..had,
+    progress: :waiting,
+  })) is none
+
+  broken = broken_rule(before, account, state => match each(0..6) {
+    0 => state.targets.put(key, Target { ..had, departments: [:finance] })
+    1 => state.targets.put(key, Target { ..had, ask: "A demo" })
+    2 => state.targets.put(key, Target { ..had, set_aside: [PersonId("pat")] })
+    3 => state.targets.put(key, Target { ..had, company: "Globex" })
+    4 => state.targets.put((board, "globex"), Target { ..had, company: "Globex" })
+    else => state.targets.remove(key)
+  })
+
+  expect broken
+    == if account == "fay" { none } else { some("only the founder changes whom a target seeks") }
+}
+
 test "a board has room for 200 targets" {
   count = each(200, 201)
-  broken = broken_rule(State {}, "fay", state => {
+  broken = broken_rule(with_founder(), "fay", state => {
     for n in 0..count {
       state.targets.put((board, "{n}"), Target { company: "{n}", progress: :no_route })
     }
@@ -246,7 +284,7 @@ test "a first-version board is planned again at startup" (saved: BoardV1) {
 test "a target can have 20 people set aside" {
   count = each(20, 21)
   set_aside = List.filled_by(count, n => PersonId("{n}"))
-  broken = broken_rule(State {}, "fay", state => {
+  broken = broken_rule(with_founder(), "fay", state => {
     state.targets.put((board, "acme"), Target { company: "Acme", set_aside, progress: :no_route })
   })
 

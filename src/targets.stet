@@ -9,7 +9,7 @@ import ./job { Job }
 import ./pages { Page, Wanted }
 import ./people { Department, Name, PersonId }
 import ./planner
-import ./state { Ask, State, Target, database }
+import ./state { Ask, State, Target, database, new_ask_keeps_promises }
 
 pub fn add_routes(edit router: http.Router<Text>) {
   router.read("GET /boards/:board/targets", list)
@@ -161,11 +161,21 @@ data Wish is Json { departments: List<Department> = [], ask: Ask? }
 fn change(caller: SignedIn<Text>, request: Request, board: Str, id: Str, wish: Wish) -> Response {
   database.write(request, caller, (state, tx) => {
     access.writer(state, tx, board).must_be_founder()
-    target = error.found(state.targets.get((board, id)))
-    changed = Target { ..target, departments: in_order(wish.departments), ask: wish.ask }
-    replace_target(edit state, edit tx, board, id, changed)
+    apply_wish(edit state, edit tx, board, id, wish)
     http.json_of(200, view(state, board, id))
   })
+}
+
+// Planning may make an offer just because time has passed, so a new ask alone doesn't set it off.
+fn apply_wish(edit state: State, edit tx: Tx, board: Str, id: Str, wish: Wish) {
+  target = error.found(state.targets.get((board, id)))
+  departments = in_order(wish.departments)
+  state.targets.put((board, id), Target { ..target, departments, ask: wish.ask })
+  if departments != target.departments {
+    planner.settle(edit state, edit tx, board)
+  } else {
+    proof new_ask_keeps_promises(old state, state, board, id)
+  }
 }
 
 fn set_aside(caller: SignedIn<Text>, request: Request, board: Str, id: Str, step: Str) -> Response {
@@ -192,21 +202,29 @@ fn bring_back(
 
 // Says whether the person whose yes `step` shows is set aside for the target `id`.
 fn mark_yes(edit state: State, edit tx: Tx, board: Str, id: Str, step: Str, is_aside: Bool) {
+  claim planner.same_answers(old state, state)
+  claim every key: (Text, Text) {
+    if (old state).keeps_promises() and key != (board, id) {
+      state.is_reached_alike(old state, key)
+    }
+  } by {
+    planner.same_yeses_reach_alike(old state, state, key)
+  }
+
+  claim if succeeds {
+    state.jobs.row((board, step)) is some(job)
+      and state.targets.row((board, id)) is some(marked)
+      and marked.set_aside.has(job.contact) == is_aside
+  }
+
   target = error.found(state.targets.get((board, id)))
   person = standing_yes(state, board, step).contact
   if target.set_aside.has(person) == is_aside { return }
 
   var aside = still_set_aside(state, board, target).filter(other => other != person)
   if is_aside { aside.push(person) }
-  replace_target(edit state, edit tx, board, id, Target { ..target, set_aside: aside })
-}
-
-// Planning may make an offer just because time has passed, so it's left out if the search is the
-// same.
-fn replace_target(edit state: State, edit tx: Tx, board: Str, id: Str, target: Target) {
-  earlier = state.targets.get((board, id)) else panic("the target has been found")
-  state.targets.put((board, id), target)
-  if target.search() != earlier.search() { planner.settle(edit state, edit tx, board) }
+  state.targets.put((board, id), Target { ..target, set_aside: aside })
+  planner.settle(edit state, edit tx, board)
 }
 
 fn delete(caller: SignedIn<Text>, request: Request, board: Str, id: Str) -> Response {

@@ -8,6 +8,7 @@ spec fn is_planning(before: State, after: State, board: Str) -> Bool {
     and identical(before.contacts, after.contacts)
     and same_answers(before, after)
     and same_used_favors(before, after)
+    and same_targets(before, after)
     and after.has_same_other_boards(before, board)
     and adds_only_offers(before, after, board)
     and after.asks_within_favors(before, board)
@@ -116,4 +117,33 @@ proof fn ask_fits_after_planning(
   claim after.ask_fits(before, key)
 
   prove before.offer_fits(board, key.1) and after.offer_fits(board, key.1)
+}
+
+pub proof fn same_yeses_reach_alike(before: State, after: State, key: (Text, Text)) {
+  require before.keeps_promises(), after.may_follow(before)
+  require same_answers(before, after), identical(after.contacts, before.contacts)
+  require if before.targets.row(key) is some(had) {
+    after.targets.row(key) is some(target) and target.only_progressed_from(had)
+  } else {
+    after.targets.row(key) is none
+  }
+
+  claim after.is_reached_alike(before, key)
+
+  (board, target_id) = key
+  prove before.is_settled(board) and after.is_settled(board)
+  prove every person: PersonId {
+    before.said_no(board, person) == after.said_no(board, person)
+  }
+
+  prove every id: Text {
+    every search: Search {
+      before.yes_counts_for(board, id, search) == after.yes_counts_for(board, id, search)
+    }
+  }
+
+  if before.targets.row((board, target_id)) is some(had)
+      and after.targets.row((board, target_id)) is some(target) {
+    prove before.target_follows_yeses(board, had) and after.target_follows_yeses(board, target)
+  }
 }

@@ -115,3 +115,24 @@ pub proof fn sweeping_keeps_promises(before: State, after: State, board: Str) {
     }
   }
 }
+
+pub proof fn new_ask_keeps_promises(before: State, after: State, board: Str, id: Str) {
+  require identical(after.jobs, before.jobs), identical(after.seats, before.seats)
+  require identical(after.contacts, before.contacts)
+  require after.targets.differs_only_at(before.targets, (board, id))
+  require before.targets.row((board, id)) is some(had)
+    and after.targets.row((board, id)) is some(target)
+    and identical(target, Target { ..had, ask: target.ask })
+  claim after.may_follow(before)
+
+  if before.keeps_promises() {
+    prove every any_board: Text {
+      after.approaches_nobody_twice(any_board) and after.is_settled(any_board)
+    } by {
+      prove before.approaches_nobody_twice(any_board) and before.is_settled(any_board)
+      prove before.has_only_fair_plans(any_board)
+      prove after.has_only_fair_plans(any_board)
+      prove after.targets_follow_yeses(any_board)
+    }
+  }
+}
