@@ -131,10 +131,6 @@ pub proof fn same_yeses_reach_alike(before: State, after: State, key: (Text, Tex
   claim after.is_reached_alike(before, key)
 
   (board, target_id) = key
-  prove before.is_settled(board) and after.is_settled(board)
-  prove every person: PersonId {
-    before.said_no(board, person) == after.said_no(board, person)
-  }
 
   prove every id: Text {
     every search: Search {
