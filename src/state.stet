@@ -270,6 +270,10 @@ pub fn Target.company_key(self) -> CompanyKey { people.company_key(@company) }
 pub data Search { company: CompanyKey, departments: List<Department>, set_aside: List<PersonId> }
 
 pub fn Target.search(self) -> Search {
+  // The promises go by this too, so it mustn't leave anything out.
+  claim result.company == people.company_key(@company)
+  claim result.departments == @departments and result.set_aside == @set_aside
+
   Search { company: @company_key(), departments: @departments, set_aside: @set_aside }
 }
 
