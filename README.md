@@ -32,8 +32,8 @@ api $ann $job/answer '{"answer":"agreed"}'
 api $fay $board/targets                         # reached: Pat, introduced by Ann
 ```
 
-Data from the first release is upgraded as the server starts, and its boards are planned again. Take
-a backup first, since that release can't open the data afterward.
+Data from an earlier release is upgraded as the server starts, and the first release's boards are
+planned again. Take a backup first, since those releases can't open the data afterward.
 
 ## How chains are chosen
 
@@ -49,16 +49,34 @@ The cheapest chain wins. A hop costs 4 if it's `close`, 7 if `warm` and 12 if `c
 each time that the person at either end was asked in the last 90 days. An offer lapses after 3 days,
 and a claimed job counts as silent after 7. NOTES.md has the finer rules.
 
+## What a target asks for
+
+An entry has a `department`: `executive`, `engineering`, `product`, `sales`, `marketing`, `finance`,
+`operations`, `hr`, `legal`, `other` or `unknown`, the default. A target may list some of those as
+its `departments`, and none means anyone. An entry *fits* a target if it gives that company and one
+of those departments. A chain has to end at an entry that fits, but may pass through anyone.
+
+A target may also have an `ask` of 1 to 1,000 characters, which is shown on each offered or claimed
+job for that company. The founder can change both. New departments take effect at once, so an offer
+may be withdrawn, or a reached target sought again. A new ask alone changes no offer.
+
 ## When a target is reached
 
-A target is `reached` when someone has agreed, hasn't since refused, and is listed at that company
-by any member, either now or when the yes was reported. It doesn't matter which target the job was
-offered for. The target's `step` is that yes, under the name that its introducer gave, and of
-several it's the one that was offered first. Its list of steps has only the jobs offered for it.
+A target is `reached` when someone has agreed, hasn't since refused, isn't set aside for it, and has
+an entry that fits in any member's list, either now or when the yes was reported. It doesn't matter
+which target the job was offered for. The target's `step` is that yes, under the name that its
+introducer gave, and of several it's the one that was offered first. Its list of steps has only the
+jobs offered for it.
 
 The service can't tell when somebody moved, so a correction made after the yes doesn't take the old
-company back. Correct an entry before you report the yes. An entry that's added after the yes counts
-only for as long as it's there.
+company or department back. Correct an entry before you report the yes. An entry that's added after
+the yes counts only for as long as it's there.
+
+If someone agrees and turns out to be no help, the founder can set them aside for a target, by the
+`id` of any step that shows their yes. None of their yeses then counts for it, so it's reached by
+another or is sought again. Its `set_aside` has those steps, earliest offered first, until she
+undoes it or the person refuses. This isn't a no: their job stays `agreed`, they still count for
+other targets and may introduce others, and nobody approaches them again.
 
 ## When someone changes their mind
 
@@ -74,6 +92,9 @@ that's repeated within a day under its `idempotency-key` gets its first reply, w
 
 - No reply tells the founder who else lists a person, but a member's going may. If she removes one
   and a target stops being reached, they listed that person there.
+- By varying a target's departments, the founder can learn which ones have a route or a yes, and so
+  may guess who's being approached. She can learn each department that someone who agreed is listed
+  in at that company, but not by whom.
 - A yes loses its introducer's name when an adviser leaves, unless his own yes gives her one.
 - Someone who has left reports nothing. If they hear a no from a person who never said yes, nobody
   can record it, and that person may be approached again after 14 days.
@@ -87,13 +108,15 @@ that's repeated within a day under its `idempotency-key` gets its first reply, w
 Any member, including the founder, can try an address that they've guessed.
 - If they list it and get no job, they can tell that the person is being approached or has refused,
   unless the person is resting after a silence or is known to the founder already.
-- If they list it at a target company, and that person has agreed, the target is reached. The
-  founder then sees which name goes with the address. Another member may see their offer withdrawn.
-- If they list it and get a job for a company where they didn't list it, that person is a supporter.
+- If they list it so as to fit a target, and that person has agreed, the target is reached unless
+  they're set aside. The founder then sees which name goes with the address. Another member may see
+  their offer withdrawn.
+- If they list it and get a job for a target that their entry doesn't fit, that person is a
+  supporter.
 - If they list it beside another contact, the one who gets the job can show whether that person was
   approached in the last 90 days.
-- If they claim a job for it and falsely report a yes, each target where anyone lists that person is
-  reached, which the founder sees.
+- If they claim a job for it and falsely report a yes, each target that anyone's entry for that
+  person fits is reached, which the founder sees.
 - Using an invitation for it shows whether that person is a member. An invitation that has gone by
   the time it's used or revoked shows that they've left or been removed.
 
@@ -119,7 +142,7 @@ These are under `/boards/:board`, for any member. A `GET` of that path shows you
 | `POST /invitations` | `email`, and from the founder `name` | Returns a `code` to pass on |
 | `DELETE /invitations/:id` | | Revokes one of yours |
 | `GET /contacts` | | Lists your contacts, in pages |
-| `POST /contacts` | `name`, `email`, `company?`, `warmth` | Adds or replaces that address's entry |
+| `POST /contacts` | `name`, `email`, `company?`, `department?`, `warmth` | Adds or replaces that address's entry |
 | `DELETE /contacts/:id` | | Deletes one |
 | `GET /jobs` | | Lists your jobs, newest first, in pages |
 | `POST /jobs/:id/claim`, `POST /jobs/:id/pass` | | Takes an offer, or turns it down |
@@ -130,8 +153,11 @@ These are under the same path, for the founder alone. A `DELETE` of that path cl
 
 | Route | Body | What it does |
 |-|-|-|
-| `POST /targets` | `company` | Adds a target |
-| `GET /targets` | | Shows each target's `status`, `hops_left` and current `step` |
+| `POST /targets` | `company`, `departments?`, `ask?` | Adds a target |
+| `GET /targets` | | Shows each target, with its `status`, `hops_left`, current `step` and `set_aside` |
+| `PUT /targets/:id` | `departments?`, `ask?` | Replaces both, so one that's left out is cleared |
+| `PUT /targets/:id/aside/:step` | | Sets aside the person whose yes that step shows |
+| `DELETE /targets/:id/aside/:step` | | Undoes that |
 | `GET /targets/:id/steps` | | Lists its jobs, newest first, in pages |
 | `POST /steps/:id/refuse` | | Records a no from the person whose yes that step shows |
 | `DELETE /targets/:id` | | Drops it |
@@ -141,11 +167,12 @@ These are under the same path, for the founder alone. A `DELETE` of that path cl
   or `board_full`.
 - A job is `offered`, `passed`, `lapsed`, `claimed`, `silent`, `called_off`, `agreed` or `refused`.
 - A step has a `status` and a `since`. While it shows a yes it also has an `id`, a `contact` and, if
-  the founder has a name for them, an `introducer`. Refusing any other id gets the same 404.
+  the founder has a name for them, an `introducer`. Any other id gets the same 404, whether it's
+  refused, set aside or brought back.
 - A page has `items` and `next`. Pass `next` as `?from=`, and set the size with `?limit=`.
 - An error has a code in `error`, and a `message`.
 - A board holds 100 members, 200 targets and 20,000 jobs. A member may have 1,000 contacts, 100
-  invitations out, 100 favors a month and 20 boards.
+  invitations out, 100 favors a month and 20 boards. A target may have 20 people set aside.
 
 ## What's proved, and what isn't
 
@@ -158,9 +185,9 @@ Every proof trusts the library's sign-in and store, and covers only the changes 
 - No job is offered or claimed beyond its member's favors for the month, and no offer stays out once
   they offer too few. A job that they had already claimed may go on. A member here is an address, so
   one who comes back under another starts afresh.
-- A target is reached when, and only when, someone has agreed, hasn't refused, and is listed at that
-  company now or in the record of their yes. It points to such a yes. The function that makes that
-  record is proved to put in just the companies where they were listed.
+- A target is reached when, and only when, someone has agreed, hasn't refused, isn't set aside for
+  it, and fits it by one entry, now or in the record of their yes. It points to such a yes. The
+  function that makes that record is proved to put in just the company and department of each entry.
 
 The first three also have guards on the jobs, which run at every change (src/rules.stet). It's
 proved that no change trips one, so they can't block a report or a timer.
@@ -182,8 +209,15 @@ month a moment is in are only tested.
 - A seat keeps its id and its account. Its role changes only from supporter to adviser, in a change
   that's made by that account and uses up an adviser's invitation for that address.
 - While a board is open, no change gives back a favor, except by withdrawing an offer.
+- Only a board's founder adds or drops a target, or changes its departments, its ask or who's set
+  aside for it.
 
-**Proved of what the founder reads** in her members, targets and steps:
+**Proved of the function that sets someone aside, or undoes it** (src/targets.stet):
+- If it succeeds, the person on that step is set aside for that target, or isn't, as she asked.
+- It changes no yes and no refusal.
+- It changes no other target's being reached, on data of which the first four rules hold.
+
+**Proved of what the founder reads** in her members, targets and steps, including those set aside:
 - A step, which is her view of a job, has just a status and a time unless the job records a yes and
   that person hasn't refused. Then it has the job's id and the name in the yes, which is the one in
   its reporter's own entry.
@@ -197,15 +231,20 @@ month a moment is in are only tested.
 These are about the functions that make the replies. That the routes send just those views, and that
 no other route or later planning gives away a name or who else lists a person, is only tested. Those
 tests play a scene with two different secrets, and compare what outsiders are sent
-(src/secrets.tests). They leave out the guesses listed above, and what a member's going shows.
+(src/secrets.tests). They leave out the guesses listed above, and what a member's going or varying
+the departments shows. They search for requests to every route but the two for setting aside, which
+they try with their scenes' own jobs. That an entry's department is private is tested in the same
+way, and isn't proved, since planning reads it.
 
-**Only checked as each change is saved:** the limits on members, contacts, invitations, targets and
-boards.
+**Only checked as each change is saved:** the limits on members, contacts, invitations, targets,
+people set aside and boards.
 
 **Only tested:**
 - That jobs are offered at all, and that planning doesn't panic. Random stories check after each
   move that a target with a ready route has a job, and whether each other one is `waiting` or
   `no_route`. They also check rules 1 to 4 and 6 to 8 in NOTES.md against what members are sent.
+- That a chain ends at an entry that fits, and breaks when it doesn't.
+- Which ask a job shows, that a new ask changes no offer, and which steps `set_aside` lists.
 - That the cheapest chain is chosen (against a search of every chain), and which of several yeses a
   target shows.
 - That the list of a member who offers no favors changes no job or target, until someone agrees.
