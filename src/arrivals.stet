@@ -103,7 +103,13 @@ fn searches_of(state: State, board: Str) -> Searches {
   }
 
   var searches: Searches = Map()
-  for (_, target) in state.targets.all().under(board).to_list() {
+  targets = state.targets.all().under(board).to_list()
+  for done, (_, target) in targets {
+    // The proof is found without this, but only by a long search.
+    invariant every i in 0..done {
+      if targets[i].1.search() returns found { identical(searches.get(found.company), some(found)) }
+    }
+
     search = target.search()
     if searches.has(search.company) { panic("a company has one target") }
     searches[search.company] = search

@@ -184,3 +184,20 @@ test "calls that come at once lose no change, and don't share the last place" wi
     expect fay.get("/targets").text_at("targets.21.ask") == "A demo"
   })
 }
+
+test "a no, a new ask and setting aside may come in any order" with scenarios {
+  with_server(() => {
+    (fay, ann, _) = two_ways_to_pat()
+    (acme, step) = (fay.get("/targets").text_at("targets.0.id"), bring_a_yes(ann))
+    replies = simulate(only: [], () => tasks.map_index(3, i => match i {
+      0 => fay.set_aside(acme, step)
+      1 => ann.report(step, "refused")
+      else => fay.put("/targets/{acme}", `{"ask":"A demo"}`)
+    }))
+
+    statuses = replies.map(reply => reply.status())
+    expect statuses == [200, 200, 200] or statuses == [404, 200, 200]
+    expect fay.progress() == "no_route" and fay.ids_set_aside() == []
+    expect fay.get("/targets").text_at("targets.0.ask") == "A demo"
+  })
+}
