@@ -1,7 +1,9 @@
 # Notes
 
 ## Open questions
-None.
+- May a member claim a job late after lowering their favors to fewer than they were offered in that
+  job's month? It would use no new favor. But no job has ever been claimed beyond its member's
+  favors (rule 3), so for now it's refused until they offer enough again.
 
 ## Rules that must always hold
 1. Only one approach to a person is ever under way.
@@ -20,6 +22,8 @@ None.
     him no fresh favors.
 11. Setting someone aside changes no one's answer, and no other target's being reached.
 12. Only the founder changes what a target asks for, or who's set aside.
+13. A job that's claimed late is the same job, and uses no second favor.
+14. Only a job's own member can claim it late, and a late claim that fails changes nothing.
 
 ## Other rules
 - The rules hold within a board. Each founder has her own, and boards share nothing.
@@ -37,7 +41,8 @@ None.
 - By varying a target's departments, the founder may learn which ones have a route or a yes.
 - A member's going may show the founder whom they listed.
 - One member's entry gives another member no route, except to a supporter.
-- An offer counts as an approach under way, and stays even if a cheaper chain turns up.
+- An offer counts as an approach under way, and stays even if a cheaper chain turns up. But a late
+  claim for the same target withdraws it.
 - A month is a calendar month in UTC, and a job counts in the month when it was offered.
 - Offering fewer favors withdraws a member's latest offers, but no job that they've claimed.
 - An entry fits a target if it gives that company and, unless the target lists none, one of its
@@ -58,6 +63,15 @@ None.
   working there.
 - After a silence, or a job that's called off, nobody approaches that person for 14 days.
 - A member isn't offered the same contact for 90 days after a pass or a silence, or 14 after a lapse.
+- A member may claim their passed or lapsed job for less than 14 days after it got that status, and
+  the pass or lapse is then forgotten. A lapse dates from when the server records it.
+- A late claim needs a target for the job's company that isn't reached, and whose current step isn't
+  claimed. The job becomes that step, on the cheapest chain that starts with it, even if the later
+  hops have to wait.
+- A late claim is refused if the contact has refused, is known to the founder, is resting, or is
+  being approached by any job but that target's offer. So is one by a member who has refused, is a
+  supporter who hasn't been introduced, or has come back under another address.
+- Every late claim that's refused gets the same 409, and nobody else is told.
 - A late yes or no counts, and calls off any newer approach. A no can follow a yes, and is final.
 - A no makes every job with that person's yes `refused`, from the time of their first no. Its member
   isn't told who reported it. The yeses that the person brought from others still count.
