@@ -77,3 +77,6 @@ pub fn Member.own_job(self, state: State, id: Str) -> Job {
   if job.account != @reader.owner { fail error.not_found() }
   job
 }
+
+// An account that has come back under another address still has its old jobs, but not their seat.
+pub fn Member.has_seat_of(self, job: Job) -> Bool { job.introducer == @person }

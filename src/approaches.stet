@@ -60,8 +60,27 @@ fn list(caller: SignedIn<Text>, request: Request, board: Str, wanted: Wanted) ->
 
 fn take_on(caller: SignedIn<Text>, request: Request, board: Str, id: Str) -> Response {
   database.write(request, caller, (state, tx) => {
-    advance(edit state, edit tx, access.writer(state, tx, board), id, :take_on)
+    member = access.writer(state, tx, board)
+    if member.own_job(state, id).after(:take_on, tx.now) is none {
+      claim_late(edit state, edit tx, member, id)
+    } else {
+      advance(edit state, edit tx, member, id, :take_on)
+    }
   })
+}
+
+// Every refusal is the same, since its reason may be another member's business.
+fn claim_late(edit state: State, edit tx: Tx, member: Member, id: Str) -> Response {
+  job = member.own_job(state, id).after(:claim_late, tx.now) else fail wrong_status()
+  if not member.has_seat_of(job) { fail wrong_status() }
+
+  place = planner.place_for(state, member.board, job, tx.now) else fail wrong_status()
+  planner.take_up(edit state, edit tx, member.board, id, job, place)
+  http.json_of(200, view(state, member, id, job))
+}
+
+fn wrong_status() -> error.Error {
+  error.conflict("The job's status doesn't allow that.", code: "wrong_status")
 }
 
 fn pass(caller: SignedIn<Text>, request: Request, board: Str, id: Str) -> Response {
@@ -115,8 +134,7 @@ fn moved_on(state: State, board: Str, job: Job, event: Event, now: Moment) -> Jo
     }
   }
 
-  var next = state.as_it_stands(board, job).after(event, now)
-    else fail error.conflict("The job's status doesn't allow that.", code: "wrong_status")
+  var next = state.as_it_stands(board, job).after(event, now) else fail wrong_status()
   if event is :agree(_) {
     next.positions_at_yes = state.positions_of(board, job.contact)
   }

@@ -28,15 +28,17 @@ test "the founder learns each name on a chain only as that person agrees" with s
   })
 }
 
-test "an offer that's passed goes to someone else, and can't be claimed" with scenarios {
+test "an offer that's passed goes to someone else, and can't be claimed once they have claimed"
+    with scenarios {
   with_server(() => {
     (_, ann, bo) = two_ways_to_pat()
     id = ann.latest("id")
     expect bo.post("/jobs/{id}/claim").status() == 404
     expect ann.report(id, "agreed").status() == 409
     expect ann.post("/jobs/{id}/pass").status() == 200
-    expect ann.post("/jobs/{id}/claim").status() == 409
     expect bo.latest("status") == "offered"
+    _ = bo.claim_latest()
+    expect ann.post("/jobs/{id}/claim").status() == 409
   })
 }
 

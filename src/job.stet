@@ -37,7 +37,7 @@ pub fn Status.title(self) -> Str {
   }
 }
 
-pub type Event = take_on | pass | time_out | give_up | agree(Name) | refuse
+pub type Event = take_on | claim_late | pass | time_out | give_up | agree(Name) | refuse
 
 // Returns none if the event can't happen to a job with this status.
 pub fn Status.after(self, event: Event) -> Status? {
@@ -46,14 +46,17 @@ pub fn Status.after(self, event: Event) -> Status? {
   // Someone who was approached can say no, however late, and even after saying yes.
   claim if event is :refuse and @was_approached() and self is not :refused { result == :refused }
 
-  // Nothing but a yes gives a name away, and a job that has ended never starts again.
+  // Nothing but a yes gives a name away, and only a late claim starts a job again.
   claim if result is some(:agreed(name)) { event == :agree(name) }
-  claim if result is some(next) and next.is_under_way() { self is :offered }
+  claim if result is some(next) and next.is_under_way() {
+    if event is :claim_late { self is :passed | :lapsed } else { self is :offered }
+  }
 
   match (self, event) {
     (:offered, :take_on) => :claimed
     (:offered, :pass) => :passed
     (:offered, :time_out) => :lapsed
+    (:passed | :lapsed, :claim_late) => :claimed
     (:claimed, :time_out | :give_up) => :silent
     (:claimed | :silent | :called_off, :agree(name)) => :agreed(name)
     (:claimed | :silent | :called_off | :agreed(_), :refuse) => :refused
@@ -75,29 +78,37 @@ pub fn Job.deadline(self) -> Moment? {
   }
 }
 
+// How long after a pass or a lapse the job may still be claimed.
+const late_claim_window = 24h * 14
+
 // The timer may be late, so a job whose deadline has passed is timed out here first.
 pub fn Job.after(self, event: Event, now: Moment) -> Job? {
   claim if @status is :refused { result is none }
-  claim if result is some(job) { job.account == @account and job.comes_from(self) }
+  claim if result is some(job) { job.account == @account and job.is_same_ask(self) }
+  claim if result is some(job) and event is not :claim_late { job.comes_from(self) }
   claim if result?.status is some(:agreed(name)) { event == :agree(name) }
 
   is_overdue = @deadline() is some(deadline) and now >= deadline
-  status = if is_overdue and event is not :time_out {
-    try @status.after(:time_out)
+  (status, since) = if is_overdue and event is not :time_out {
+    (try @status.after(:time_out), now)
   } else {
-    @status
+    (@status, @since)
   }
 
+  if event is :claim_late and now - since >= late_claim_window { return none }
   Job { ..self, status: try status.after(event), since: now }
 }
 
-// It's the same ask, and hasn't started again.
-pub spec fn Job.comes_from(self, earlier: Job) -> Bool {
+pub spec fn Job.is_same_ask(self, earlier: Job) -> Bool {
   @introducer == earlier.introducer
     and @contact == earlier.contact
     and @target == earlier.target
     and @offered_at == earlier.offered_at
-    and (earlier.status is :offered or not @status.is_under_way())
+}
+
+// It's the same ask, and hasn't started again.
+pub spec fn Job.comes_from(self, earlier: Job) -> Bool {
+  @is_same_ask(earlier) and (earlier.status is :offered or not @status.is_under_way())
 }
 
 // Favors are counted by calendar month in UTC. This is the month's first day.

@@ -12,6 +12,22 @@ test "an offer can't be claimed once its deadline has come" (sample: Job) {
   expect offer.after(:take_on, Moment.epoch() + 72h) is none
 }
 
+test "only a pass or a lapse can be claimed late, for less than 14 days" (sample: Job) {
+  job = Job { ..sample, since: Moment.epoch() }
+  late = job.after(:claim_late, Moment.epoch() + 1h)
+  expect (late is not none) == (job.status is :passed | :lapsed)
+
+  ended = Job { ..job, status: each(:passed, :lapsed) }
+  last = Moment.epoch() + 24h * 14 - 1ms
+  expect ended.after(:claim_late, last) == Job { ..job, status: :claimed, since: last }
+  expect ended.after(:claim_late, last + 1ms) is none
+}
+
+test "an offer that the timer hasn't lapsed yet can be claimed late" (sample: Job) {
+  offer = Job { ..sample, status: :offered, since: Moment.epoch() }
+  expect offer.after(:claim_late, Moment.epoch() + each(72h, 24h * 20))?.status == :claimed
+}
+
 fn month(moment: Str) -> Text { "{month_of(time.parse(moment) else panic("not a time"))}" }
 
 expect month("2027-12-31T23:59:59Z") == "2027-12-01"

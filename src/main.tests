@@ -40,7 +40,9 @@ test "whatever fails, a refusal is saved along with the job that follows it" wit
   })
 }
 
-// A customer is a board. It's left with a job at each stage, and one favor short.
+// A customer is a board. It's left with a job at each stage, and one favor short. The yes is
+// the newest job, or access_test would use one that it made itself, which a new server doesn't
+// have.
 fn set_up_customer(name: Str) -> Customer {
   founder = found_board(name)
   (adviser, spare) =
@@ -49,13 +51,13 @@ fn set_up_customer(name: Str) -> Customer {
     _ = adviser.knows("{name}-contact{n}", at: "{name} company {n}")
     target = founder.aim_at("{name} company {n}")
     match n {
-      0 => _ = adviser.post("/jobs/{adviser.latest("id")}/pass")
-      1 => {
+      0 => _ = adviser.pass_latest()
+      2 => _ = adviser.claim_latest()
+      3 => {
         step = adviser.report(adviser.claim_latest(), "agreed").text_at("id")
         _ = (founder.set_aside(target, step), founder.bring_back(target, step))
         _ = founder.put("/targets/{target}", json.object().put("ask", "{name}'s ask").finish())
       }
-      2 => _ = adviser.claim_latest()
       else => {}
     }
   }

@@ -302,3 +302,48 @@ fn first_job(state: State, board: Str, target: Target, chain: Chain, now: Moment
     since: now,
   }
 }
+
+// ## Late claims
+
+// The id of the target that a job would be the step of, and the chain that it would start.
+pub data Place { target: Text, chain: Chain }
+
+// Returns none if this passed or lapsed job can't be claimed now.
+pub fn place_for(state: State, board: Str, job: Job, now: Moment) -> Place? {
+  ((_, id), target) =
+    try state.targets.find(it => it.company, (board, people.company_key(job.target)))
+  if target.progress is :reached(_) { return none }
+
+  step = if target.progress is :pursued(plan) { some(state.job(board, plan.job)) } else { none }
+  if step?.status is some(:claimed) { return none }
+
+  survey = Survey(state, board, now)
+  if not (may_go_on(state, survey, board, job) and survey.is_known(job.introducer)) { return none }
+
+  // The target's offer is about to be withdrawn, so it doesn't keep its contact busy.
+  if survey.is_busy(job.contact) and step?.contact != job.contact { return none }
+
+  // The job has had its favor all along, but its member may since have offered fewer.
+  favors = state.seats.get((board, job.introducer))?.favors_per_month else 0
+  if state.favors_asked(board, job.introducer, job.month()) > favors { return none }
+
+  if not state.contacts.has((board, job.introducer, job.contact)) { return none }
+  chain: Chain = [job.introducer, job.contact]
+  if not ends_at(state, survey, board, chain, target.search()) { return none }
+  Place { target: id, chain }
+}
+
+// Saves a job that has been claimed late, in the place of any offer that its target has out.
+pub fn take_up(edit state: State, edit tx: Tx, board: Str, id: Str, job: Job, place: Place) {
+  target = state.targets.get((board, place.target)) else panic("a place names a target")
+
+  // The offer is this very job if its deadline has passed and the timer is late.
+  if target.progress is :pursued(plan) and plan.job != id { withdraw(edit state, board, plan.job) }
+  state.update_job(board, id, job)
+  set_progress(edit state, board, place.target, target, :pursued(Plan {
+    job: id,
+    chain: place.chain,
+  }))
+
+  settle(edit state, edit tx, board)
+}

@@ -213,6 +213,11 @@ pub fn Seated.latest(self, field: Str) -> Text { @get("/jobs").text_at("items.0.
 // Returns the job's id.
 pub fn Seated.claim_latest(self) -> Text { @post("/jobs/{@latest("id")}/claim").text_at("id") }
 
+// Returns the job's id.
+pub fn Seated.pass_latest(self) -> Text { @post("/jobs/{@latest("id")}/pass").text_at("id") }
+
+pub fn Seated.take_on(self, job: Str) -> Reply { @post("/jobs/{job}/claim") }
+
 pub fn Seated.report(self, job: Str, answer: Str) -> Reply {
   @post("/jobs/{job}/answer", json.object().put("answer", answer).finish())
 }

@@ -158,6 +158,8 @@ pub fn Survey.may_approach(self, person: PersonId) -> Bool {
 
 pub fn Survey.is_known(self, person: PersonId) -> Bool { @known.has(person) }
 
+pub fn Survey.is_busy(self, person: PersonId) -> Bool { @busy.has(person) }
+
 pub fn Survey.allows(self, from: PersonId, to: PersonId, need: Need) -> Bool {
   favors_left = @favors_left.get(from) else return false
   if need is :ready and (favors_left <= 0 or @busy.has(to)) { return false }
