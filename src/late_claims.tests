@@ -152,6 +152,22 @@ test "a late claim's favor stays in the month of its offer" with scenarios {
   })
 }
 
+test "a late claim may start a longer chain" with scenarios {
+  with_server(() => {
+    (fay, ann, _) = fay_ann_and_bo()
+    sam = ann.bring_in("sam", favors: 3)
+    _ = (ann.knows("sam", at: none), sam.knows("pat", at: "Acme"), fay.aim_at("Acme"))
+    job = ann.pass_latest()
+    expect fay.progress() == "no_route"
+
+    expect sam.set_favors(0).status() == 200
+    expect_refusal(ann, job)
+    expect sam.set_favors(3).status() == 200 and ann.take_on(job).status() == 200
+    expect fay.progress() == "under_way" and fay.get("/targets").int_at("targets.0.hops_left") == 2
+    expect ann.report(job, "agreed").status() == 200 and sam.jobs() == ["offered pat"]
+  })
+}
+
 test "a late claim needs a target, and an entry that fits it" with scenarios {
   with_server(() => {
     (fay, ann, _) = fay_ann_and_bo()

@@ -327,10 +327,19 @@ pub fn place_for(state: State, board: Str, job: Job, now: Moment) -> Place? {
   favors = state.seats.get((board, job.introducer))?.favors_per_month else 0
   if state.favors_asked(board, job.introducer, job.month()) > favors { return none }
 
+  Place { target: id, chain: try chain_from(state, survey, board, job, target.search()) }
+}
+
+// The cheapest chain that starts with this job. Its later hops needn't be ready.
+fn chain_from(state: State, survey: Survey, board: Str, job: Job, search: Search) -> Chain? {
   if not state.contacts.has((board, job.introducer, job.contact)) { return none }
-  chain: Chain = [job.introducer, job.contact]
-  if not ends_at(state, survey, board, chain, target.search()) { return none }
-  Place { target: id, chain }
+  first_hop: Chain = [job.introducer, job.contact]
+  if ends_at(state, survey, board, first_hop, search) { return first_hop }
+
+  // Only a member leads further. No last hop goes to this one, or the chain would have ended there.
+  if not state.seats.has((board, job.contact)) { return none }
+  last_hops = survey.hops(fitting_ties(state, board, search), :open)
+  [job.introducer] + (try survey.reach_from(job.contact).cheapest_chain(last_hops))
 }
 
 // Saves a job that has been claimed late, in the place of any offer that its target has out.

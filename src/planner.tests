@@ -130,6 +130,59 @@ test "a board with 20,000 jobs gets no more, and says why" {
   expect progress(state, "Acme") == :board_full
 }
 
+// ## Late claims
+
+// Ann claims her passed job for this person. Returns Acme's chain once the board is planned again.
+fn claimed_late(edit state: State, contact: Str) -> Text? {
+  id = "ann {contact}"
+  put_job(edit state, "ann", contact, :passed)
+  expect state.jobs.update((board, id), job => { job.target = "Acme" })
+  var tx = new_tx()
+  settle(edit state, edit tx, board)
+
+  job = try state.job(board, id).after(:claim_late, tx.now)
+  place = try place_for(state, board, job, tx.now)
+  take_up(edit state, edit tx, board, id, job, place)
+  some(:pursued(plan)) = progress(state, "Acme") else panic("the target is under way")
+  expect plan.job == id and state.job(board, id).status is :claimed
+  plan.chain.map(person => Text(person)).join(">")
+}
+
+test "a late claim takes the cheapest chain that starts with it, and no cheaper one" {
+  var state = two_hops()
+  seat(edit state, "tess", :supporter)
+  know(edit state, "ann", "tess", warmth: :close)
+  know(edit state, "bo", "quin", at: "Acme", warmth: :close)
+  know(edit state, "sam", "tess", warmth: :close)
+  know(edit state, "tess", "raj", at: "Acme", warmth: :close)
+
+  (warmth, chain) = each((Warmth.warm, "ann>sam>pat"), (Warmth.cool, "ann>sam>tess>raj"))
+  know(edit state, "sam", "pat", at: "Acme", warmth: warmth)
+  expect claimed_late(edit state, "sam") == chain
+}
+
+test "a late claim's later hops may have to wait, but can't be closed" {
+  var state = two_hops()
+  know(edit state, "sam", "quin", at: "Acme", warmth: :cool)
+  (status, chain) = each((Status.silent, "ann>sam>pat"), (Status.refused, "ann>sam>quin"))
+  put_job(edit state, "bo", "pat", status)
+  expect claimed_late(edit state, "sam") == chain
+}
+
+test "another member's entry ends a late claim's chain only at a supporter" {
+  var state = two_hops()
+  know(edit state, "ann", "quin")
+  (contact, chain) = each(("sam", some("ann>sam")), ("quin", none))
+  know(edit state, "bo", contact, at: "Acme")
+  expect claimed_late(edit state, contact) == chain
+}
+
+test "a late claim adds no job, so a full board takes it" {
+  var state = two_hops()
+  for n in 0..20_000 { put_job(edit state, "cy", "{n}", :passed) }
+  expect claimed_late(edit state, "sam") == "ann>sam>pat"
+}
+
 // ## Entries that no route may use
 
 // Ann and Bo are advisers, and Sam is a supporter. The rest aren't members.

@@ -17,7 +17,7 @@ pub type Reach {
   paths: graph.ShortestPaths,
 }
 
-// `known` is the members whom the founder knows, and `links` is the hops to the others.
+// `known` is the members whom a chain may start from, and `links` is the hops to the others.
 pub fn Reach.new(known: [PersonId], take links: List<Hop>) -> Reach {
   claim result.links == old links
 

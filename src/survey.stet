@@ -181,3 +181,10 @@ pub fn Survey.reach(self, need: Need) -> Reach {
 
   Reach(@favors_left.keys().filter(member => @known.has(member)), @hops(@links, need))
 }
+
+// The open ways onward from one member, whom the founder has yet to meet.
+pub fn Survey.reach_from(self, member: PersonId) -> Reach {
+  claim every hop in result.links { @allows(hop.from, hop.to, :open) }
+
+  Reach([member], @hops(@links, :open))
+}
