@@ -1,4 +1,5 @@
 // Claiming a job after it has been passed or has lapsed.
+import tasks
 import server/scenarios { day, hour, kill, minute, move_clock, start, stored_rows }
 import ./scenes {
   Seated, fay_ann_and_bo, found_board, sign_up, skip_ahead, two_ways_to_pat, use_code, with_server,
@@ -271,5 +272,49 @@ test "a member who has left can claim late only as an adviser again, at the same
     } else {
       expect_refusal(ann, job)
     }
+  })
+}
+
+// ## Races and failures
+
+test "of a late claim and a claim of the offer that followed it, just one goes through"
+    with scenarios {
+  with_server(() => {
+    (_, ann, bo) = two_ways_to_pat()
+    (late, offer) = (ann.pass_latest(), bo.latest("id"))
+    statuses = simulate(only: [], () => tasks.map_index(2, i => {
+      if i == 0 { ann.take_on(late).status() } else { bo.take_on(offer).status() }
+    }))
+
+    jobs = (ann.jobs(), bo.jobs())
+    if statuses[0] == 200 {
+      expect statuses[1] == 404 and jobs == (["claimed pat"], [])
+    } else {
+      expect statuses == [409, 200] and jobs == (["passed pat"], ["claimed pat"])
+    }
+  })
+}
+
+test "of late claims that come at once for one target, just one goes through" with scenarios {
+  with_server(() => {
+    (fay, ann, bo, job) = ann_has_passed()
+    _ = bo.knows("quin", at: "Acme")
+    tries = [(ann, job), (ann, job), (bo, bo.pass_latest())]
+    statuses =
+      simulate(only: [], () => tasks.map_index(3, i => tries[i].0.take_on(tries[i].1).status()))
+    expect statuses.sorted() == [200, 409, 409]
+    expect fay.steps(fay.get("/targets").text_at("targets.0.id")).sorted() == ["claimed", "passed"]
+  })
+}
+
+test "whatever fails, a late claim is saved along with the withdrawal of the offer" with scenarios {
+  with_server(() => {
+    (_, ann, bo) = two_ways_to_pat()
+    job = ann.pass_latest()
+    reply = simulate(() => ann.take_on(job))
+
+    is_saved = ann.latest("status") == "claimed"
+    if reply.end is :status(200) { expect is_saved }
+    expect bo.jobs() == if is_saved { [] } else { ["offered pat"] }
   })
 }

@@ -20,6 +20,10 @@ const no_after_yes = embed "../golden/no_after_yes/"
 // been offered Quin at Globex.
 const before_departments = embed "../golden/before_departments/"
 
+// This is from commit a9fdc9b. Ann passed on Pat at Acme, and three days later Bo's offer for Quin
+// at Globex lapsed.
+const before_late_claims = embed "../golden/before_late_claims/"
+
 fn with_old_data(folder: [(Str, [u8])], scene: fn()) {
   paths = folder.map(((name, _)) => "data/{name}")
   files = List.filled_by(paths.size, i => (paths[i][..], folder[i].1[..]))
@@ -96,5 +100,20 @@ test "what was saved before departments keeps its status, and is in the unknown 
       and fay.look_in(acme, ["finance"]) == "no_route"
     _ = bo.knows("pat", at: "Acme", department: "finance")
     expect fay.progress() == "reached under_way"
+  })
+}
+
+test "a saved pass or lapse can be claimed late, for 14 days from when it was saved"
+    with scenarios {
+  with_old_data(before_late_claims, () => {
+    (days, replies, progress) =
+      each((13, [200, 200], "under_way under_way"), (14, [409, 200], "no_route under_way"))
+
+    move_clock(day * days)
+    start([])
+    members = [returning("ann"), returning("bo")]
+    expect members.map(it => it.latest("status")) == ["passed", "lapsed"]
+    expect members.map(it => it.take_on(it.latest("id")).status()) == replies
+    expect returning("fay").progress() == progress
   })
 }
