@@ -38,6 +38,10 @@ data Yes { job: Text, who: Int, contact: Text, entries: List<Entry> }
 // What the founder has said of a target.
 data Target { id: Text, departments: List<Text> = [], ask: Text? = none, aside: Set<Text> = Set() }
 
+data ShownStep { status: Text }
+data ShownTarget { company: Text, step: ShownStep? }
+data ShownTargets is Json { targets: List<ShownTarget> }
+
 // Ids sort in the order in which they were made.
 fn first_offered(yeses: [Yes]) -> Yes? { yeses.min_by(yes => yes.job[..]) }
 
@@ -107,7 +111,7 @@ fn Story.has_agreed(self, person: Str) -> Bool { @yeses.any(yes => yes.contact =
 fn Story.make_move(edit self) {
   who = Sim.below(4)
   member = @members[who]
-  match Sim.below(24) {
+  match Sim.below(28) {
     0 => @leave_and_come_back(who)
     1 => {
       person = someone_but(who)
@@ -135,6 +139,7 @@ fn Story.make_move(edit self) {
     9 => @accept_founders_invitation(who)
     10 | 11 => @change_target(sim.one_of(companies))
     12..=14 => @mark_a_step(who, sim.one_of(companies))
+    15..=18 => @change_mind()
     else => @work_on_a_job(who)
   }
 }
@@ -226,6 +231,50 @@ fn Story.work_on_a_job(edit self, who: Int) {
   }
 
   if answer == "refused" { @hear_no(job.id, contact) }
+}
+
+// A member claims a job that they lately passed or let lapse, or else passes one to claim later.
+fn Story.change_mind(self) {
+  ended = @sightings.filter(it => it.job.status == "passed" or it.job.status == "lapsed")
+  if ended.is_empty() or Sim.below(3) == 0 {
+    offer = @sightings.first_where(it => it.job.status == "offered") else return
+    expect @members[offer.who].post("/jobs/{offer.job.id}/pass").status() == 200
+    return
+  }
+
+  seen = sim.one_of(ended.sorted_by(it => it.since).last_items(3))
+  (is_allowed, before) = (@may_claim_late(seen), @all_jobs_and_targets())
+  status = @members[seen.who].take_on(seen.job.id).status()
+  if is_allowed {
+    expect status == 200 and @step_of(seen.job.target) == "claimed"
+  } else {
+    expect status == 409 and @all_jobs_and_targets() == before
+  }
+}
+
+fn Story.all_jobs_and_targets(self) -> List<Text> {
+  @members.map(member => member.get("/jobs?limit=200").body) + [@founder.get("/targets").body]
+}
+
+// The status of the target's current step, if it has one.
+fn Story.step_of(self, company: Str) -> Text? {
+  targets = json.decode<ShownTargets>(@founder.get("/targets").body).targets
+  (try targets.first_where(it => it.company == company)).step?.status
+}
+
+fn Story.may_claim_late(self, seen: Sighting) -> Bool {
+  (who, company) = (seen.who, seen.job.target)
+  Offer { contact, month } = @offer(seen.job)
+  if @today - seen.since >= 14 or @step_of(company) is some("claimed" | "agreed") { return false }
+  if @refused.has(people[who]) or @refused.has(contact) { return false }
+  if not @is_known(people[who]) or @is_known(contact) { return false }
+  if @favors_used(who, month) > @favors[who] { return false }
+
+  staying = @sightings.filter(it => it.job.status != "offered" or it.job.target != company)
+  if staying.any(it => @keeps_busy(it, contact)) { return false }
+
+  entry = @entries.get((who, contact)) else return false
+  @fits(entry, company) or (people[..4].has(contact) and @leads_to([contact], company, :open))
 }
 
 fn Story.hear_no(edit self, job: Str, person: Str) {
@@ -330,18 +379,22 @@ fn Story.was_tried(self, who: Int, person: Str) -> Bool {
   )
 }
 
-fn Story.is_busy(self, person: Str) -> Bool {
-  @sightings.any(
-    it => @offer(it.job).contact == person and match it.job.status {
-      "silent" | "called_off" => @today - it.since < 14
-      else => it.job.is_under_way()
-    }
-  )
+fn Story.is_busy(self, person: Str) -> Bool { @sightings.any(it => @keeps_busy(it, person)) }
+
+fn Story.keeps_busy(self, seen: Sighting, person: Str) -> Bool {
+  @offer(seen.job).contact == person and match seen.job.status {
+    "silent" | "called_off" => @today - seen.since < 14
+    else => seen.job.is_under_way()
+  }
+}
+
+fn Story.favors_used(self, who: Int, month: time.YearMonth) -> Int {
+  @sightings.count(it => it.who == who and @offer(it.job).month == month)
 }
 
 fn Story.has_a_favor_left(self, who: Int) -> Bool {
   month = time.date(Moment.from_ms(checkpoint().at)).year_month()
-  @sightings.count(it => it.who == who and @offer(it.job).month == month) < @favors[who]
+  @favors_used(who, month) < @favors[who]
 }
 
 fn Story.can_hop(self, who: Int, person: Str, need: Need) -> Bool {
@@ -351,8 +404,12 @@ fn Story.can_hop(self, who: Int, person: Str, need: Need) -> Bool {
 }
 
 fn Story.has_route(self, company: Str, need: Need) -> Bool {
+  @leads_to(people[..4].filter(member => @is_known(member)), company, need)
+}
+
+fn Story.leads_to(self, take starts: List<Text>, company: Str, need: Need) -> Bool {
   hops = @entries.keys().filter(((who, person)) => @can_hop(who, person, need))
-  var members_in_reach = people[..4].filter(member => @is_known(member))
+  var members_in_reach = starts
   for _ in @members {
     for (who, person) in hops {
       if members_in_reach.has(people[who]) and people[..4].has(person) {
@@ -394,7 +451,7 @@ test "the rules hold all through a random story" (_seed: u64) with scenarios {
   set_time_limit(5m)
   with_server(() => {
     var story = Story()
-    for _ in 0..60 {
+    for _ in 0..70 {
       story.check_jobs()
       story.check_names()
       story.check_targets()
