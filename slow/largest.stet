@@ -72,6 +72,11 @@ fn main() {
   timed("recording the founder's no", () => fay.refuse_a_yes())
   if fay.count_targets("reached") != 0 { panic("the no didn't take back the yes") }
 
+  supporters[0].knows("s0-0", "A contact", "C0", department: "legal")
+  fay.look_in(fay.oldest_target(), ["legal"])
+  passed = ann.pass_job()
+  timed("claiming a job late, for a chain of two hops", () => ann.take_on(passed))
+
   timed(
     "making 98 supporters advisers",
     () => for n in 0..98 {
@@ -80,6 +85,9 @@ fn main() {
   )
 
   if fay.count_targets("under_way") != 200 { panic("the new advisers weren't offered jobs") }
+
+  followed = supporters[1].pass_job()
+  timed("claiming a job late, in the place of an offer", () => supporters[1].take_on(followed))
 
   timed("closing the board", () => {
     _ = fay.client.request("/boards/{fay.board}", web.Request { method: "DELETE" })

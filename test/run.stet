@@ -1,6 +1,7 @@
 // Takes the built server along a chain of two hops, with the longest names, and kills it halfway.
-// The founder then changes the target and sets its yes aside, the supporter in the middle becomes
-// an adviser, and she takes back the last yes.
+// The second job is passed before the kill, and claimed late. The founder then changes the target
+// and sets its yes aside, the supporter in the middle becomes an adviser, and she takes back the
+// last yes.
 import exec
 import unix
 import ./service
@@ -15,6 +16,7 @@ fn main() {
   sam.knows("pat", name: longest, company: longest, department: "finance")
   fay.aim_at(longest)
   ann.finish_job("agreed")
+  _ = sam.pass_job()
 
   _ = exec.stop(server, :kill, 0s)
   server = service.start()

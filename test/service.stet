@@ -70,10 +70,23 @@ pub fn Member.aim_at(self, company: Str) {
 
 data Jobs is Json { items: List<Made> }
 
+fn Member.newest_job(self) -> Text { @client.get_json<Jobs>("/boards/{@board}/jobs").items[0].id }
+
+// Passes the member's newest job, and returns its id.
+pub fn Member.pass_job(self) -> Text {
+  id = @newest_job()
+  _ = @client.request("/boards/{@board}/jobs/{id}/pass", web.Request { method: "POST" })
+  id
+}
+
+pub fn Member.take_on(self, id: Str) {
+  _ = @client.request("/boards/{@board}/jobs/{id}/claim", web.Request { method: "POST" })
+}
+
 // Claims the member's newest job, and reports this answer.
 pub fn Member.finish_job(self, answer: Str) {
-  id = @client.get_json<Jobs>("/boards/{@board}/jobs").items[0].id
-  _ = @client.request("/boards/{@board}/jobs/{id}/claim", web.Request { method: "POST" })
+  id = @newest_job()
+  @take_on(id)
   _ = @client.post_json<Made>(
     "/boards/{@board}/jobs/{id}/answer",
     json.object().put("answer", answer).finish(),
@@ -86,6 +99,10 @@ data Targets is Json { targets: List<Target> }
 
 pub fn Member.count_targets(self, status: Str) -> Int {
   @client.get_json<Targets>("/boards/{@board}/targets").targets.count(it => it.status == status)
+}
+
+pub fn Member.oldest_target(self) -> Text {
+  @client.get_json<Targets>("/boards/{@board}/targets").targets[0].id
 }
 
 // The ids of the first target that has been reached, and of its step.
