@@ -71,6 +71,8 @@ fn take_on(caller: SignedIn<Text>, request: Request, board: Str, id: Str) -> Res
 
 // Every refusal is the same, since its reason may be another member's business.
 fn claim_late(edit state: State, edit tx: Tx, member: Member, id: Str) -> Response {
+  claim if fails { identical(state, old state) and identical(tx, old tx) }
+
   job = member.own_job(state, id).after(:claim_late, tx.now) else fail wrong_status()
   if not member.has_seat_of(job) { fail wrong_status() }
 
@@ -123,10 +125,12 @@ fn agreement(state: State, member: Member, job: Job) -> Event {
 }
 
 fn moved_on(state: State, board: Str, job: Job, event: Event, now: Moment) -> Job {
+  proved require event is not :claim_late
   claim if succeeds {
     result.account == job.account and result.comes_from(job) and job.status is not :refused
   }
 
+  claim if succeeds and result.status is :claimed { event is :take_on }
   claim if succeeds and result.status is :refused { job.status.was_approached() }
   claim if succeeds and result.status is :agreed(name) {
     event == :agree(name) and every position: Position {
@@ -143,6 +147,8 @@ fn moved_on(state: State, board: Str, job: Job, event: Event, now: Moment) -> Jo
 }
 
 fn advance(edit state: State, edit tx: Tx, member: Member, id: Str, event: Event) -> Response {
+  proved require event is not :claim_late
+
   job = moved_on(state, member.board, member.own_job(state, id), event, tx.now)
   state.update_job(member.board, id, job)
   planner.settle(edit state, edit tx, member.board)

@@ -86,6 +86,7 @@ pub fn Job.after(self, event: Event, now: Moment) -> Job? {
   claim if @status is :refused { result is none }
   claim if result is some(job) { job.account == @account and job.is_same_ask(self) }
   claim if result is some(job) and event is not :claim_late { job.comes_from(self) }
+  claim if result is some(job) and event is :claim_late { job.is_late_claim_of(self) }
   claim if result?.status is some(:agreed(name)) { event == :agree(name) }
 
   is_overdue = @deadline() is some(deadline) and now >= deadline
@@ -109,6 +110,12 @@ pub spec fn Job.is_same_ask(self, earlier: Job) -> Bool {
 // It's the same ask, and hasn't started again.
 pub spec fn Job.comes_from(self, earlier: Job) -> Bool {
   @is_same_ask(earlier) and (earlier.status is :offered or not @status.is_under_way())
+}
+
+// An offer is overdue and yet to be lapsed if the timer is late.
+pub spec fn Job.is_late_claim_of(self, earlier: Job) -> Bool {
+  earlier.status is :passed | :lapsed | :offered
+    and identical(self, Job { ..earlier, status: :claimed, since: @since })
 }
 
 // Favors are counted by calendar month in UTC. This is the month's first day.

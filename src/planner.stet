@@ -17,7 +17,7 @@ const max_jobs = 20_000
 
 pub fn settle(edit state: State, edit tx: Tx, board: Str) {
   claim same_answers(old state, state), same_used_favors(old state, state)
-  claim same_targets(old state, state)
+  claim same_targets(old state, state), claims_no_job(old state, state)
   claim state.is_settled(board)
   claim every before: State {
     if (old state).is_edit_of(before, board) { state.may_follow(before) }
@@ -53,6 +53,14 @@ spec fn same_used_favors(before: State, after: State) -> Bool {
         and job.offered_at == had.offered_at
         and job.status is not :offered
     }
+  }
+}
+
+// Nor does it claim a job for a member.
+spec fn claims_no_job(before: State, after: State) -> Bool {
+  every key: (Text, Text) {
+    after.jobs.row(key)?.status is not some(:claimed)
+      or identical(after.jobs.row(key), before.jobs.row(key))
   }
 }
 
@@ -310,12 +318,14 @@ pub data Place { target: Text, chain: Chain }
 
 // Returns none if this passed or lapsed job can't be claimed now.
 pub fn place_for(state: State, board: Str, job: Job, now: Moment) -> Place? {
+  claim if result is some(place) { is_place_for(state, board, job, place) }
+
   ((_, id), target) =
     try state.targets.find(it => it.company, (board, people.company_key(job.target)))
   if target.progress is :reached(_) { return none }
 
   step = if target.progress is :pursued(plan) { some(state.job(board, plan.job)) } else { none }
-  if step?.status is some(:claimed) { return none }
+  if step is some(other) and other.status is not :offered { return none }
 
   survey = Survey(state, board, now)
   if not (may_go_on(state, survey, board, job) and survey.is_known(job.introducer)) { return none }
@@ -344,6 +354,10 @@ fn chain_from(state: State, survey: Survey, board: Str, job: Job, search: Search
 
 // Saves a job that has been claimed late, in the place of any offer that its target has out.
 pub fn take_up(edit state: State, edit tx: Tx, board: Str, id: Str, job: Job, place: Place) {
+  proved require state.jobs.row((board, id)) is some(had) and job.is_late_claim_of(had)
+  proved require is_place_for(state, board, job, place)
+  claim state.may_follow(old state)
+
   target = state.targets.get((board, place.target)) else panic("a place names a target")
 
   // The offer is this very job if its deadline has passed and the timer is late.
@@ -354,5 +368,7 @@ pub fn take_up(edit state: State, edit tx: Tx, board: Str, id: Str, job: Job, pl
     chain: place.chain,
   }))
 
+  proof old_jobs_use_no_more_favors(old state, state)
+  prove if (old state).approaches_nobody_twice(board) { state.is_edit_of(old state, board) }
   settle(edit state, edit tx, board)
 }

@@ -202,15 +202,28 @@ pub spec fn State.may_follow(self, before: State) -> Bool {
     or (@keeps_promises() and every key: (Text, Text) { @ask_fits(before, key) })
 }
 
-// What a change may do before it plans `board` again: edit that board, and move its jobs on.
+// The job may start again: it's within its member's favors, and nobody else is approaching its
+// contact.
+pub spec fn State.has_room_for(self, board: Str, id: Str, job: Job) -> Bool {
+  @favors_used(board, job.introducer, job.month()) <= @favors_offered(board, job.introducer)
+    and every other: Text {
+      other == id or @under_way(board, other)?.contact != job.contact
+    }
+}
+
+// What a change may do before it plans `board` again: edit that board, move its jobs on, withdraw
+// an offer, or claim a job late.
 pub spec fn State.is_edit_of(self, before: State, board: Str) -> Bool {
   jobs_move_on = every id: Text {
     (earlier, later) = (before.jobs.row((board, id)), @jobs.row((board, id)))
     identical(earlier, later)
       or (identical(@seats, before.seats)
         and earlier is some(was)
-        and later is some(job)
-        and job.comes_from(was))
+        and if later is some(job) {
+          job.comes_from(was) or (job.is_late_claim_of(was) and @has_room_for(board, id, job))
+        } else {
+          was.status is :offered
+        })
   }
 
   jobs_move_on and @uses_no_more_favors(before, board) and @has_same_other_boards(before, board)

@@ -29,6 +29,10 @@ pub State is saved_state.Stored {
     kept_favors = tx.keeps_rule("a used favor is never given back", used_favors_last(before, after))
     proved require kept_favors
 
+    own_claim = only_own_job_is_claimed(before, after, tx.user_id)
+    kept_own_claim = tx.keeps_rule("only its member claims a job, and it's the same job", own_claim)
+    proved require kept_own_claim
+
     own_contacts = only_own_contacts(before, after, tx.user_id)
     kept_own_contacts = tx.keeps_rule("only a member changes their contacts", own_contacts)
     proved require kept_own_contacts
@@ -176,6 +180,18 @@ fn used_favors_last(before: State, after: State) -> Bool {
       and job.introducer == had.introducer
       and job.offered_at == had.offered_at
       and job.status is not :offered
+  })
+}
+
+// Claimed in time or late, it's the row that was offered, so it counts for the same one favor.
+fn only_own_job_is_claimed(before: State, after: State, account: Str) -> Bool {
+  after.jobs.all_changes(before.jobs, (_, earlier, new) => {
+    job = new else return true
+    if job.status is not :claimed { return true }
+    had = earlier else return false
+    had.account == account
+      and had.status is :offered | :passed | :lapsed
+      and job == Job { ..had, status: :claimed, since: job.since }
   })
 }
 

@@ -198,8 +198,13 @@ pub fn State.add_job(edit self, board: Str, id: Str, job: Job) {
 }
 
 pub fn State.update_job(edit self, board: Str, id: Str, job: Job) {
-  proved require @jobs.row((board, id)) is some(earlier) and job.comes_from(earlier)
-  claim @is_edit_of(old self, board) by { old_jobs_use_no_more_favors(old self, self) }
+  proved require @jobs.row((board, id)) is some(earlier) and job.is_same_ask(earlier)
+  claim @uses_no_more_favors(old self, board) by { old_jobs_use_no_more_favors(old self, self) }
+  claim if (old self).jobs.row((board, id)) is some(earlier) and job.comes_from(earlier) {
+    @is_edit_of(old self, board)
+  } by {
+    old_jobs_use_no_more_favors(old self, self)
+  }
 
   @jobs.put((board, id), job)
 }

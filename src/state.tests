@@ -192,6 +192,28 @@ test "a used favor is never given back" {
   expect broken_rule(before, "ann", state => state.jobs.put(key, row)) == rule
 }
 
+test "only its member claims a job, and only if it's on offer, passed or lapsed" {
+  status: job.Status = each(:offered, :passed, :lapsed, :silent, :called_off, :agreed("Pat"))
+  account = each("ann", "bo", "")
+  broken =
+    broken_rule(with_job(status), account, state => put_job(edit state, "ann", "pat", :claimed))
+  expect (broken is none) == (account == "ann" and not status.was_approached())
+}
+
+test "a late claim makes no other job" {
+  before = with_job(each(:passed, :lapsed))
+  claimed = Job { ..before.job(board, "ann pat"), status: :claimed }
+  (id, row) = each(
+    ("another", claimed),
+    ("ann pat", Job { ..claimed, contact: PersonId("quin") }),
+    ("ann pat", Job { ..claimed, target: "Globex" }),
+    ("ann pat", Job { ..claimed, account: "bo" }),
+  )
+
+  expect broken_rule(before, "ann", state => state.jobs.put((board, id), row))
+    == "only its member claims a job, and it's the same job"
+}
+
 test "only a member says how many favors they offer" {
   expect broken_rule(State {}, "ann", state => seat(edit state, "ann", :supporter)) is none
   expect broken_rule(State {}, "fay", state => seat(edit state, "ann", :supporter))

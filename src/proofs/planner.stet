@@ -63,6 +63,22 @@ spec fn shows_arrivals(state: State, board: Str, reached: Arrivals) -> Bool {
   }
 }
 
+// The job is within its member's favors, and only the offer that it replaces is in its way.
+pub spec fn is_place_for(state: State, board: Str, job: Job, place: Place) -> Bool {
+  target = state.targets.row((board, place.target)) else return false
+  (if target.progress is :pursued(plan) {
+    state.jobs.row((board, plan.job))?.status is some(:offered)
+  })
+    and state.favors_used(board, job.introducer, job.month())
+      <= state.favors_offered(board, job.introducer)
+    and every id: Text {
+      if state.approaches_nobody_twice(board)
+          and state.under_way(board, id)?.contact == job.contact {
+        target.progress is :pursued(plan) and plan.job == id
+      }
+    }
+}
+
 proof fn arrivals_outlast_planning(before: State, after: State, board: Str, reached: Arrivals) {
   require is_planning(before, after, board), arrivals.are_right(reached, before, board)
   require shows_arrivals(after, board, reached)
