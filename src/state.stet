@@ -202,8 +202,6 @@ pub fn State.update_job(edit self, board: Str, id: Str, job: Job) {
   claim @uses_no_more_favors(old self, board) by { old_jobs_use_no_more_favors(old self, self) }
   claim if (old self).jobs.row((board, id)) is some(earlier) and job.comes_from(earlier) {
     @is_edit_of(old self, board)
-  } by {
-    old_jobs_use_no_more_favors(old self, self)
   }
 
   @jobs.put((board, id), job)
