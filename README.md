@@ -49,6 +49,22 @@ The cheapest chain wins. A hop costs 4 if it's `close`, 7 if `warm` and 12 if `c
 each time that the person at either end was asked in the last 90 days. An offer lapses after 3 days,
 and a claimed job counts as silent after 7. NOTES.md has the finer rules.
 
+## Claiming a job late
+
+A member can still claim their `passed` or `lapsed` job for less than 14 days after it got that
+status. It's the same job, with 7 days to run, and still one favor in the month of its offer. It
+becomes its target's step, on the cheapest chain that starts with it, and any offer that the target
+has out is withdrawn.
+
+A late claim gets 409 `wrong_status` and changes nothing if any of these is so. The reply doesn't
+say which, and the member may try again within the 14 days.
+- The company is no longer a target, is reached, or has a current step that's claimed.
+- The member no longer lists the contact, or the contact no longer leads to the target.
+- The contact has refused, is known to the founder, is resting after a silence or a job that was
+  called off, or is being approached by any job but that target's offer.
+- The member has refused, is a supporter who hasn't been introduced, has come back under another
+  address, or now offers fewer favors than they were asked for in the job's month.
+
 ## What a target asks for
 
 An entry has a `department`: `executive`, `engineering`, `product`, `sales`, `marketing`, `finance`,
@@ -115,6 +131,8 @@ Any member, including the founder, can try an address that they've guessed.
   supporter.
 - If they list it beside another contact, the one who gets the job can show whether that person was
   approached in the last 90 days.
+- If they've passed a job for it or let one lapse, a late claim can show the same things as listing
+  it does. One that's refused may also mean that the target is dropped, reached or claimed.
 - If they claim a job for it and falsely report a yes, each target that anyone's entry for that
   person fits is reached, which the founder sees.
 - Using an invitation for it shows whether that person is a member. An invitation that has gone by
@@ -145,7 +163,7 @@ These are under `/boards/:board`, for any member. A `GET` of that path shows you
 | `POST /contacts` | `name`, `email`, `company?`, `department?`, `warmth` | Adds or replaces that address's entry |
 | `DELETE /contacts/:id` | | Deletes one |
 | `GET /jobs` | | Lists your jobs, newest first, in pages |
-| `POST /jobs/:id/claim`, `POST /jobs/:id/pass` | | Takes an offer, or turns it down |
+| `POST /jobs/:id/claim`, `POST /jobs/:id/pass` | | Takes an offer, even late, or turns it down |
 | `POST /jobs/:id/answer` | `answer` | Reports `agreed`, `refused` or `silent` |
 | `DELETE /seat` | | Leaves the board |
 
@@ -209,6 +227,8 @@ month a moment is in are only tested.
 - A seat keeps its id and its account. Its role changes only from supporter to adviser, in a change
   that's made by that account and uses up an adviser's invitation for that address.
 - While a board is open, no change gives back a favor, except by withdrawing an offer.
+- Only a job's own member claims it, in time or late. That changes nothing in the job but its status
+  and the time of that, so it's the same job, and still one favor in the month of its offer.
 - Only a board's founder adds or drops a target, or changes its departments, its ask or who's set
   aside for it.
 
@@ -216,6 +236,9 @@ month a moment is in are only tested.
 - If it succeeds, the person on that step is set aside for that target, or isn't, as she asked.
 - It changes no yes and no refusal.
 - It changes no other target's being reached, on data of which the first four rules hold.
+
+**Proved of the function that makes a late claim** (src/approaches.stet): if it fails, it changes
+nothing.
 
 **Proved of what the founder reads** in her members, targets and steps, including those set aside:
 - A step, which is her view of a job, has just a status and a time unless the job records a yes and
@@ -243,6 +266,8 @@ people set aside and boards.
 - That jobs are offered at all, and that planning doesn't panic. Random stories check after each
   move that a target with a ready route has a job, and whether each other one is `waiting` or
   `no_route`. They also check rules 1 to 4 and 6 to 8 in NOTES.md against what members are sent.
+- Which late claims go through, within the rules above, that the rest get one 409, and the step and
+  chain that the target then has. The random stories predict the status of each late claim.
 - That a chain ends at an entry that fits, and breaks when it doesn't.
 - Which ask a job shows, that a new ask changes no offer, and which steps `set_aside` lists.
 - That the cheapest chain is chosen (against a search of every chain), and which of several yeses a
