@@ -40,10 +40,9 @@ test "whatever fails, a refusal is saved along with the job that follows it" wit
   })
 }
 
-// A customer is a board. It's left with a job at each stage, and one favor short. The yes is
-// the newest job, or access_test would use one that it made itself, which a new server doesn't
-// have.
-fn set_up_customer(name: Str) -> Customer {
+// A customer is a board. It's left with a job at each stage, and one favor short. Of its jobs 1 and
+// 3, `yes_at` has agreed and the other is on offer.
+fn set_up_customer(name: Str, yes_at: Int) -> Customer {
   founder = found_board(name)
   (adviser, spare) =
     (founder.bring_in("{name}-adviser", favors: 4), founder.bring_in("{name}-spare"))
@@ -53,7 +52,7 @@ fn set_up_customer(name: Str) -> Customer {
     match n {
       0 => _ = adviser.pass_latest()
       2 => _ = adviser.claim_latest()
-      3 => {
+      _ if n == yes_at => {
         step = adviser.report(adviser.claim_latest(), "agreed").text_at("id")
         _ = (founder.set_aside(target, step), founder.bring_back(target, step))
         _ = founder.put("/targets/{target}", json.object().put("ask", "{name}'s ask").finish())
@@ -83,12 +82,18 @@ fn set_up_customer(name: Str) -> Customer {
 
 test "each route keeps boards apart" with scenarios {
   set_time_limit(5m)
-  access_test.run(with_server, set_up_customer, [:shared_input("POST /invitations/accept", "code")])
+
+  // Unless the newest job is the yes, it makes one of its own, which a new server doesn't have.
+  access_test.run(with_server, name => set_up_customer(name, yes_at: 3), [
+    :shared_input("POST /invitations/accept", "code"),
+  ])
 }
 
 test "no sequence of requests breaks a rule" (seed: request_search.Seed) with scenarios {
   set_time_limit(5m)
-  request_search.run(with_server, seed, set_up_customer)
+
+  // This takes twice as long unless the newest job is the offer.
+  request_search.run(with_server, seed, name => set_up_customer(name, yes_at: 1))
 }
 
 test "nobody else can tell whom Ann is approaching" with scenarios {
