@@ -194,85 +194,87 @@ These are under the same path, for the founder alone. A `DELETE` of that path cl
 
 ## What's proved, and what isn't
 
-Every proof trusts the library's sign-in and store, and covers only the changes that don't panic.
+These limits apply to all of the proofs:
+- They trust the library's sign-in and store, and cover only the changes that don't panic.
+- Each rule is about one board, and a person or a member is one address.
+- "Agreed" and "refused" mean that a yes or a no has been recorded. That the answer which a member
+  sends is the one that gets recorded is only tested.
+- Which addresses are one person, which names are one company and which month a moment is in are
+  only tested.
 
-**Proved of every route and timer** (src/promises.stet):
-- Only one approach to a person is under way.
-- No job to or from a person is under way once they've refused, and they aren't on the later hops
-  of any target's chain.
-- No job is offered or claimed beyond its member's favors for the month, and no offer stays out once
-  they offer too few. A job that they had already claimed may go on. A member here is an address, so
-  one who comes back under another starts afresh.
-- A target is reached when, and only when, someone has agreed, hasn't refused, isn't set aside for
-  it, and fits it by one entry, now or in the record of their yes. It points to such a yes. The
-  function that makes that record is proved to put in just the company and department of each entry.
+**Four promises, proved of every route and timer** (src/promises.stet):
+1. Only one approach to a person is under way, whether it's offered or claimed.
+2. Once a person has refused, no job to or from them is under way, and no chain leads through them.
+3. No job is offered or claimed beyond its member's favors for the month of its offer. If they lower
+   their favors, no offer beyond the new number stays out, but a job that they've claimed may go on.
+4. A target is reached when, and only when, someone has agreed, hasn't refused, isn't set aside for
+   it, and is listed in an entry that fits it, now or in the record made at their yes. The function
+   that makes that record is proved to copy just each entry's company and department.
 
-The first three also have guards on the jobs, which run at every change (src/rules.stet). It's
-proved that no change trips one, so they can't block a report or a timer.
-
-These four are proved to hold on a new server, and to stay true from one change to the next. That
-data from an earlier build starts out right isn't proved, though planning a board is proved to make
-the last three true of it. Which addresses are one person, which names are one company and which
-month a moment is in are only tested.
+The promises are proved to hold on a new server, and to stay true from one change to the next. That
+data from an earlier release starts out keeping them isn't proved. The first three are also checked
+as each change is saved. On data that keeps the promises, those checks are proved never to block a
+report or a timer.
 
 **Proved of every route and timer, on any saved data** (src/rules.stet):
 - A refusal is never changed or deleted while its board is open.
-- Only the member who had a job can record that its contact agreed, and planning never invents,
-  changes or loses a yes or a no.
-- A no is recorded only by a member who approached that person and is on the board, or by the
-  founder on a job with that person's yes.
-- The name and address in a contact list can be read only on behalf of the member who wrote them.
-  While that member is on the board, nobody else can change their list or the favors they offer.
-- Only the founder's invitations carry a name, and a member's seat gets one only from an invitation.
-- A seat keeps its id and its account. Its role changes only from supporter to adviser, in a change
-  that's made by that account and uses up an adviser's invitation for that address.
-- While a board is open, no change gives back a favor, except by withdrawing an offer.
-- Only a job's own member claims it, in time or late. That changes nothing in the job but its status
-  and the time of that, so it's the same job, and still one favor in the month of its offer.
+- Only the member who had a job can record that its contact agreed. Planning (choosing chains, and
+  offering or stopping jobs) never invents, changes or loses a yes or a no.
+- A no is recorded only by a member who claimed a job for that person and is still on the board, or
+  by the founder on a job with that person's yes.
+- The name and address in an entry can be read only on behalf of the member who wrote them. That
+  doesn't cover whether a guessed address is on a list, or an entry's company, department and
+  warmth. Planning reads those, so their privacy isn't proved, and has gaps (see below).
+- While a member is on the board, nobody else can change their list or the favors they offer.
+- The name on an adviser's seat comes from the founder's invitation. A supporter's seat has none.
+- A seat keeps its id and its account. Its role changes only from supporter to adviser, when that
+  account uses up the founder's invitation for that address.
+- While a board is open, a favor is given back only if its job is still on offer and is withdrawn.
+- Only a job's own member claims it, in time or late. A claim changes just the job's status and when
+  it got that status, so it's the same job, and still one favor in the month of its offer.
 - Only a board's founder adds or drops a target, or changes its departments, its ask or who's set
   aside for it.
 
 **Proved of the function that sets someone aside, or undoes it** (src/targets.stet):
-- If it succeeds, the person on that step is set aside for that target, or isn't, as she asked.
+- If it succeeds, that person is set aside for the target, or no longer is, as the founder asked.
 - It changes no yes and no refusal.
-- It changes no other target's being reached, on data of which the first four rules hold.
+- On data that keeps the four promises, it doesn't change whether any other target is reached.
 
 **Proved of the function that makes a late claim** (src/approaches.stet): if it fails, it changes
 nothing.
 
 **Proved of what the founder reads** in her members, targets and steps, including those set aside:
 - A step, which is her view of a job, has just a status and a time unless the job records a yes and
-  that person hasn't refused. Then it has the job's id and the name in the yes, which is the one in
-  its reporter's own entry.
+  that person hasn't refused. Then it also has the job's id, and the contact's name as the member
+  who reported the yes had listed it.
 - Once a person has refused, every job with their yes is shown as `refused`, to her and to its
   member.
 - A member or an introducer is shown under no name but the one on their seat, or the one in their
   yes if they haven't refused.
-- With the seats, jobs and targets as they are, no contact list or invitation makes any difference
-  to those three replies, or to their refusals (src/privacy.stet).
+- Those three replies take nothing directly from a contact list or an invitation (src/privacy.stet).
+  The lists do decide which jobs are offered and each target's status, and she sees those.
 
-These are about the functions that make the replies. That the routes send just those views, and that
-no other route or later planning gives away a name or who else lists a person, is only tested. Those
-tests play a scene with two different secrets, and compare what outsiders are sent
-(src/secrets.tests). They leave out the guesses listed above, and what a member's going or varying
-the departments shows. They search for requests to every route but the two for setting aside, which
-they try with their scenes' own jobs. That an entry's department is private is tested in the same
-way, and isn't proved, since planning reads it.
+Those proofs are about the functions that make the replies. It's only tested that the routes send
+just what those make, and that no other route, job or status gives away a name or who else lists a
+person. The tests play a scene with two different secrets, and compare what outsiders are sent
+(src/secrets.tests). They leave out what "Limits" and "What a guessed address can reveal" describe.
+REVIEWS.md has one more way to confirm a guess, which they miss.
 
 **Only checked as each change is saved:** the limits on members, contacts, invitations, targets,
 people set aside and boards.
 
 **Only tested:**
 - That jobs are offered at all, and that planning doesn't panic. Random stories check after each
-  move that a target with a ready route has a job, and whether each other one is `waiting` or
+  move that a target has a job if one can be offered, and whether each other one is `waiting` or
   `no_route`. They also check rules 1 to 4 and 6 to 8 in NOTES.md against what members are sent.
 - Which late claims go through, within the rules above, that the rest get one 409, and the step and
   chain that the target then has. The random stories predict the status of each late claim.
 - That a chain ends at an entry that fits, and breaks when it doesn't.
 - Which ask a job shows, that a new ask changes no offer, and which steps `set_aside` lists.
-- That the cheapest chain is chosen (against a search of every chain), and which of several yeses a
-  target shows.
+- That the cheapest chain is chosen (against a search of every chain), and that the `step` shown for
+  a target is the right job, such as the earliest yes that reaches it.
 - That the list of a member who offers no favors changes no job or target, until someone agrees.
+- That only the founder reads the targets, steps and members, and a member only their own jobs.
 - Who may remove a member, close a board or take a free seat, and that an invitation needs its code.
 - That the founder's no and a supporter's acceptance go through, what they reply, and the time on a
   yes that was taken back.
