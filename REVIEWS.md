@@ -77,3 +77,83 @@ All of it was through the built server, with its clock moved on between restarts
 - A board with 100 members, 100,000 contacts and 200 targets, and one over each limit. The timed
   changes took 0.31 s at most. About 200 offers that were due at a restart lapsed in 10 s, and held
   up another board's writes by under 0.1 s. A board with 20,000 jobs wasn't tried.
+
+## 2027-01-08, second review, at commit 18d9eca
+
+Three more bugs. The code is the same as in the review above, and so is the cast.
+
+### Bugs, worst first
+
+**3. A wrong password deletes a founder's account, and her boards with it.**
+
+*Input.* Fay has a board, where Ann lists a contact. Fay logs in, and nine minutes later her token
+sends `DELETE /me` with `{"password":"not my password"}`.
+
+*Right answer.* 403, and nothing is deleted. README.md gives that route a `password`, and doesn't
+mark it as optional. Neither it nor NOTES.md has an exception.
+
+*What it did.* 204. Fay can't log in, and the board has gone, with Ann's list. A request with no
+body does the same. Eleven minutes after signing in, the wrong password gets 403 `bad_password`. A
+comment in the code shows that ten minutes' grace is meant, so the owner may want to keep it for a
+request with no password. But no user is told of it, and it also accepts one that's wrong.
+
+**4. A member who never approached a person can learn that they refused someone else.**
+
+*Input.* Ann (`close`) and Bo list Pat at Acme, and Fay targets Acme. Ann passes, or lets her offer
+lapse. Bo claims his job and reports `refused`. Ann sends `{"answer":"agreed"}` on her own job.
+
+*Right answer.* 409 `wrong_status`, which she gets if Pat agreed, was silent or is still being
+approached. Members see only their own jobs, and a guess is confirmed in the ways that README.md
+lists (NOTES.md). Those leave her unsure whether Pat refused, and her late claim gets one 409
+whatever the reason.
+
+*What it did.* 409 `route_closed`, "A refusal has closed this route.", only where Pat had refused.
+It costs nothing, and still works 100 days later. It works for Fay too, on a job that she passed and
+a contact that she has deleted, so she can put a name to a nameless `refused` step.
+
+**5. A Turkish company name doesn't match itself in capitals.**
+
+*Input.* Ann lists Pat at "Yapı Kredi", and Fay targets "YAPI KREDİ" or "YAPI KREDI".
+
+*Right answer.* Ann is offered Pat. NOTES.md says "Company names match whatever their case".
+
+*What it did.* The target is `no_route`, and Ann has no job. Fay can then add "Yapı Kredi" as a
+second target. "İş Bankası" and "Yıldız Holding" fail alike. "Straße" and "ΟΔΟΣ" match as they should.
+
+### For the owner to decide
+
+- **A member can pose as someone who has agreed.** Pat agrees to Bo. Ann invites Pat's address, and
+  accepts from a second account. That account gets jobs, and Fay sees it under the name that Bo gave
+  Pat, as a member and as the introducer of each yes that it reports. When Fay invites the real Pat,
+  he gets 409, "You're on this board already."
+- **Removing a member doesn't keep her out.** Ann holds a code for a second address, from a supporter
+  whom she invited. Fay removes her. Ann uses the code, and is back as a nameless supporter. She
+  reports `refused` on her old yes, and the reached target turns `no_route`.
+- **A target can be `waiting`, with no step, while a claimed job still leads to it.** Ann has claimed
+  Sam, who lists Pat (`close`) and Quin at Acme. Sam deletes Pat, and Acme is `waiting`. If Bo has a
+  route, he's asked for a favor instead. Dropping Acme and adding it again during a claimed job also
+  leaves it `waiting`. Had Ann not yet claimed, her offer for Sam would be replaced by one with a new
+  id, and her claim of the first would get 404.
+- **A yes can't be corrected.** If Ann reports `agreed` by mistake, only a final no takes it back. If
+  she had the name as "Pta", Fay still sees that after Ann mends her entry.
+- **`board_full` is for good.** Passed jobs count toward the 20,000. Dropping every target and
+  waiting 400 days frees none, and a new board wouldn't know who has refused.
+
+### What was tried
+
+All of it was through the built server, and found nothing but the above.
+
+- Upgrades from builds of f8393b5, c064fe5 and a9fdc9b, each with 40 random boards, and with kills
+  during the new build's start. The last two kept every contact, job, step and target. The first's
+  targets followed the newer rule for being reached. One of its claimed chains was also replaced,
+  which the newer rule for a chain's end would explain, though that board wasn't traced. Another 80
+  moves on each board gave no panic or 5xx.
+- A board of 100 members, about 100,000 contacts and 200 targets, taken to 20,000 jobs with 1,500
+  yeses. Timed changes took 0.12 s at most, and a late claim worked when it was full. It was then
+  closed with 9,900 invitations out, and the server was killed at once.
+- A chain of 99 hops, a new year's midnight while running, and a code either side of its 14 days.
+- Logging out, reusing a deleted account's name, three accounts racing for one code, and deleting an
+  account while it accepts or answers.
+- Misspelled fields, and cursors after a restart or for very long company names.
+- A failing disk write, two servers on one folder, a linked folder, and a log that's cut, altered or
+  missing. Each was handled or refused, or the log said what had been dropped.
