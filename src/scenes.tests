@@ -41,6 +41,12 @@ pub fn Seated.set_favors(self, favors: Int) -> Reply {
 // A session lasts 30 days.
 pub fn Seated.log_in_again(self) -> Seated { Seated { ..self, client: log_in(@client.name) } }
 
+// This sends their own password, unless it's given another.
+pub fn Seated.delete_account(self, password: Text? = none) -> Reply {
+  body = json.object().put("password", password else "{@client.name} password").finish()
+  @client.call("DELETE", "/me", body)
+}
+
 pub fn email_of(name: Str) -> Text { "{name}@example.test" }
 
 pub fn found_board(name: Str) -> Seated {

@@ -1,0 +1,26 @@
+import server/scenarios { hour, minute, move_clock, wait }
+import ./scenes { fay_ann_and_bo, with_server }
+
+test "an account is deleted only with its password, however lately it signed in" with scenarios {
+  with_server(() => {
+    (fay, ann, _) = fay_ann_and_bo()
+    _ = ann.knows("pat")
+
+    // The clock may also have been set back since.
+    move_clock(each(0s, minute * 9, hour, 0s - minute))
+    for password in ["not my password", "ann password"] {
+      reply = fay.delete_account(password)
+      expect reply.status() == 403 and reply.text_at("error") == "bad_password"
+    }
+
+    for body in ["", `{}`, `{"password":null}`] {
+      expect fay.client.call("DELETE", "/me", body).status() == 403
+    }
+
+    wait(5s)
+    expect fay.get("").status() == 200 and ann.get("/contacts").int_at("items.size") == 1
+    expect fay.delete_account().status() == 204
+    wait(5s)
+    expect fay.get("").status() == 401 and ann.get("").status() == 404
+  })
+}
