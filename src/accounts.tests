@@ -1,14 +1,14 @@
 import server/scenarios { hour, minute, move_clock, wait }
-import ./scenes { fay_ann_and_bo, with_server }
+import ./scenes { fay_ann_and_bo, sign_up, with_server }
 
 test "an account is deleted only with its password, however lately it signed in" with scenarios {
   with_server(() => {
     (fay, ann, _) = fay_ann_and_bo()
-    _ = ann.knows("pat")
+    _ = (ann.knows("pat"), sign_up("eve", "password of eve"))
 
     // The clock may also have been set back since.
     move_clock(each(0s, minute * 9, hour, 0s - minute))
-    for password in ["not my password", "ann password"] {
+    for password in ["not my password", "password of eve"] {
       reply = fay.delete_account(password)
       expect reply.status() == 403 and reply.text_at("error") == "bad_password"
     }

@@ -9,7 +9,8 @@ test "a board closes when its founder says so, or deletes her account" with scen
     if each(false, true) { expect ann.report(id, "refused").status() == 200 }
     code = ann.invite("sam").text_at("code")
     expect ann.delete("").status() == 403
-    expect fay.client.delete(each("/boards/{fay.board}", "/me")).status() == 204
+    reply = if each(false, true) { fay.delete_account() } else { fay.delete("") }
+    expect reply.status() == 204
 
     wait(5s)
     expect ann.client.get("/boards").int_at("boards.size") == 0
@@ -21,7 +22,7 @@ test "a board closes when its founder says so, or deletes her account" with scen
 test "a member who deletes their account leaves the board" with scenarios {
   with_server(() => {
     (fay, ann, bo) = two_ways_to_pat()
-    expect ann.client.delete("/me").status() == 204
+    expect ann.delete_account().status() == 204
     wait(5s)
     expect fay.get("/members").int_at("members.size") == 2 and bo.latest("status") == "offered"
   })

@@ -26,6 +26,9 @@ import ./timers
 // claim and those in access.stet.
 claim never uses private_rows.read_as except [access.viewer, access.writer]
 
+// No account is deleted but by the route that asks for its password.
+claim never uses members.remove_account except [accounts.delete]
+
 fn add_routes(edit router: http.Router<Text>) {
   accounts.add_routes(edit router)
   boards.add_routes(edit router)

@@ -67,6 +67,7 @@ fn set_up_customer(name: Str, yes_at: Int) -> Customer {
     founder.bring_in("{name}-gone"),
   )
   _ = founder.delete("/members/{founder.get("/members").text_at("members.3.id")}")
+  expect founder.bring_in("{name}-deleted").delete_account().status() == 204
   spare_id = founder.get("/members").text_at("members.2.id")
   removal = founder.client.new_request("DELETE", "/boards/{founder.board}/members/{spare_id}", "")
   Customer {

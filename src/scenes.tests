@@ -5,13 +5,19 @@ import ./main
 
 pub fn with_server(scene: fn()) { scenarios.run(main.main, scene) }
 
-pub fn sign_up(name: Str) -> TestClient {
-  as_user(name).with_login(anonymous().post("/join", "name={name}&password={name}+password", :form))
+// Everyone has this one, so that the request search can replay a deletion as anyone.
+const usual_password = "a long password"
+
+pub fn sign_up(name: Str, password: Str = usual_password) -> TestClient {
+  as_user(name).with_login(anonymous().post("/join", credentials(name, password)))
 }
 
-pub fn log_in(name: Str) -> TestClient {
-  as_user(name)
-    .with_login(anonymous().post("/login", "name={name}&password={name}+password", :form))
+pub fn log_in(name: Str, password: Str = usual_password) -> TestClient {
+  as_user(name).with_login(anonymous().post("/login", credentials(name, password)))
+}
+
+fn credentials(name: Str, password: Str) -> Text {
+  json.object().put("name", name).put("password", password).finish()
 }
 
 // Moves the clock, and gives the timers a moment to notice.
@@ -41,10 +47,8 @@ pub fn Seated.set_favors(self, favors: Int) -> Reply {
 // A session lasts 30 days.
 pub fn Seated.log_in_again(self) -> Seated { Seated { ..self, client: log_in(@client.name) } }
 
-// This sends their own password, unless it's given another.
-pub fn Seated.delete_account(self, password: Text? = none) -> Reply {
-  body = json.object().put("password", password else "{@client.name} password").finish()
-  @client.call("DELETE", "/me", body)
+pub fn Seated.delete_account(self, password: Str = usual_password) -> Reply {
+  @client.call("DELETE", "/me", json.object().put("password", password).finish())
 }
 
 pub fn email_of(name: Str) -> Text { "{name}@example.test" }

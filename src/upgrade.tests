@@ -34,7 +34,7 @@ fn with_old_data(folder: [(Str, [u8])], scene: fn()) {
 }
 
 fn returning(name: Str) -> Seated {
-  client = log_in(name)
+  client = log_in(name, "{name} password")
   Seated { board: client.get("/boards").text_at("boards.0.id"), client }
 }
 
