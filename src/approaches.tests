@@ -1,5 +1,5 @@
-import server/scenarios
-import ./scenes { found_board, two_ways_to_pat, with_server }
+import server/scenarios { day }
+import ./scenes { Seated, found_board, skip_ahead, two_ways_to_pat, with_server }
 
 test "the founder learns each name on a chain only as that person agrees" with scenarios {
   with_server(() => {
@@ -64,5 +64,40 @@ test "a deleted contact can still refuse, but has no name to agree with" with sc
     expect bo.get("/jobs").int_at("items.size") == 0
     expect ann.report(id, "agreed").text_at("error") == "contact_deleted"
     expect ann.report(id, "refused").status() == 200
+  })
+}
+
+test "an answer on a job that was never claimed doesn't show who has refused" with scenarios {
+  with_server(() => {
+    (fay, ann, bo) = two_ways_to_pat()
+    (id, pat) = (ann.latest("id"), ann.latest("contact.id"))
+    expect_wrong_status(ann, id)
+    if each(false, true) { skip_ahead(day * 3) } else { _ = ann.pass_latest() }
+    expect bo.report(bo.claim_latest(), each("agreed", "refused")).status() == 200
+
+    before = fay.get("/targets").body
+    expect_wrong_status(ann, id)
+    expect ann.delete("/contacts/{pat}").status() == 204
+    expect_wrong_status(ann, id)
+    expect fay.get("/targets").body == before
+  })
+}
+
+fn expect_wrong_status(member: Seated, job: Str) {
+  for answer in ["agreed", "refused", "silent"] {
+    reply = member.report(job, answer)
+    expect reply.status() == 409
+    expect reply.body == `{"error":"wrong_status","message":"The job's status doesn't allow that."}`
+  }
+}
+
+test "a yes on a job that was claimed is told when a refusal has closed the route" with scenarios {
+  with_server(() => {
+    (_, ann, bo) = two_ways_to_pat()
+    id = ann.claim_latest()
+    expect ann.report(id, "silent").status() == 200
+    skip_ahead(day * 15)
+    expect bo.report(bo.claim_latest(), "refused").status() == 200
+    expect ann.report(id, "agreed").text_at("error") == "route_closed"
   })
 }
