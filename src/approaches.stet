@@ -96,15 +96,30 @@ data Report is Json { answer: Answer }
 
 fn report(caller: SignedIn<Text>, request: Request, board: Str, id: Str, sent: Report) -> Response {
   database.write(request, caller, (state, tx) => {
-    member = access.writer(state, tx, board)
-    event: Event = match sent.answer {
-      :agreed => agreement(state, member, member.own_job(state, id))
-      :refused => :refuse
-      :silent => :give_up
-    }
-
-    advance(edit state, edit tx, member, id, event)
+    record_answer(edit state, edit tx, access.writer(state, tx, board), id, sent.answer)
   })
+}
+
+fn record_answer(
+  edit state: State,
+  edit tx: Tx,
+  member: Member,
+  id: Str,
+  answer: Answer,
+) -> Response {
+  // A member who never approached the contact learns nothing from the reply.
+  claim if member.own_job(old state, id) returns job
+      and job.status is :offered | :passed | :lapsed {
+    if wrong_status() returns refusal { fails refusal }
+  }
+
+  event: Event = match answer {
+    :agreed => agreement(state, member, member.own_job(state, id))
+    :refused => :refuse
+    :silent => :give_up
+  }
+
+  advance(edit state, edit tx, member, id, event)
 }
 
 // This is where a name leaves its private card, for the founder to see.
