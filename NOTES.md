@@ -73,6 +73,8 @@
   being approached by any job but that target's offer. So is one by a member who has refused, is a
   supporter who hasn't been introduced, or has come back under another address.
 - Every late claim that's refused gets the same 409, and nobody else is told.
+- Every answer on a member's own job that has never been claimed gets the same 409 `wrong_status`,
+  whoever has refused and whether or not the contact is still listed.
 - A late yes or no counts, and calls off any newer approach. A no can follow a yes, and is final.
 - A no makes every job with that person's yes `refused`, from the time of their first no. Its member
   isn't told who reported it. The yeses that the person brought from others still count.

@@ -108,13 +108,16 @@ fn record_answer(
   answer: Answer,
 ) -> Response {
   // A member who never approached the contact learns nothing from the reply.
-  claim if member.own_job(old state, id) returns job
-      and job.status is :offered | :passed | :lapsed {
+  claim if member.own_job(old state, id) returns had
+      and had.status is :offered | :passed | :lapsed {
     if wrong_status() returns refusal { fails refusal }
   }
 
+  job = member.own_job(state, id)
+  if not job.status.was_approached() { fail wrong_status() }
+
   event: Event = match answer {
-    :agreed => agreement(state, member, member.own_job(state, id))
+    :agreed => agreement(state, member, job)
     :refused => :refuse
     :silent => :give_up
   }
