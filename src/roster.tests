@@ -1,5 +1,8 @@
-import server/scenarios
-import ./scenes { found_board, two_ways_to_pat, use_code, with_server }
+import tasks
+import server/scenarios { kill, start, stored_rows }
+import ./scenes {
+  Seated, fay_ann_and_bo, found_board, sign_up, two_ways_to_pat, use_code, with_server,
+}
 
 test "a supporter has no name on the founder's list until they agree" with scenarios {
   with_server(() => {
@@ -40,5 +43,63 @@ test "leaving frees neither the person who was approached nor the favor" with sc
 
     _ = (ann.knows("quin", at: "Globex"), fay.aim_at("Globex"))
     expect fay.progress() == "waiting waiting"
+  })
+}
+
+// ## Keeping a removed member out
+
+test "no member's code lets a removed account back in, for any address" with scenarios {
+  with_server(() => {
+    (fay, ann, _) = fay_ann_and_bo()
+    sam = ann.bring_in("sam", favors: 3)
+    _ = (ann.knows("pat", at: "Acme"), fay.aim_at("Acme"))
+    job = ann.claim_latest()
+    expect ann.report(job, "agreed").status() == 200
+
+    first = sam.invite("annie").text_at("code")
+    expect fay.remove(1).status() == 204
+    codes = [first, sam.invite("ann").text_at("code"), sam.invite("bo").text_at("code")]
+    kill()
+    start([])
+
+    before = stored_rows("seats") + stored_rows("invitations")
+    replies = codes.map(code => use_code(ann.client, code))
+    expect replies.all(reply => reply.status() == 403 and reply.body == replies[0].body)
+    expect replies[0].text_at("error") == "removed"
+    expect stored_rows("seats") + stored_rows("invitations") == before
+    expect ann.report(job, "refused").status() == 404 and fay.progress() == "reached"
+
+    eve = Seated { client: sign_up("eve"), board: fay.board }
+    expect use_code(eve.client, first).status() == 201 and eve.jobs() == []
+    expect found_board("gus").bring_in("hal").let_in(ann, "ann").status() == 201
+  })
+}
+
+test "the founder's invitation ends a removal, and leaving by choice isn't one" with scenarios {
+  with_server(() => {
+    (fay, ann, bo) = fay_ann_and_bo()
+    expect fay.remove(1).status() == 204
+
+    // It has to be accepted, and to give her a seat.
+    code = fay.invite(each("ann", "annie")).text_at("code")
+    expect fay.let_in(ann, "bo").status() == 409 and bo.let_in(ann, "ann").status() == 403
+    expect use_code(ann.client, code).text_at("role") == "adviser"
+
+    expect ann.delete("/seat").status() == 204
+    expect bo.let_in(ann, "ann").text_at("role") == "supporter"
+    expect fay.remove(2).status() == 204 and bo.let_in(ann, "ann").status() == 403
+  })
+}
+
+test "a code that's used as its holder is removed doesn't keep her on the board" with scenarios {
+  with_server(() => {
+    (fay, ann, bo) = fay_ann_and_bo()
+    code = bo.invite("annie").text_at("code")
+    statuses = simulate(only: [], () => tasks.map_index(2, i => {
+      if i == 0 { fay.remove(1).status() } else { use_code(ann.client, code).status() }
+    }))
+
+    expect statuses == [204, 403] or statuses == [204, 409]
+    expect ann.get("").status() == 404
   })
 }

@@ -83,6 +83,16 @@ pub fn Seated.bring_in(self, name: Str, favors: Int = 5) -> Seated {
   Seated { client, board: @board }
 }
 
+// Invites an address, and `member` uses the code from the account that they have.
+pub fn Seated.let_in(self, member: Seated, address: Str, favors: Int = 3) -> Reply {
+  use_code(member.client, @invite(address).text_at("code"), favors)
+}
+
+// The founder removes the member at this place in her list, where she is first.
+pub fn Seated.remove(self, place: Int) -> Reply {
+  @delete("/members/{@get("/members").text_at("members.{place}.id")}")
+}
+
 // Lists a contact, and returns their id.
 pub fn Seated.knows(
   self,
