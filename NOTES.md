@@ -25,6 +25,7 @@
 13. A job that's claimed late is the same job, and uses no second favor.
 14. Only a job's own member can claim it late, and a late claim that fails changes nothing.
 15. An account is deleted only with its password, however lately it signed in.
+16. An account that the founder has removed gets a seat on that board again only by her invitation.
 
 ## Other rules
 - The rules hold within a board. Each founder has her own, and boards share nothing.

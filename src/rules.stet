@@ -26,6 +26,10 @@ pub State is saved_state.Stored {
       tx.keeps_rule("a seat keeps its member, and only a supporter's changes its role", same_seats)
     proved require kept_seats
 
+    stays_out = removed_members_stay_out(before, after, tx.user_id)
+    kept_out = tx.keeps_rule("only the founder lets a removed account back in", stays_out)
+    proved require kept_out
+
     kept_favors = tx.keeps_rule("a used favor is never given back", used_favors_last(before, after))
     proved require kept_favors
 
@@ -169,6 +173,28 @@ fn seats_last(before: State, after: State) -> Bool {
     is_promotion = had.role is :supporter and seat.role is :adviser(_)
     seat.id == had.id and seat.account == had.account and (seat.role == had.role or is_promotion)
   })
+}
+
+// Whoever loses a seat by someone else's change is on record until they're an adviser again. That
+// takes the founder's invitation, by `only_founder_names_members`.
+fn removed_members_stay_out(before: State, after: State, account: Str) -> Bool {
+  seats_follow_records = after.seats.all_changes(before.seats, ((board, _), earlier, new) => {
+    match (earlier, new) {
+      (some(had), none) => had.account == account
+        or after.removals.has((board, had.account))
+        or not after.boards.has(board)
+      (none, some(seat)) =>
+        seat.role is not :supporter or not before.removals.has((board, seat.account))
+      else => true
+    }
+  })
+
+  seats_follow_records
+    and after.removals.all_changes(before.removals, ((board, removed), _, new) => {
+      if new is not none or not after.boards.has(board) { return true }
+      (_, seat) = after.seats.find(it => it.account, (removed, board)) else return false
+      seat.role is :adviser(_)
+    })
 }
 
 // Only an offer that's still out may be withdrawn. Any other job goes on counting for its member.

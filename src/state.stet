@@ -13,6 +13,7 @@ import ./routing { Chain }
 pub type State {
   pub boards: Table<Text, Board, InMemory, BoardIndexes> = Table(),
   pub seats: Table<(Text, PersonId), Seat, InMemory, SeatIndexes> = Table(),
+  pub removals: Table<(Text, Text), Removal> = Table(),
   pub invitations: Table<PairKey, Invitation, InMemory, InvitationIndexes> = Table(),
   pub contacts: Table<PairKey, Contact, InMemory, ContactIndexes> = Table(),
   pub jobs: Table<(Text, Text), Job, InMemory, JobIndexes> = Table(),
@@ -77,6 +78,9 @@ pub SeatIndexes is store.Indexes<(Text, PersonId), Seat> {
     @account.add_unique((seat.account, key.0))
   }
 }
+
+// The founder has removed this account from this board, and it hasn't come back by her invitation.
+pub data Removal {}
 
 // ## Invitations
 

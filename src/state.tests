@@ -176,6 +176,34 @@ test "a seat keeps its id and its account, and an adviser his role" {
     == "a seat keeps its member, and only a supporter's changes its role"
 }
 
+const stays_out = "only the founder lets a removed account back in"
+
+test "a seat that someone else takes away leaves a record" {
+  (account, is_recorded) = (each("bo", "fay"), each(false, true))
+  broken = broken_rule(with_founder(), account, state => {
+    state.seats.remove((board, PersonId("bo")))
+    if is_recorded { state.removals.put((board, "bo"), Removal {}) }
+  })
+
+  expect broken == if account == "bo" or is_recorded { none } else { some(stays_out) }
+}
+
+test "a removed account comes back only as an adviser, and is on record until then" {
+  var before = with_founder()
+  before.removals.put((board, "cy"), Removal {})
+  invite(edit before, "fay", "cy", :adviser("Cy"))
+  expect broken_rule(before, "cy", state => state.removals.remove((board, "cy"))) == stays_out
+
+  (role, is_forgotten) = (each(Role.supporter, Role.adviser("Cy")), each(false, true))
+  broken = broken_rule(before, "cy", state => {
+    _ = state.invitations.remove_range(:under(board))
+    seat(edit state, "cy", role)
+    if is_forgotten { state.removals.remove((board, "cy")) }
+  })
+
+  expect broken == if role is :supporter { some(stays_out) } else { none }
+}
+
 test "a used favor is never given back" {
   before = with_job(each(:passed, :lapsed, :claimed, :silent))
   key = (board, "ann pat")
