@@ -93,6 +93,9 @@
 - The founder may list contacts and offer favors too. She offers none at first, and can't leave.
 - An invitation isn't an approach. Its code works once, for 14 days, and ends if it's issued again
   or the person at either end leaves.
+- A removed account gets 403 `removed` for any valid code but the founder's, whatever its address.
+  That changes nothing, and the code still works for others. Once she's back by the founder's
+  invitation, the removal is forgotten. Leaving by choice isn't a removal.
 - A supporter who accepts the founder's invitation for his own address becomes an adviser, with the
   name that she gave and the favors that he sends. He keeps his member id, contacts, jobs and
   invitations, the favors that he has used, and his yes or no. Inviting him tells her nothing.

@@ -47,6 +47,12 @@ pub fn Member.role_for_invitee(self, name: Name?) -> Role {
   :adviser(error.check_field("name", name, "is needed"))
 }
 
+// Whether `seat` is closed to its account, which the founder has removed. Only her own invitations
+// make advisers.
+pub fn is_kept_out(state: State, board: Str, seat: Seat) -> Bool {
+  state.removals.has((board, seat.account)) and seat.role is not :adviser(_)
+}
+
 // Whether an invitation may give the caller `seat`, which is made out to their account. Nobody gets
 // a second seat or someone else's, but a supporter's own may become an adviser's.
 pub fn may_take_seat(state: State, key: (Text, PersonId), seat: Seat) -> Bool {

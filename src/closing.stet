@@ -58,7 +58,10 @@ fn sweep(edit state: State, board: Str, now: Moment, batch: Int) {
 
   _ = state.contacts.remove_range(:under(board), batch)
   _ = state.jobs.remove_range(:under(board), batch)
-  if state.contacts.count_under(board) == 0 and state.jobs.count_under(board) == 0 {
+  _ = state.removals.remove_range(:under(board), batch)
+  if state.contacts.count_under(board) == 0
+      and state.jobs.count_under(board) == 0
+      and state.removals.count_under(board) == 0 {
     state.sweeps.remove(board)
   } else {
     state.sweeps.put(board, Sweep { due: now + 1ms })

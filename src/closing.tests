@@ -1,6 +1,7 @@
 import server/scenarios { wait }
 import ./samples { board, know, put_job }
 import ./scenes { sign_up, two_ways_to_pat, use_code, with_server }
+import ./state { Removal }
 
 test "a board closes when its founder says so, or deletes her account" with scenarios {
   with_server(() => {
@@ -8,7 +9,7 @@ test "a board closes when its founder says so, or deletes her account" with scen
     id = ann.claim_latest()
     if each(false, true) { expect ann.report(id, "refused").status() == 200 }
     code = ann.invite("sam").text_at("code")
-    expect ann.delete("").status() == 403
+    expect ann.delete("").status() == 403 and fay.remove(2).status() == 204
     reply = if each(false, true) { fay.delete_account() } else { fay.delete("") }
     expect reply.status() == 204
 
@@ -30,12 +31,14 @@ test "a member who deletes their account leaves the board" with scenarios {
 
 test "a sweep goes on until every row has gone" {
   var state = State {}
+  (jobs, removals) = each((5, 1), (1, 5))
   for n in 0..3 { know(edit state, "ann", "c{n}") }
-  for n in 0..5 { put_job(edit state, "ann", "c{n}", :refused) }
+  for n in 0..jobs { put_job(edit state, "ann", "c{n}", :refused) }
+  for n in 0..removals { state.removals.put((board, "{n}"), Removal {}) }
   for is_last in [false, false, true] {
     sweep(edit state, board, Moment.epoch(), 2)
     expect state.sweeps.has(board) != is_last
   }
 
-  expect state.contacts.size() == 0 and state.jobs.size() == 0
+  expect state.contacts.size() == 0 and state.jobs.size() == 0 and state.removals.size() == 0
 }

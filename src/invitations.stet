@@ -76,11 +76,16 @@ fn accept(caller: SignedIn<Text>, request: Request, acceptance: Acceptance) -> R
       favors_per_month: acceptance.favors_per_month,
     }
 
+    if access.is_kept_out(state, board, seat) {
+      fail error.forbidden("Only the founder can invite you back.", code: "removed")
+    }
+
     if not access.may_take_seat(state, (board, invitee), seat) {
       fail error.conflict("You're on this board already.", code: "already_member")
     }
 
     state.invitations.remove(key)
+    state.removals.remove((board, tx.user_id))
     state.seats.put((board, invitee), seat)
     planner.settle(edit state, edit tx, board)
     Created(boards.view(state, access.writer(state, tx, board))).respond()

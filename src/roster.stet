@@ -7,7 +7,7 @@ import server/verbs { Verbs }
 import ./access
 import ./people { PersonId }
 import ./planner
-import ./state { Seat, State, database }
+import ./state { Removal, Seat, State, database }
 
 pub fn add_routes(edit router: http.Router<Text>) {
   router.read("GET /boards/:board/members", list)
@@ -48,7 +48,8 @@ fn remove(caller: SignedIn<Text>, request: Request, board: Str, id: Str) -> Resp
   database.write(request, caller, (state, tx) => {
     access.writer(state, tx, board).must_be_founder()
     seats = state.seats.all().under(board).to_list()
-    ((_, person), _) = seats.first_where(((_, seat)) => seat.id == id) else fail error.not_found()
+    ((_, person), seat) = seats.first_where(((_, it)) => it.id == id) else fail error.not_found()
+    state.removals.put((board, seat.account), Removal {})
     unseat(edit state, edit tx, board, person)
     http.empty(204)
   })

@@ -312,7 +312,7 @@ pub TargetIndexes is store.Indexes<(Text, Text), Target> {
 
 // ## Closed boards
 
-// A closed board that still has contacts or jobs to delete.
+// A closed board that still has rows to delete.
 pub data Sweep { due: Moment }
 pub data SweepIndexes { due: store.Due }
 
