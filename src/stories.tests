@@ -50,6 +50,7 @@ type Story {
   members: List<Seated>,
   favors: List<Int>,
   advisers: Set<Text> = Set.of(people[..2]),
+  former_advisers: Set<Text> = Set(),
   today: Int = 0,
   offers: Map<Text, Offer> = Map(),
   sightings: List<Sighting> = [],
@@ -136,7 +137,10 @@ fn Story.make_move(edit self) {
     }
     5..=7 => _ = @list(who, someone_but(who))
     8 => @refuse_a_step(who)
-    9 => @accept_founders_invitation(who)
+    9 => {
+      @accept_founders_invitation(who)
+      if Sim.below(2) == 0 { @leave_and_come_back(who) }
+    }
     10 | 11 => @change_target(sim.one_of(companies))
     12..=14 => @mark_a_step(who, sim.one_of(companies))
     15..=18 => @change_mind()
@@ -196,7 +200,7 @@ fn Story.leave_and_come_back(edit self, who: Int) {
   member = @members[who]
   expect member.delete("/seat").status() == 204
   @entries.retain(((lister, _), _) => lister != who)
-  if who >= 2 { _ = @advisers.swap_remove(people[who]) }
+  if who >= 2 and @advisers.swap_remove(people[who]) { @former_advisers.add(people[who]) }
   inviter = if who < 2 { @founder } else { @members[who - 2] }
   code = inviter.invite(people[who]).text_at("code")
   expect use_code(member.client, code, @favors[who]).status() == 201
@@ -267,7 +271,7 @@ fn Story.may_claim_late(self, seen: Sighting) -> Bool {
   Offer { contact, month } = @offer(seen.job)
   if @today - seen.since >= 14 or @step_of(company) is some("claimed" | "agreed") { return false }
   if @refused.has(people[who]) or @refused.has(contact) { return false }
-  if not @is_known(people[who]) or @is_known(contact) { return false }
+  if not @is_known(people[who]) or @has_met(contact) { return false }
   if @favors_used(who, month) > @favors[who] { return false }
 
   staying = @sightings.filter(it => it.job.status != "offered" or it.job.target != company)
@@ -315,7 +319,7 @@ fn Story.check_jobs(edit self) {
       Offer { contact, month } = @offer(job)
       expect approached.add(contact)
       expect not @refused.has(contact) and not @refused.has(member.client.name)
-      expect @is_known(member.client.name) and not @is_known(contact)
+      expect @is_known(member.client.name) and not @has_met(contact)
       if job.status == "offered" {
         expect jobs.count(it => @offer(it).month == month) <= @favors[who]
       }
@@ -369,6 +373,9 @@ type Need = open | ready
 
 fn Story.is_known(self, person: Str) -> Bool { @advisers.has(person) or @has_agreed(person) }
 
+// A former adviser needs no introduction either, though no chain starts from him.
+fn Story.has_met(self, person: Str) -> Bool { @is_known(person) or @former_advisers.has(person) }
+
 fn Story.was_tried(self, who: Int, person: Str) -> Bool {
   @sightings.any(
     it => it.who == who and @offer(it.job).contact == person and match it.job.status {
@@ -399,7 +406,7 @@ fn Story.has_a_favor_left(self, who: Int) -> Bool {
 
 fn Story.can_hop(self, who: Int, person: Str, need: Need) -> Bool {
   if @favors[who] == 0 or @refused.has(people[who]) or @refused.has(person) { return false }
-  if @is_known(person) or @was_tried(who, person) { return false }
+  if @has_met(person) or @was_tried(who, person) { return false }
   need is :open or (@has_a_favor_left(who) and not @is_busy(person))
 }
 
