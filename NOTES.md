@@ -26,6 +26,7 @@
 14. Only a job's own member can claim it late, and a late claim that fails changes nothing.
 15. An account is deleted only with its password, however lately it signed in.
 16. An account that the founder has removed gets a seat on that board again only by her invitation.
+17. Once someone has been an adviser, nobody on that board is sent to approach him.
 
 ## Other rules
 - The rules hold within a board. Each founder has her own, and boards share nothing.

@@ -114,7 +114,7 @@ fn set_progress(edit state: State, board: Str, id: Str, target: Target, progress
   proved require state.targets.row((board, id)) is some(row) and target.only_progressed_from(row)
   claim is_planning(old state, state, board)
   claim if (old state).has_only_fair_plans(board)
-      and (old state).chain_avoids_refusals(board, progress) {
+      and (old state).chain_keeps_clear(board, progress) {
     state.has_only_fair_plans(board)
   }
 
@@ -129,15 +129,15 @@ fn drop_broken_plans(
   survey: Survey,
 ) -> Set<Text> {
   proved require survey.has_seen_jobs(state, board)
-  claim is_planning(old state, state, board), state.chains_avoid_refusals(board)
+  claim is_planning(old state, state, board), state.chains_keep_clear(board)
   claim pursues_no_arrival(state, board, reached)
-  claim every id in result { state.job_avoids_refusals(board, id) }
+  claim every id in result { state.job_keeps_clear(board, id) }
 
   var planned = Set<Text>()
   targets = state.targets.all().under(board).to_list()
   for done, (key, target) in targets {
     invariant is_planning(old state, state, board)
-    invariant every id in planned { (old state).job_avoids_refusals(board, id) }
+    invariant every id in planned { (old state).job_keeps_clear(board, id) }
     invariant every id: Text {
       may_stay(state, board, id, reached, survey)
         or identical(state.targets.row((board, id)), (old state).targets.row((board, id)))
@@ -165,15 +165,15 @@ fn stop_unwanted_jobs(
   now: Moment,
 ) {
   proved require survey.has_seen_jobs(state, board)
-  proved require every id in planned { state.job_avoids_refusals(board, id) }
+  proved require every id in planned { state.job_keeps_clear(board, id) }
   claim is_planning(old state, state, board), only_stops_jobs(old state, state, board)
-  claim state.jobs_avoid_refusals(board)
+  claim state.jobs_keep_clear(board)
 
   keys = state.keys_under_way(board)
   for done, key in keys {
     invariant is_planning(old state, state, board), only_stops_jobs(old state, state, board)
     invariant every i in 0..done {
-      state.under_way(board, keys[i].1) is none or (old state).job_avoids_refusals(board, keys[i].1)
+      state.under_way(board, keys[i].1) is none or (old state).job_keeps_clear(board, keys[i].1)
     }
 
     job = state.job(board, key.1)
@@ -200,7 +200,7 @@ fn may_go_on(state: State, survey: Survey, board: Str, job: Job) -> Bool {
 
 fn is_worth_pursuing(state: State, survey: Survey, board: Str, search: Search, plan: Plan) -> Bool {
   proved require survey.has_seen_jobs(state, board)
-  claim if result { state.job_avoids_refusals(board, plan.job) }
+  claim if result { state.job_keeps_clear(board, plan.job) }
   claim if result {
     every i in 2..plan.chain.size { survey.may_approach(plan.chain[i]) }
   }

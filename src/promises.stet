@@ -19,7 +19,7 @@ pub spec fn State.under_way(self, board: Str, id: Str) -> Job? {
   if job.status is :offered | :claimed { job } else { none }
 }
 
-// ## A refusal closes every route
+// ## A refusal closes every route, and nobody is sent to someone who has been an adviser
 
 pub spec fn State.said_no(self, board: Str, person: PersonId) -> Bool {
   any id: Text {
@@ -27,25 +27,34 @@ pub spec fn State.said_no(self, board: Str, person: PersonId) -> Bool {
   }
 }
 
-pub spec fn State.jobs_avoid_refusals(self, board: Str) -> Bool {
-  every id: Text { @job_avoids_refusals(board, id) }
+pub spec fn State.has_advised(self, board: Str, person: PersonId) -> Bool {
+  @seats.row((board, person))?.role is some(:adviser(_))
+    or @former_advisers.row((board, person)) is not none
 }
 
-pub spec fn State.job_avoids_refusals(self, board: Str, id: Str) -> Bool {
+pub spec fn State.is_off_limits(self, board: Str, person: PersonId) -> Bool {
+  @said_no(board, person) or @has_advised(board, person)
+}
+
+pub spec fn State.jobs_keep_clear(self, board: Str) -> Bool {
+  every id: Text { @job_keeps_clear(board, id) }
+}
+
+pub spec fn State.job_keeps_clear(self, board: Str, id: Str) -> Bool {
   job = @under_way(board, id) else return true
-  not @said_no(board, job.introducer) and not @said_no(board, job.contact)
+  not @said_no(board, job.introducer) and not @is_off_limits(board, job.contact)
 }
 
-pub spec fn State.chains_avoid_refusals(self, board: Str) -> Bool {
+pub spec fn State.chains_keep_clear(self, board: Str) -> Bool {
   every id: Text {
-    if @targets.row((board, id)) is some(target) { @chain_avoids_refusals(board, target.progress) }
+    if @targets.row((board, id)) is some(target) { @chain_keeps_clear(board, target.progress) }
   }
 }
 
 // A chain's first hop is its job, so this is about the people after those two.
-pub spec fn State.chain_avoids_refusals(self, board: Str, progress: Progress) -> Bool {
+pub spec fn State.chain_keeps_clear(self, board: Str, progress: Progress) -> Bool {
   :pursued(plan) = progress else return true
-  every i in 2..plan.chain.size { not @said_no(board, plan.chain[i]) }
+  every i in 2..plan.chain.size { not @is_off_limits(board, plan.chain[i]) }
 }
 
 // ## Nobody is asked for more favors than they offered
@@ -186,7 +195,7 @@ pub spec fn State.is_settled(self, board: Str) -> Bool {
 
 pub spec fn State.has_only_fair_plans(self, board: Str) -> Bool {
   opaque
-  @jobs_avoid_refusals(board) and @chains_avoid_refusals(board) and @offers_fit(board)
+  @jobs_keep_clear(board) and @chains_keep_clear(board) and @offers_fit(board)
 }
 
 pub spec fn State.keeps_promises(self) -> Bool {
@@ -242,6 +251,10 @@ pub spec fn State.has_same_board(self, before: State, board: Str) -> Bool {
     })
     and (every member: PersonId {
       identical(@seats.row((board, member)), before.seats.row((board, member)))
+        and identical(
+          @former_advisers.row((board, member)),
+          before.former_advisers.row((board, member)),
+        )
     })
     and (every member: PersonId {
       every person: PersonId {

@@ -30,6 +30,10 @@ pub State is saved_state.Stored {
     kept_out = tx.keeps_rule("only the founder lets a removed account back in", stays_out)
     proved require kept_out
 
+    kept_advisers =
+      tx.keeps_rule("just those who were advisers are remembered", advisers_last(before, after))
+    proved require kept_advisers
+
     kept_favors = tx.keeps_rule("a used favor is never given back", used_favors_last(before, after))
     proved require kept_favors
 
@@ -195,6 +199,18 @@ fn removed_members_stay_out(before: State, after: State, account: Str) -> Bool {
       (_, seat) = after.seats.find(it => it.account, (removed, board)) else return false
       seat.role is :adviser(_)
     })
+}
+
+fn advisers_last(before: State, after: State) -> Bool {
+  are_recorded = after.seats.all_changes(before.seats, (key, earlier, new) => {
+    if earlier?.role is not some(:adviser(_)) or new is not none { return true }
+    after.former_advisers.has(key) or not after.boards.has(key.0)
+  })
+
+  are_recorded and after.former_advisers.all_changes(before.former_advisers, (key, _, new) => {
+    if new is none { return not after.boards.has(key.0) }
+    before.seats.get(key)?.role is some(:adviser(_))
+  })
 }
 
 // Only an offer that's still out may be withdrawn. Any other job goes on counting for its member.

@@ -14,6 +14,7 @@ pub type State {
   pub boards: Table<Text, Board, InMemory, BoardIndexes> = Table(),
   pub seats: Table<(Text, PersonId), Seat, InMemory, SeatIndexes> = Table(),
   pub removals: Table<(Text, Text), Removal> = Table(),
+  pub former_advisers: Table<(Text, PersonId), FormerAdviser> = Table(),
   pub invitations: Table<PairKey, Invitation, InMemory, InvitationIndexes> = Table(),
   pub contacts: Table<PairKey, Contact, InMemory, ContactIndexes> = Table(),
   pub jobs: Table<(Text, Text), Job, InMemory, JobIndexes> = Table(),
@@ -81,6 +82,9 @@ pub SeatIndexes is store.Indexes<(Text, PersonId), Seat> {
 
 // The founder has removed this account from this board, and it hasn't come back by her invitation.
 pub data Removal {}
+
+// An adviser has had this address, and has gone. He may have come back since.
+pub data FormerAdviser {}
 
 // ## Invitations
 

@@ -204,6 +204,23 @@ test "a removed account comes back only as an adviser, and is on record until th
   expect broken == if role is :supporter { some(stays_out) } else { none }
 }
 
+test "an adviser who goes is remembered for good, and nobody else is" {
+  var before = with_job(:silent)
+  seat(edit before, "cy", :adviser("Cy"))
+  (who, is_recorded) = (each("cy", "bo"), each(false, true))
+  key = (board, PersonId(who))
+  rule = "just those who were advisers are remembered"
+  broken = broken_rule(before, who, state => {
+    state.seats.remove(key)
+    if is_recorded { state.former_advisers.put(key, FormerAdviser {}) }
+  })
+
+  expect broken == if is_recorded == (who == "cy") { none } else { some(rule) }
+
+  before.former_advisers.put(key, FormerAdviser {})
+  expect broken_rule(before, who, state => state.former_advisers.remove(key)) == rule
+}
+
 test "a used favor is never given back" {
   before = with_job(each(:passed, :lapsed, :claimed, :silent))
   key = (board, "ann pat")

@@ -5,6 +5,7 @@ part of planner
 spec fn is_planning(before: State, after: State, board: Str) -> Bool {
   opaque
   identical(before.seats, after.seats)
+    and identical(before.former_advisers, after.former_advisers)
     and identical(before.contacts, after.contacts)
     and same_answers(before, after)
     and same_used_favors(before, after)
