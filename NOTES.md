@@ -64,6 +64,11 @@
   was given when it was offered. Entries and yeses from before departments are in `unknown`.
 - Nobody whom the founder already knows is approached, so an adviser doesn't reach a target by
   working there.
+- The founder goes on knowing an adviser who leaves, is removed or deletes his account, so no chain
+  passes through his address. If it comes back as a supporter's, he's offered nothing until she
+  makes him an adviser again, unless a yes of his own stands. An unused invitation makes nobody
+  known.
+- Removals and advisers' departures from before the service recorded them aren't remembered.
 - After a silence, or a job that's called off, nobody approaches that person for 14 days.
 - A member isn't offered the same contact for 90 days after a pass or a silence, or 14 after a lapse.
 - A member may claim their passed or lapsed job for less than 14 days after it got that status, and

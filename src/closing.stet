@@ -58,9 +58,11 @@ fn sweep(edit state: State, board: Str, now: Moment, batch: Int) {
 
   _ = state.contacts.remove_range(:under(board), batch)
   _ = state.jobs.remove_range(:under(board), batch)
+  _ = state.former_advisers.remove_range(:under(board), batch)
   _ = state.removals.remove_range(:under(board), batch)
   if state.contacts.count_under(board) == 0
       and state.jobs.count_under(board) == 0
+      and state.former_advisers.count_under(board) == 0
       and state.removals.count_under(board) == 0 {
     state.sweeps.remove(board)
   } else {

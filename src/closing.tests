@@ -1,7 +1,8 @@
 import server/scenarios { wait }
+import ./people { PersonId }
 import ./samples { board, know, put_job }
 import ./scenes { sign_up, two_ways_to_pat, use_code, with_server }
-import ./state { Removal }
+import ./state { FormerAdviser, Removal }
 
 test "a board closes when its founder says so, or deletes her account" with scenarios {
   with_server(() => {
@@ -31,14 +32,19 @@ test "a member who deletes their account leaves the board" with scenarios {
 
 test "a sweep goes on until every row has gone" {
   var state = State {}
-  (jobs, removals) = each((5, 1), (1, 5))
+  (jobs, removals, advisers) = each((5, 1, 1), (1, 5, 1), (1, 1, 5))
   for n in 0..3 { know(edit state, "ann", "c{n}") }
   for n in 0..jobs { put_job(edit state, "ann", "c{n}", :refused) }
   for n in 0..removals { state.removals.put((board, "{n}"), Removal {}) }
+  for n in 0..advisers {
+    state.former_advisers.put((board, PersonId("{n}")), FormerAdviser {})
+  }
+
   for is_last in [false, false, true] {
     sweep(edit state, board, Moment.epoch(), 2)
     expect state.sweeps.has(board) != is_last
   }
 
-  expect state.contacts.size() == 0 and state.jobs.size() == 0 and state.removals.size() == 0
+  expect state.contacts.size() == 0 and state.jobs.size() == 0
+  expect state.removals.size() == 0 and state.former_advisers.size() == 0
 }

@@ -128,7 +128,7 @@ fn drop_broken_plans(
   reached: Arrivals,
   survey: Survey,
 ) -> Set<Text> {
-  proved require survey.has_seen_jobs(state, board)
+  proved require survey.has_seen_people(state, board)
   claim is_planning(old state, state, board), state.chains_keep_clear(board)
   claim pursues_no_arrival(state, board, reached)
   claim every id in result { state.job_keeps_clear(board, id) }
@@ -164,7 +164,7 @@ fn stop_unwanted_jobs(
   survey: Survey,
   now: Moment,
 ) {
-  proved require survey.has_seen_jobs(state, board)
+  proved require survey.has_seen_people(state, board)
   proved require every id in planned { state.job_keeps_clear(board, id) }
   claim is_planning(old state, state, board), only_stops_jobs(old state, state, board)
   claim state.jobs_keep_clear(board)
@@ -178,7 +178,7 @@ fn stop_unwanted_jobs(
 
     job = state.job(board, key.1)
     prove if (old state).said_no(board, job.introducer) { state.said_no(board, job.introducer) }
-    prove if (old state).said_no(board, job.contact) { not survey.may_approach(job.contact) }
+    prove if (old state).is_off_limits(board, job.contact) { not survey.may_approach(job.contact) }
     prove key == (board, key.1)
     match job.status {
       :offered => if not planned.has(key.1) { withdraw(edit state, board, key.1) }
@@ -199,7 +199,7 @@ fn may_go_on(state: State, survey: Survey, board: Str, job: Job) -> Bool {
 }
 
 fn is_worth_pursuing(state: State, survey: Survey, board: Str, search: Search, plan: Plan) -> Bool {
-  proved require survey.has_seen_jobs(state, board)
+  proved require survey.has_seen_people(state, board)
   claim if result { state.job_keeps_clear(board, plan.job) }
   claim if result {
     every i in 2..plan.chain.size { survey.may_approach(plan.chain[i]) }

@@ -7,7 +7,7 @@ import server/verbs { Verbs }
 import ./access
 import ./people { PersonId }
 import ./planner
-import ./state { Removal, Seat, State, database }
+import ./state { FormerAdviser, Removal, Seat, State, database }
 
 pub fn add_routes(edit router: http.Router<Text>) {
   router.read("GET /boards/:board/members", list)
@@ -65,8 +65,11 @@ fn leave(caller: SignedIn<Text>, request: Request, board: Str) -> Response {
 // Their jobs stay, so the answers that they brought still hold, and coming back under the same
 // address gives them no fresh favors.
 pub fn unseat(edit state: State, edit tx: Tx, board: Str, person: PersonId) {
-  if state.seats.get((board, person))?.role is some(:founder(_)) {
-    fail error.conflict("A board can't lose its founder.", code: "is_founder")
+  seat = state.seats.get((board, person)) else panic("only a member goes")
+  match seat.role {
+    :founder(_) => fail error.conflict("A board can't lose its founder.", code: "is_founder")
+    :adviser(_) => state.former_advisers.put((board, person), FormerAdviser {})
+    :supporter => {}
   }
 
   state.seats.remove((board, person))

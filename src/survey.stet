@@ -30,6 +30,7 @@ pub type Survey {
   favors_left: Map<PersonId, Int> = Map(),  // of each member who offers any
   recent_asks: Map<PersonId, Int> = Map(),  // as an introducer or as a contact
   known: Set<PersonId> = Set(),             // to the founder
+  advisers: Set<PersonId>,                  // including those who have gone
   refused: Set<PersonId> = Set(),
   busy: Set<PersonId> = Set(),               // being approached, or resting
   tried: Set<(PersonId, PersonId)> = Set(),  // hops that lately came to nothing
@@ -37,10 +38,10 @@ pub type Survey {
 }
 
 pub fn Survey.new(state: State, board: Str, now: Moment) -> Survey {
-  claim result.has_seen_jobs(state, board)
+  claim result.has_seen_people(state, board)
   claim result.now == now, result.has_seen_favors(state, board)
 
-  var survey = Survey { now }
+  var survey = Survey { now, advisers: state.all_advisers(board) }
   seats = state.seats.all().under(board).to_list()
   for ((_, member), seat) in seats {
     invariant survey.has_seen_favors(state, board)
@@ -74,10 +75,15 @@ pub fn Survey.new(state: State, board: Str, now: Moment) -> Survey {
 }
 
 pub spec fn Survey.is_up_to_date(self, state: State, board: Str) -> Bool {
-  @has_seen_jobs(state, board) and @has_seen_favors(state, board)
+  @has_seen_people(state, board) and @has_seen_favors(state, board)
 }
 
-pub spec fn Survey.has_seen_jobs(self, state: State, board: Str) -> Bool {
+pub spec fn Survey.has_seen_people(self, state: State, board: Str) -> Bool {
+  @has_seen_jobs(state, board)
+    and every person: PersonId { @advisers.has(person) == state.has_advised(board, person) }
+}
+
+spec fn Survey.has_seen_jobs(self, state: State, board: Str) -> Bool {
   every id: Text {
     if state.jobs.row((board, id)) is some(job) { @has_seen(job) }
   }
@@ -151,9 +157,9 @@ fn Survey.add_job(edit self, job: Job) {
   }
 }
 
-// Nobody is approached after saying no, or introduced to the founder twice.
+// Nobody is approached after saying no, or introduced to a founder who has met them already.
 pub fn Survey.may_approach(self, person: PersonId) -> Bool {
-  not @refused.has(person) and not @known.has(person)
+  not @refused.has(person) and not @known.has(person) and not @advisers.has(person)
 }
 
 pub fn Survey.is_known(self, person: PersonId) -> Bool { @known.has(person) }

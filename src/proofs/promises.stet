@@ -91,6 +91,10 @@ pub proof fn same_board_keeps_promises(before: State, after: State, board: Str) 
 
 pub proof fn sweeping_keeps_promises(before: State, after: State, board: Str) {
   require after.has_same_other_boards(before, board), identical(after.seats, before.seats)
+  require every person: PersonId {
+    before.has_advised(board, person) or not after.has_advised(board, person)
+  }
+
   require after.uses_no_more_favors(before, board)
   require every id: Text { after.targets.row((board, id)) is none }
   require every key: (Text, Text) {
@@ -119,6 +123,7 @@ pub proof fn sweeping_keeps_promises(before: State, after: State, board: Str) {
 pub proof fn new_ask_keeps_promises(before: State, after: State, board: Str, id: Str) {
   require identical(after.jobs, before.jobs), identical(after.seats, before.seats)
   require identical(after.contacts, before.contacts)
+  require identical(after.former_advisers, before.former_advisers)
   require after.targets.differs_only_at(before.targets, (board, id))
   require before.targets.row((board, id)) is some(had)
     and after.targets.row((board, id)) is some(target)
