@@ -1,3 +1,4 @@
+import json
 import server/scenarios
 import ./scenes { found_board, with_server }
 
@@ -38,5 +39,25 @@ test "targets are the founder's alone, and she has one for each company" with sc
     expect ann.delete("/targets/{acme}").status() == 403
     expect ann.get("/targets").status() == 403
     expect ann.get("/targets/{acme}/steps").status() == 403
+  })
+}
+
+test "a Turkish company is the same in capitals, and is shown as it was written" with scenarios {
+  with_server(() => {
+    fay = found_board("fay")
+    ann = fay.bring_in("ann", favors: 3)
+    _ = (ann.knows("pat", at: "Yapı Kredi"), ann.knows("quin", at: "İş Bankası"))
+    _ = fay.aim_at("YAPI KREDİ")
+    expect ann.jobs() == ["offered pat"]
+    expect ann.latest("target") == "YAPI KREDİ" and ann.latest("contact.company") == "Yapı Kredi"
+
+    for company in ["Yapı Kredi", "YAPI KREDI", "yapi kredi"] {
+      reply = fay.post("/targets", json.object().put("company", company).finish())
+      expect reply.status() == 409 and reply.text_at("error") == "already_target"
+    }
+
+    _ = (fay.aim_at("Is Bankasi"), fay.aim_at("İŞ BANKASI"))
+    expect fay.progress() == "under_way no_route under_way"
+    expect ann.jobs() == ["offered quin", "offered pat"]
   })
 }

@@ -24,6 +24,14 @@ const before_departments = embed "../golden/before_departments/"
 // at Globex lapsed.
 const before_late_claims = embed "../golden/before_late_claims/"
 
+// This is from commit 4b71e7c, and has four boards, from "fay" and "ann" to "fay4" and "ann4". On
+// the first three, Ann listed Pat at "Yapı Kredi", and Fay targeted "YAPI KREDİ" and then that.
+// 1. Ann has the offer.
+// 2. Ann reported Pat's yes, and deleted her entry.
+// 3. Ann has claimed the job, and Fay also targeted "Yapı Krédi" and "yapi kredi".
+// 4. Ann lists Quin at "İş Bankası" and the adviser Bo at Acme. Fay targets "İŞ BANKASI" and Acme.
+const before_one_i = embed "../golden/before_one_i/"
+
 fn with_old_data(folder: [(Str, [u8])], scene: fn()) {
   paths = folder.map(((name, _)) => "data/{name}")
   files = List.filled_by(paths.size, i => (paths[i][..], folder[i].1[..]))
@@ -115,5 +123,55 @@ test "a saved pass or lapse can be claimed late, for 14 days from when it was sa
     expect members.map(it => it.latest("status")) == ["passed", "lapsed"]
     expect members.map(it => it.take_on(it.latest("id")).status()) == replies
     expect returning("fay").progress() == progress
+  })
+}
+
+fn companies(founder: Seated) -> List<Text> {
+  reply = founder.get("/targets")
+  List.filled_by(reply.int_at("targets.size"), i => reply.text_at("targets.{i}.company"))
+}
+
+test "of saved targets that are now one company, the oldest stays" with scenarios {
+  with_old_data(before_one_i, () => {
+    start([])
+    if each(false, true) {
+      kill()
+      start([])
+    }
+
+    (fay, ann) = (returning("fay"), returning("ann"))
+    expect companies(fay) == ["YAPI KREDİ"] and fay.progress() == "under_way"
+    expect ann.jobs() == ["offered pat"] and ann.latest("target") == "YAPI KREDİ"
+    expect fay.post("/targets", `{"company":"Yapı Kredi"}`).status() == 409
+
+    fay2 = returning("fay2")
+    expect companies(fay2) == ["YAPI KREDİ"] and fay2.outcomes() == ["reached pat through ann2"]
+  })
+}
+
+test "a job that was claimed for a target that goes at the upgrade still counts" with scenarios {
+  with_old_data(before_one_i, () => {
+    start([])
+    (fay, ann) = (returning("fay3"), returning("ann3"))
+    expect companies(fay) == ["YAPI KREDİ", "Yapı Krédi"] and fay.progress() == "waiting no_route"
+    expect fay.steps(fay.get("/targets").text_at("targets.0.id")) == ["claimed"]
+    expect ann.report(ann.latest("id"), "agreed").status() == 200
+    expect fay.progress() == "reached no_route"
+  })
+}
+
+test "a saved entry fits a saved target under the new rule at once" with scenarios {
+  with_old_data(before_one_i, () => {
+    start([])
+    expect returning("fay4").progress() == "under_way no_route"
+    expect returning("ann4").jobs() == ["offered quin"]
+  })
+}
+
+test "an adviser who joined before the upgrade is remembered when he leaves" with scenarios {
+  with_old_data(before_one_i, () => {
+    start([])
+    expect returning("bo4").delete("/seat").status() == 204
+    expect returning("fay4").get("/targets").text_at("targets.1.status") == "no_route"
   })
 }
