@@ -46,7 +46,7 @@ fn view(state: State, member: Member, id: Str, job: Job) -> JobView {
 
 fn ask_for(state: State, board: Str, job: Job) -> Ask? {
   if not job.status.is_under_way() { return none }
-  (_, target) = try state.targets.find(it => it.company, (board, people.company_key(job.target)))
+  (_, target) = try state.target_for(board, job.target)
   target.ask
 }
 

@@ -320,8 +320,7 @@ pub data Place { target: Text, chain: Chain }
 pub fn place_for(state: State, board: Str, job: Job, now: Moment) -> Place? {
   claim if result is some(place) { is_place_for(state, board, job, place) }
 
-  ((_, id), target) =
-    try state.targets.find(it => it.company, (board, people.company_key(job.target)))
+  (id, target) = try state.target_for(board, job.target)
   if target.progress is :reached(_) { return none }
 
   step = if target.progress is :pursued(plan) { some(state.job(board, plan.job)) } else { none }

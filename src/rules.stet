@@ -58,6 +58,7 @@ pub State is saved_state.Stored {
     }
 
     guard_promises(before, after, edit tx)
+    tx.guard_rule("a company has one target", adds_no_repeat(before, after))
     check_quotas(before, after, edit tx)
   }
 }
@@ -271,17 +272,26 @@ fn used_invitation(before: State, after: State, board: Str, person: PersonId, ro
 }
 
 // Anyone's change may move a target's progress. All the rest is hers, and so is adding or dropping
-// it.
+// it, unless it repeats an older one.
 fn only_founder_changes_targets(before: State, after: State, account: Str) -> Bool {
-  after.targets.all_changes(before.targets, ((board, _), earlier, new) => {
+  after.targets.all_changes(before.targets, (key, earlier, new) => {
+    if earlier is some(dropped) and new is none and before.is_repeat(key, dropped) { return true }
     if earlier is some(had)
         and new is some(target)
         and target == Target { ..had, progress: target.progress } {
       return true
     }
 
-    (_, seat) = before.seats.find(it => it.account, (account, board)) else return false
+    (_, seat) = before.seats.find(it => it.account, (account, key.0)) else return false
     seat.role is :founder(_)
+  })
+}
+
+fn adds_no_repeat(before: State, after: State) -> Bool {
+  after.targets.all_changes(before.targets, ((board, _), earlier, new) => {
+    target = new else return true
+    earlier?.company == target.company
+      or after.targets.count_by(it => it.company, (board, target.company_key())) == 1
   })
 }
 

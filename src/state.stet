@@ -339,8 +339,25 @@ pub data TargetIndexes { company: Index<(Text, CompanyKey)> }
 
 pub TargetIndexes is store.Indexes<(Text, Text), Target> {
   fn add_keys(edit self, key: (Text, Text), target: Target) {
-    @company.add_unique((key.0, target.company_key()))
+    // It isn't unique, since saved targets may become one company at an upgrade. A rule stops any
+    // other repeat.
+    @company.add((key.0, target.company_key()))
   }
+}
+
+// The id and row of the board's target for this company. Of several, it's the oldest.
+pub fn State.target_for(self, board: Str, company: Name) -> (Text, Target)? {
+  claim if result is some((id, target)) { identical(@targets.row((board, id)), some(target)) }
+
+  rows = @targets.all_with_key(it => it.company, (board, people.company_key(company)))
+  (key, target) = try rows.limit(1).to_list().first()
+  prove key == (board, key.1)
+  (key.1, target)
+}
+
+// Whether an older target is for the same company.
+pub fn State.is_repeat(self, key: (Text, Text), target: Target) -> Bool {
+  @target_for(key.0, target.company) is some((oldest, _)) and oldest != key.1
 }
 
 // ## Closed boards

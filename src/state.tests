@@ -333,6 +333,29 @@ test "only a board's founder adds, drops or changes a target, apart from its pro
     == if account == "fay" { none } else { some("only the founder changes whom a target seeks") }
 }
 
+fn aim_at(edit state: State, id: Str, company: Name) {
+  state.targets.put((board, id), Target { company, progress: :no_route })
+}
+
+test "no change gives a company a second target" {
+  var before = with_founder()
+  aim_at(edit before, "1", "Acme")
+  aim_at(edit before, "2", "Globex")
+  expect broken_rule(before, "fay", state => aim_at(edit state, each("0", "2", "3"), "ACME"))
+    == "a company has one target"
+}
+
+test "anyone may drop a target that repeats an older one, but not the older one" {
+  var before = with_founder()
+  for (id, company) in [("1", "Acme"), ("2", "Globex"), ("3", "ACME")] {
+    aim_at(edit before, id, company)
+  }
+
+  id = each("1", "2", "3")
+  expect (broken_rule(before, "", state => state.targets.remove((board, id))) is none)
+    == (id == "3")
+}
+
 test "a board has room for 200 targets" {
   count = each(200, 201)
   broken = broken_rule(with_founder(), "fay", state => {

@@ -146,7 +146,7 @@ fn add(caller: SignedIn<Text>, request: Request, board: Str, new: NewTarget) -> 
       progress: :no_route,
     }
 
-    if state.targets.has_conflict((board, id), target) {
+    if state.target_for(board, target.company) is not none {
       fail error.conflict("That company is a target already.", code: "already_target")
     }
 

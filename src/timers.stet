@@ -19,8 +19,16 @@ fn time_out(edit state: State, edit tx: Tx, key: (Text, Text)) {
 }
 
 fn review(edit state: State, edit tx: Tx, board: Str) {
+  drop_repeats(edit state, board)
   _ = state.boards.update(board, row => { row.review_at = next_midnight(tx.now) })
   planner.settle(edit state, edit tx, board)
+}
+
+// Saved targets become one company when an upgrade makes more names match.
+fn drop_repeats(edit state: State, board: Str) {
+  targets = state.targets.all().under(board).to_list()
+  repeats = targets.filter(((key, target)) => state.is_repeat(key, target))
+  for (key, _) in repeats { state.targets.remove(key) }
 }
 
 // If this fails for a board, as on a full disk, the board is still due and its timer tries again.
