@@ -58,7 +58,10 @@
   only an ask isn't one, and nor is a call that leaves the same people set aside.
 - An offered or claimed job shows the ask of whichever target its company has now, even if that
   target has been added again or the job's chain has broken. An ask is kept as it's written.
-- Company names match whatever their case, and the spaces around them.
+- Company names match whatever their case, and the spaces around them. In them i, I, ı and İ are one
+  letter, and other accents matter. They're shown as they were written.
+- If several saved targets are one company after an upgrade, the oldest stays, and the others go as
+  if the founder had dropped them.
 - Reaching a target withdraws its offer, but a job that's claimed goes on.
 - A yes that the first release saved counts as listed, at that yes, at just the company that its job
   was given when it was offered. Entries and yeses from before departments are in `unknown`.

@@ -172,10 +172,22 @@ pub JobV2 is store.Row {
   }
 }
 
-pub Job is store.Row {
+// A third-version yes's companies tell the Turkish forms of i apart.
+data JobV3 {
+  introducer: PersonId,
+  account: Text,
+  contact: PersonId,
+  target: Name,
+  offered_at: Moment,
+  status: Status,
+  since: Moment,
+  positions_at_yes: List<Position> = [],
+}
+
+pub JobV3 is store.Row {
   version = 3
-  fn upgrade(take old: JobV2) -> Job {
-    Job {
+  fn upgrade(take old: JobV2) -> JobV3 {
+    JobV3 {
       introducer: old.introducer,
       account: old.account,
       contact: old.contact,
@@ -186,6 +198,25 @@ pub Job is store.Row {
       positions_at_yes: old.companies_at_yes.map(company => Position {
         company,
         department: :unknown,
+      }),
+    }
+  }
+}
+
+pub Job is store.Row {
+  version = 4
+  fn upgrade(take old: JobV3) -> Job {
+    Job {
+      introducer: old.introducer,
+      account: old.account,
+      contact: old.contact,
+      target: old.target,
+      offered_at: old.offered_at,
+      status: old.status,
+      since: old.since,
+      positions_at_yes: old.positions_at_yes.map(position => Position {
+        ..position,
+        company: people.with_one_i(position.company),
       }),
     }
   }

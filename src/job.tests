@@ -44,7 +44,7 @@ test "a saved yes keeps its company, and no other saved job has one" (sample: Jo
 test "a yes from before departments is in the unknown one, at each of its companies" (
   saved: JobV2,
 ) {
-  positions = Job.upgrade(saved).positions_at_yes
+  positions = JobV3.upgrade(saved).positions_at_yes
   expect positions.map(it => it.company) == saved.companies_at_yes
   expect positions.all(it => it.department is :unknown)
 }

@@ -45,7 +45,27 @@ pub type Department =
 
 pub type CompanyKey = distinct Text
 
-pub fn company_key(name: Name) -> CompanyKey { CompanyKey(unicode.name_key(name)) }
+pub fn company_key(name: Name) -> CompanyKey { with_one_i(CompanyKey(unicode.name_key(name))) }
+
+const dot_above = '\u{307}'
+
+// Turkish pairs i with İ and ı with I, so those four are one letter. `unicode.name_key` has already
+// turned I into i, and İ into an i and a dot. Earlier releases saved its keys as they were.
+pub fn with_one_i(key: CompanyKey) -> CompanyKey {
+  if Text(key).is_ascii() { return key }
+
+  var text = "", is_on_i = false
+  for char in unicode.nfd(Text(key).replace("ı", "i")).chars {
+    if is_on_i and char == dot_above { continue }
+    is_on_i = char == 'i' or (is_on_i and sorts_before_dot(char))
+    text.push_char(char)
+  }
+
+  CompanyKey(unicode.nfc(text))
+}
+
+// Unicode puts some accents, such as those below a letter, between it and its dot.
+fn sorts_before_dot(char: Char) -> Bool { unicode.nfd("{dot_above}{char}") == "{char}{dot_above}" }
 
 // Where one entry says that someone works.
 pub data Position { company: CompanyKey, department: Department }

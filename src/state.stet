@@ -46,9 +46,20 @@ pub const review_at_startup = Moment.epoch()
 data BoardV1 { title: Name, review_at: Moment }
 pub BoardV1 is store.Row
 
-pub Board is store.Row {
+// A second-version board's were planned when fewer company names matched.
+data BoardV2 { title: Name, review_at: Moment }
+
+pub BoardV2 is store.Row {
   version = 2
-  fn upgrade(take old: BoardV1) -> Board {
+  fn upgrade(take old: BoardV1) -> BoardV2 {
+    _ = old.review_at
+    BoardV2 { title: old.title, review_at: review_at_startup }
+  }
+}
+
+pub Board is store.Row {
+  version = 3
+  fn upgrade(take old: BoardV2) -> Board {
     _ = old.review_at
     Board { title: old.title, review_at: review_at_startup }
   }
@@ -135,6 +146,28 @@ pub data Contact {
   company: CompanyKey?,
   department: Department = :unknown,
   card: Private<Card>,
+}
+
+// A first-version entry's company tells the Turkish forms of i apart.
+data ContactV1 {
+  warmth: Warmth,
+  company: CompanyKey?,
+  department: Department = :unknown,
+  card: Private<Card>,
+}
+
+pub ContactV1 is store.Row
+
+pub Contact is store.Row {
+  version = 2
+  fn upgrade(take old: ContactV1) -> Contact {
+    Contact {
+      warmth: old.warmth,
+      company: old.company.map(people.with_one_i),
+      department: old.department,
+      card: old.card,
+    }
+  }
 }
 
 pub data ContactIndexes { person: Index<(Text, PersonId)>, company: Index<(Text, CompanyKey)> }

@@ -367,7 +367,9 @@ test "a board has room for 200 targets" {
   expect (broken is none) == (count == 200)
 }
 
-test "a first-version board is planned again at startup" (saved: BoardV1) {
+test "an earlier version's board is planned again at startup" (first: BoardV1, second: BoardV2) {
+  saved = each(BoardV2.upgrade(first), second)
+  expect BoardV2.upgrade(first).title == first.title
   expect Board.upgrade(saved) == Board { title: saved.title, review_at: review_at_startup }
 }
 

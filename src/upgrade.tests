@@ -1,6 +1,6 @@
 // Starts the server on data folders that earlier builds wrote in a scene.
 import server/scenarios {
-  anonymous, becomes_true, day, hour, kill, move_clock, set_disk_fault, start, stored_rows,
+  anonymous, becomes_true, day, hour, kill, move_clock, set_disk_fault, start, stored_rows, wait,
 }
 import ./main
 import ./scenes { Seated, log_in }
@@ -173,5 +173,20 @@ test "an adviser who joined before the upgrade is remembered when he leaves" wit
     start([])
     expect returning("bo4").delete("/seat").status() == 204
     expect returning("fay4").get("/targets").text_at("targets.1.status") == "no_route"
+  })
+}
+
+test "whatever fails during the upgrade, each board ends up with its oldest targets"
+    with scenarios {
+  set_time_limit(2m)
+  with_old_data(before_one_i, () => {
+    simulate(() => {
+      start([])
+      wait(10s)
+    })
+
+    expect becomes_true(10m, () => stored_rows("targets").size == 6)
+    expect companies(returning("fay")) == ["YAPI KREDİ"]
+    expect returning("ann").jobs() == ["offered pat"]
   })
 }
