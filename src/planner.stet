@@ -248,14 +248,14 @@ fn plan_targets(edit state: State, edit tx: Tx, board: Str, reached: Arrivals) {
   var survey = Survey(state, board, tx.now), ready = survey.reach(:ready)
   open = survey.reach(:open)
   targets = state.targets.all().under(board).to_list()
+  prove every (key, _) in targets { key == (board, key.1) }
   for done, (key, target) in targets {
     invariant every id: Text {
-      if state.targets.row((board, id)) is some(row) and not shows_arrival(row, reached) {
-        row.progress is not :pursued(_)
-          and any i in done..targets.size { identical(targets[i], ((board, id), row)) }
-      }
+      row_shows_arrival(state, board, id, reached)
+        or identical(state.targets.row((board, id)), (old state).targets.row((board, id)))
     }
 
+    invariant every i in 0..done { row_shows_arrival(state, board, targets[i].0.1, reached) }
     invariant is_planning(old state, state, board), state.has_only_fair_plans(board)
     invariant survey.is_up_to_date(state, board)
     invariant every hop in ready.links { survey.allows(hop.from, hop.to, :ready) }
@@ -269,6 +269,8 @@ fn plan_targets(edit state: State, edit tx: Tx, board: Str, reached: Arrivals) {
     } else if state.jobs.count_under(board) >= max_jobs {
       :board_full
     } else if ready.cheapest_chain(survey.hops(ties, :ready)) is some(chain) {
+      prove every i in 2..chain.size { survey.may_approach(chain[i]) }
+      prove every i in 2..chain.size { not state.is_off_limits(board, chain[i]) }
       id = tx.new_id()
       offer(edit state, edit survey, board, id, first_job(state, board, target, chain, tx.now))
       ready = survey.reach(:ready)
@@ -279,6 +281,8 @@ fn plan_targets(edit state: State, edit tx: Tx, board: Str, reached: Arrivals) {
       :no_route
     }
 
+    prove state.has_only_fair_plans(board) and state.chain_keeps_clear(board, progress)
+    prove shows_arrival(Target { ..target, progress }, reached)
     if progress != target.progress { set_progress(edit state, board, key.1, target, progress) }
   }
 }

@@ -388,9 +388,19 @@ pub fn State.target_for(self, board: Str, company: Name) -> (Text, Target)? {
   (key.1, target)
 }
 
-// Whether an older target is for the same company.
+// Whether an older target is for the same company. Ids sort in the order in which they were made.
 pub fn State.is_repeat(self, key: (Text, Text), target: Target) -> Bool {
-  @target_for(key.0, target.company) is some((oldest, _)) and oldest != key.1
+  claim if result {
+    any id: Text {
+      id < key.1
+        and @targets.row((key.0, id)) is some(older)
+        and older.company_key() == target.company_key()
+    }
+  }
+
+  keys = @targets.all_with_key(it => it.company, (key.0, target.company_key())).keys()
+  prove every other in keys { other == (key.0, other.1) }
+  keys.any(((_, id)) => id < key.1)
 }
 
 // ## Closed boards

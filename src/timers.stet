@@ -26,6 +26,14 @@ fn review(edit state: State, edit tx: Tx, board: Str) {
 
 // Saved targets become one company when an upgrade makes more names match.
 fn drop_repeats(edit state: State, board: Str) {
+  claim state.is_edit_of(old state, board)
+  claim every key: (Text, Text) {
+    identical(state.targets.row(key), (old state).targets.row(key))
+      or (state.targets.row(key) is none
+        and (old state).targets.row(key) is some(had)
+        and (old state).is_repeat(key, had))
+  }
+
   targets = state.targets.all().under(board).to_list()
   repeats = targets.filter(((key, target)) => state.is_repeat(key, target))
   for (key, _) in repeats { state.targets.remove(key) }

@@ -58,10 +58,12 @@ spec fn pursues_no_arrival(state: State, board: Str, reached: Arrivals) -> Bool 
   }
 }
 
+spec fn row_shows_arrival(state: State, board: Str, id: Str, reached: Arrivals) -> Bool {
+  if state.targets.row((board, id)) is some(target) { shows_arrival(target, reached) }
+}
+
 spec fn shows_arrivals(state: State, board: Str, reached: Arrivals) -> Bool {
-  every id: Text {
-    if state.targets.row((board, id)) is some(target) { shows_arrival(target, reached) }
-  }
+  every id: Text { row_shows_arrival(state, board, id, reached) }
 }
 
 // The job is within its member's favors, and only the offer that it replaces is in its way.
