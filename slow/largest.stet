@@ -89,6 +89,10 @@ fn main() {
   followed = supporters[1].pass_job()
   timed("claiming a job late, in the place of an offer", () => supporters[1].take_on(followed))
 
+  timed("an adviser's leaving", () => supporters[2].leave())
+  timed("removing an adviser", () => fay.remove(1))
+  timed("letting her back in", () => ann.accept(fay.invite("ann", "Ann"), favors: 100))
+
   timed("closing the board", () => {
     _ = fay.client.request("/boards/{fay.board}", web.Request { method: "DELETE" })
   })

@@ -1,10 +1,16 @@
 // Takes the built server along a chain of two hops, with the longest names, and kills it halfway.
 // The second job is passed before the kill, and claimed late. The founder then changes the target
 // and sets its yes aside, the supporter in the middle becomes an adviser, and she takes back the
-// last yes.
+// last yes. At the end, she removes an adviser and deletes her account.
+import error
 import exec
 import unix
 import ./service
+
+fn is_forbidden(request: fn() fails error.Error) -> Bool {
+  request() catch e { return e.code == "403" }
+  false
+}
 
 fn main() {
   var server = service.start()
@@ -34,6 +40,18 @@ fn main() {
   sam.accept(fay.invite("sam", name: longest), favors: 100)
   fay.refuse_a_yes()
   if fay.count_targets("no_route") != 1 { panic("the founder's no didn't close the route") }
+
+  sam.knows("ann", name: "Ann", company: "ıİ".repeat(100))
+  fay.aim_at("Ii".repeat(100))
+  fay.remove(1)
+  if fay.count_targets("no_route") != 2 { panic("a former adviser is being approached") }
+  sam.knows("quin", name: "Quin", company: "ıİ".repeat(100))
+  if fay.count_targets("under_way") != 1 { panic("the forms of i aren't one letter") }
+
+  code = sam.invite("annie", name: "Annie")
+  if not is_forbidden(() => ann.accept(code, favors: 1)) { panic("a removed member came back") }
+  if not is_forbidden(() => fay.delete_account("not my password")) { panic("any password will do") }
+  fay.delete_account()
 
   // On Windows, :term is a kill.
   stopped = exec.stop(server, :term, 10s)

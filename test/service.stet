@@ -17,10 +17,12 @@ data Joined is Json { token: Text }
 data Made is Json { id: Text }
 data Invitation is Json { code: Text }
 
+const password = "a long password"
+
 fn sign_up(name: Str) -> web.Client {
   url = settings.url("URL") else panic("URL isn't set")
   var client = web.Client { site: web.site(url) }
-  login = json.object().put("name", name).put("password", "a long password").finish()
+  login = json.object().put("name", name).put("password", password).finish()
   client.auth = web.bearer_from_secret(client.post_json<Joined>("/join", login).token, url)
   client
 }
@@ -136,4 +138,21 @@ pub fn Member.bring_back(self, target: Str, step: Str) {
   _ = @client.request("/boards/{@board}/targets/{target}/aside/{step}", web.Request {
     method: "DELETE",
   })
+}
+
+data Members is Json { members: List<Made> }
+
+// The founder removes the member at this place in her list.
+pub fn Member.remove(self, place: Int) {
+  id = @client.get_json<Members>("/boards/{@board}/members").members[place].id
+  _ = @client.request("/boards/{@board}/members/{id}", web.Request { method: "DELETE" })
+}
+
+pub fn Member.leave(self) {
+  _ = @client.request("/boards/{@board}/seat", web.Request { method: "DELETE" })
+}
+
+pub fn Member.delete_account(self, given: Str = password) {
+  body = json.object().put("password", given).finish()
+  _ = @client.request("/me", web.Request { method: "DELETE", body: :json(body) })
 }
