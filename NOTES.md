@@ -1,9 +1,7 @@
 # Notes
 
 ## Open questions
-- May a member claim a job late after lowering their favors to fewer than they were offered in that
-  job's month? It would use no new favor. But no job has ever been claimed beyond its member's
-  favors (rule 3), so for now it's refused until they offer enough again.
+None.
 
 ## Rules that must always hold
 1. Only one approach to a person is ever under way.
@@ -82,6 +80,7 @@
 - A late claim is refused if the contact has refused, is known to the founder, is resting, or is
   being approached by any job but that target's offer. So is one by a member who has refused, is a
   supporter who hasn't been introduced, or has come back under another address.
+- A member who has lowered their favors can't claim late until they offer enough again.
 - Every late claim that's refused gets the same 409, and nobody else is told.
 - Every answer on a member's own job that has never been claimed gets the same 409 `wrong_status`,
   whoever has refused and whether or not the contact is still listed.

@@ -32,8 +32,9 @@ api $ann $job/answer '{"answer":"agreed"}'
 api $fay $board/targets                         # reached: Pat, introduced by Ann
 ```
 
-Data from an earlier release is upgraded as the server starts, and the first release's boards are
-planned again. Take a backup first, since those releases can't open the data afterward.
+Data from an earlier release is upgraded as the server starts, and its boards are planned again. If
+several of a board's targets are now one company, the oldest stays and the others are dropped. Take
+a backup first, since those releases can't open the data afterward.
 
 ## How chains are chosen
 
@@ -41,6 +42,8 @@ Those whom the founder invites are *advisers*, and can be offered jobs at once. 
 else invites are *supporters*. A supporter lists contacts too, but is offered nothing until a job
 has introduced them to the founder. So if Ann lists Sam, and Sam is a supporter who lists Pat at
 Acme, the chain is Ann to Sam and then Sam to Pat. People are matched by email address.
+Companies are matched by name, whatever its case. In it i, I, ı and İ are one letter, and other
+accents matter.
 
 To make a supporter an adviser, the founder invites the address of his seat, and he accepts. He
 keeps his seat and all that goes with it, including the favors that he has used this month.
@@ -48,6 +51,16 @@ keeps his seat and all that goes with it, including the favors that he has used 
 The cheapest chain wins. A hop costs 4 if it's `close`, 7 if `warm` and 12 if `cool`, plus 2 for
 each time that the person at either end was asked in the last 90 days. An offer lapses after 3 days,
 and a claimed job counts as silent after 7. NOTES.md has the finer rules.
+
+## When a member goes
+
+The founder goes on knowing an adviser who leaves, is removed or deletes his account. Nobody on that
+board is sent to his address again, and no chain passes through it. If it comes back as a
+supporter's, he's offered nothing until she makes him an adviser again, unless a yes of his own
+stands.
+
+An account that she has removed can come back only by her invitation, which ends the removal. Anyone
+else's code gets 403 `removed`, and isn't used up. Someone who left by choice may use any member's.
 
 ## Claiming a job late
 
@@ -116,8 +129,24 @@ that's repeated within a day under its `idempotency-key` gets its first reply, w
   can record it, and that person may be approached again after 14 days.
 - A person is an address, so an account that returns under another starts afresh. It gets that
   month's favors again, and its own no doesn't follow it. It can still see and answer its old jobs.
+- The service can't recognize a removed member under a new account, so any member's code lets her
+  in that way. She can't see or answer her old jobs from it.
+- Removals and advisers' departures from before the service recorded them aren't remembered.
 - One member's entry gives another member no route, except to a supporter. If Bo lists Pat at Acme
   but can't approach Pat, and Ann lists Pat with no company, Ann gets no job for Acme.
+- The service can't confirm an address, so a member can take a seat under someone else's. That can
+  show whether and where others list that person, and if they've agreed, the founder sees the seat
+  under their name. If it's an adviser's seat, nobody on the board is ever sent to that person.
+- Any member who claims a job can close its contact for good with a no, even by a slip. A yes can't
+  be corrected either, except by a no.
+- A no doesn't follow a person to another board, and two boards may approach them at once.
+- A chain to a supporter can wait for a favor from the member who lists him at the company, though
+  another member would make the approach.
+- A target can be `waiting` while a claimed job still leads to it, if its chain broke or it was
+  added again.
+- `board_full` is for good, since a board keeps its jobs until it closes.
+
+REVIEWS.md has examples of the last six.
 
 ## What a guessed address can reveal
 
@@ -181,9 +210,11 @@ These are under the same path, for the founder alone. A `DELETE` of that path cl
 | `DELETE /targets/:id` | | Drops it |
 | `GET /members`, `DELETE /members/:id` | | Lists the members, or removes one |
 
+- `DELETE /me` gets 403 `bad_password` if the password is wrong or missing.
 - A target is `under_way`, `reached`, `waiting` (for a favor or a person to come free), `no_route`
   or `board_full`.
 - A job is `offered`, `passed`, `lapsed`, `claimed`, `silent`, `called_off`, `agreed` or `refused`.
+  Any answer on one that has never been claimed gets the same 409 `wrong_status`.
 - A step has a `status` and a `since`. While it shows a yes it also has an `id`, a `contact` and, if
   the founder has a name for them, an `introducer`. Any other id gets the same 404, whether it's
   refused, set aside or brought back.
@@ -205,6 +236,7 @@ These limits apply to all of the proofs:
 **Four promises, proved of every route and timer** (src/promises.stet):
 1. Only one approach to a person is under way, whether it's offered or claimed.
 2. Once a person has refused, no job to or from them is under way, and no chain leads through them.
+   Nor is a job under way, or a chain planned, to anyone who is an adviser or on record as one.
 3. No job is offered or claimed beyond its member's favors for the month of its offer. If they lower
    their favors, no offer beyond the new number stays out, but a job that they've claimed may go on.
 4. A target is reached when, and only when, someone has agreed, hasn't refused, isn't set aside for
@@ -212,9 +244,9 @@ These limits apply to all of the proofs:
    that makes that record is proved to copy just each entry's company and department.
 
 The promises are proved to hold on a new server, and to stay true from one change to the next. That
-data from an earlier release starts out keeping them isn't proved. The first three are also checked
-as each change is saved. On data that keeps the promises, those checks are proved never to block a
-report or a timer.
+data from an earlier release starts out keeping them isn't proved. The first three, apart from what's
+said of advisers, are also checked as each change is saved. On data that keeps the promises, those
+checks are proved never to block a report or a timer.
 
 **Proved of every route and timer, on any saved data** (src/rules.stet):
 - A refusal is never changed or deleted while its board is open.
@@ -229,11 +261,16 @@ report or a timer.
 - The name on an adviser's seat comes from the founder's invitation. A supporter's seat has none.
 - A seat keeps its id and its account. Its role changes only from supporter to adviser, when that
   account uses up the founder's invitation for that address.
+- An account that loses its seat on an open board by someone else's change gets none there again,
+  except as an adviser by the founder's invitation.
+- An adviser who goes is put on record as a former one, for as long as the board is open. Nobody
+  else is.
 - While a board is open, a favor is given back only if its job is still on offer and is withdrawn.
 - Only a job's own member claims it, in time or late. A claim changes just the job's status and when
   it got that status, so it's the same job, and still one favor in the month of its offer.
 - Only a board's founder adds or drops a target, or changes its departments, its ask or who's set
-  aside for it.
+  aside for it. The one exception is that a target may be dropped if an older one is for the same
+  company.
 
 **Proved of the function that sets someone aside, or undoes it** (src/targets.stet):
 - If it succeeds, that person is set aside for the target, or no longer is, as the founder asked.
@@ -242,6 +279,9 @@ report or a timer.
 
 **Proved of the function that makes a late claim** (src/approaches.stet): if it fails, it changes
 nothing.
+
+**Proved of the function that records an answer** (src/approaches.stet): on a member's own job that
+is offered, passed or lapsed, it always fails with the same error.
 
 **Proved of what the founder reads** in her members, targets and steps, including those set aside:
 - A step, which is her view of a job, has just a status and a time unless the job records a yes and
@@ -258,10 +298,9 @@ Those proofs are about the functions that make the replies. It's only tested tha
 just what those make, and that no other route, job or status gives away a name or who else lists a
 person. The tests play a scene with two different secrets, and compare what outsiders are sent
 (src/secrets.tests). They leave out what "Limits" and "What a guessed address can reveal" describe.
-REVIEWS.md has one more way to confirm a guess, which they miss.
 
 **Only checked as each change is saved:** the limits on members, contacts, invitations, targets,
-people set aside and boards.
+people set aside and boards, and that a company gets no second target.
 
 **Only tested:**
 - That jobs are offered at all, and that planning doesn't panic. Random stories check after each
@@ -276,6 +315,9 @@ people set aside and boards.
 - That the list of a member who offers no favors changes no job or target, until someone agrees.
 - That only the founder reads the targets, steps and members, and a member only their own jobs.
 - Who may remove a member, close a board or take a free seat, and that an invitation needs its code.
+- That deleting an account takes its password. The compiler checks that no other route deletes one.
+- The 403 that a removed account gets, and that one who left by choice may return.
+- That a former adviser who returns as a supporter is offered nothing without a yes of his own.
 - That the founder's no and a supporter's acceptance go through, what they reply, and the time on a
   yes that was taken back.
 - The timers, races and crashes.

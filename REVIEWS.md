@@ -157,3 +157,8 @@ All of it was through the built server, and found nothing but the above.
 - Misspelled fields, and cursors after a restart or for very long company names.
 - A failing disk write, two servers on one folder, a linked folder, and a log that's cut, altered or
   missing. Each was handled or refused, or the log said what had been dropped.
+
+## 2027-01-09, what the owner decided
+
+Bugs 2 to 5 are fixed, and a removed member is now kept out. Everything else above stays as it is,
+and README.md gives it as a known limit.

@@ -14,7 +14,8 @@ test "an account is deleted only with its password, however lately it signed in"
     }
 
     for body in ["", `{}`, `{"password":null}`] {
-      expect fay.client.call("DELETE", "/me", body).status() == 403
+      reply = fay.client.call("DELETE", "/me", body)
+      expect reply.status() == 403 and reply.text_at("error") == "bad_password"
     }
 
     wait(5s)
