@@ -244,9 +244,9 @@ These limits apply to all of the proofs:
    that makes that record is proved to copy just each entry's company and department.
 
 The promises are proved to hold on a new server, and to stay true from one change to the next. That
-data from an earlier release starts out keeping them isn't proved. The first three, apart from what's
-said of advisers, are also checked as each change is saved. On data that keeps the promises, those
-checks are proved never to block a report or a timer.
+data from an earlier release starts out keeping them isn't proved. The first three, apart from
+what's said of advisers, are also checked as each change is saved. On data that keeps the promises,
+those checks are proved never to block a report or a timer.
 
 **Proved of every route and timer, on any saved data** (src/rules.stet):
 - A refusal is never changed or deleted while its board is open.

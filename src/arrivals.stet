@@ -123,5 +123,13 @@ fn refusers(state: State, board: Str) -> Set<PersonId> {
 
   refusals = state.jobs.all_with_key(it => it.refusals, board).to_list()
   prove every (key, job) in refusals { key == (board, key.1) and state.said_no(board, job.contact) }
-  Set.of(refusals.map(((_, job)) => job.contact))
+  contacts = refusals.map(((_, job)) => job.contact)
+  prove every i in 0..contacts.size { state.said_no(board, contacts[i]) }
+  prove every id: Text {
+    if state.jobs.row((board, id)) is some(job) and job.status is :refused {
+      contacts.has(job.contact)
+    }
+  }
+
+  Set.of(contacts)
 }

@@ -135,6 +135,7 @@ fn drop_broken_plans(
 
   var planned = Set<Text>()
   targets = state.targets.all().under(board).to_list()
+  prove every (key, _) in targets { key == (board, key.1) }
   for done, (key, target) in targets {
     invariant is_planning(old state, state, board)
     invariant every id in planned { (old state).job_keeps_clear(board, id) }
