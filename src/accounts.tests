@@ -25,3 +25,11 @@ test "an account is deleted only with its password, however lately it signed in"
     expect fay.get("").status() == 401 and ann.get("").status() == 404
   })
 }
+
+test "logging out ends just that session" with scenarios {
+  with_server(() => {
+    (first, second) = (sign_up("fay"), scenes.log_in("fay"))
+    expect first.post("/logout", "").status() == 204
+    expect first.get("/boards").status() == 401 and second.get("/boards").status() == 200
+  })
+}

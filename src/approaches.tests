@@ -1,5 +1,5 @@
 import server/scenarios { day }
-import ./scenes { Seated, found_board, skip_ahead, two_ways_to_pat, with_server }
+import ./scenes { Seated, fay_ann_and_bo, found_board, skip_ahead, two_ways_to_pat, with_server }
 
 test "the founder learns each name on a chain only as that person agrees" with scenarios {
   with_server(() => {
@@ -25,6 +25,27 @@ test "the founder learns each name on a chain only as that person agrees" with s
     }
 
     expect fay.progress() == "reached"
+  })
+}
+
+test "a founder who offers a favor is offered her own contact" with scenarios {
+  with_server(() => {
+    (fay, _, _) = fay_ann_and_bo()
+    _ = (fay.knows("pat", at: "Acme"), fay.aim_at("Acme"))
+    expect fay.progress() == "no_route"
+    expect fay.set_favors(1).status() == 200 and fay.jobs() == ["offered pat"]
+    expect fay.report(fay.claim_latest(), "agreed").status() == 200
+    expect fay.outcomes() == ["reached pat through fay"]
+  })
+}
+
+test "correcting an entry doesn't change the name in a yes" with scenarios {
+  with_server(() => {
+    (fay, ann, _) = fay_ann_and_bo()
+    _ = (ann.knows("pat", at: "Acme", called: "Pta"), fay.aim_at("Acme"))
+    expect ann.report(ann.claim_latest(), "agreed").status() == 200
+    _ = ann.knows("pat", at: "Acme", called: "Pat")
+    expect ann.jobs() == ["agreed Pat"] and fay.outcomes() == ["reached Pta through ann"]
   })
 }
 

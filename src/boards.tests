@@ -1,5 +1,5 @@
 import server/scenarios { anonymous }
-import ./scenes { found_board, sign_up, with_server }
+import ./scenes { Seated, fay_ann_and_bo, found_board, sign_up, with_server }
 
 test "anyone with an account can start a board" with scenarios {
   with_server(() => {
@@ -19,5 +19,26 @@ test "a member sets their own favors, and a stranger can't see the board" with s
     for favors in [-1, 101] { expect fay.set_favors(favors).status() == 400 }
     expect fay.get("").int_at("favors_per_month") == 3
     expect sign_up("eve").get("/boards/{fay.board}").status() == 404
+  })
+}
+
+test "one account may advise two boards, and a no on one leaves the other alone" with scenarios {
+  with_server(() => {
+    ((fay, ann, _), gus) = (fay_ann_and_bo(), found_board("gus"))
+    ann_for_gus = Seated { ..ann, board: gus.board }
+    expect gus.let_in(ann_for_gus, "ann").status() == 201
+    boards = ann.client.get("/boards")
+    expect boards.int_at("boards.size") == 2
+    expect boards.contains(fay.board) and boards.contains(gus.board)
+
+    for (founder, adviser) in [(fay, ann), (gus, ann_for_gus)] {
+      _ = (adviser.knows("pat", at: "Acme"), founder.aim_at("Acme"))
+      expect adviser.jobs() == ["offered pat"]
+    }
+
+    offer = ann_for_gus.get("/jobs").body
+    expect ann.report(ann.claim_latest(), "refused").status() == 200
+    expect fay.progress() == "no_route" and gus.progress() == "under_way"
+    expect ann_for_gus.get("/jobs").body == offer
   })
 }

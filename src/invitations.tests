@@ -27,6 +27,22 @@ test "a code stops working once it's used, replaced, revoked or two weeks old" w
   })
 }
 
+test "only the founder has to name her guest, and only the inviter revokes a code" with scenarios {
+  with_server(() => {
+    (fay, ann, bo) = fay_ann_and_bo()
+    nameless = `{"email":"cy@example.test"}`
+    expect fay.post("/invitations", nameless).status() == 400
+    invitation = ann.post("/invitations", nameless)
+    expect invitation.status() == 201
+
+    for other in [fay, bo] {
+      expect other.delete("/invitations/{invitation.text_at("id")}").status() == 404
+    }
+
+    expect use_code(sign_up("cy"), invitation.text_at("code")).status() == 201
+  })
+}
+
 test "nobody gets a second seat, or takes over someone else's" with scenarios {
   with_server(() => {
     fay = found_board("fay")

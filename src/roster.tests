@@ -46,6 +46,36 @@ test "leaving frees neither the person who was approached nor the favor" with sc
   })
 }
 
+test "the founder can't remove herself" with scenarios {
+  with_server(() => {
+    (fay, _, _) = fay_ann_and_bo()
+    reply = fay.remove(0)
+    expect reply.status() == 409 and reply.text_at("error") == "is_founder"
+    expect fay.get("").text_at("role") == "founder"
+  })
+}
+
+test "a removed member who is invited back can report a yes on the job that was called off"
+    with scenarios {
+  with_server(() => {
+    (fay, ann, bo) = fay_ann_and_bo()
+    _ = (ann.knows("pat", at: "Acme", warmth: "close"), bo.knows("pat", at: "Acme"))
+    (_, job) = (fay.aim_at("Acme"), ann.claim_latest())
+    expect fay.remove(1).status() == 204
+    kill()
+    start([])
+    expect fay.progress() == "waiting" and bo.jobs() == []
+
+    expect fay.let_in(ann, "ann").status() == 201 and ann.jobs() == ["called_off"]
+    reply = ann.report(job, "agreed")
+    expect reply.status() == 409 and reply.text_at("error") == "contact_deleted"
+
+    _ = ann.knows("pat", at: "Acme")
+    expect ann.report(job, "agreed").status() == 200
+    expect fay.outcomes() == ["reached pat through ann"]
+  })
+}
+
 // ## Keeping a removed member out
 
 test "no member's code lets a removed account back in, for any address" with scenarios {

@@ -1,6 +1,6 @@
 import json
 import server/scenarios
-import ./scenes { found_board, with_server }
+import ./scenes { Seated, fay_ann_and_bo, found_board, with_server }
 
 test "a target follows the members' contacts and favors" with scenarios {
   with_server(() => {
@@ -39,6 +39,20 @@ test "targets are the founder's alone, and she has one for each company" with sc
     expect ann.delete("/targets/{acme}").status() == 403
     expect ann.get("/targets").status() == 403
     expect ann.get("/targets/{acme}/steps").status() == 403
+  })
+}
+
+test "a target that's added twice under one idempotency key gets the first reply" with scenarios {
+  with_server(() => {
+    (fay, _, _) = fay_ann_and_bo()
+    replies = ["first-key", "first-key", "second-key"].map(key => {
+      with_key = Seated { ..fay, client: fay.client.with_header("idempotency-key", key) }
+      with_key.post("/targets", `{"company":"Acme"}`)
+    })
+
+    expect replies.map(reply => reply.status()) == [201, 201, 409]
+    expect replies[1].body == replies[0].body and replies[2].text_at("error") == "already_target"
+    expect fay.get("/targets").int_at("targets.size") == 1
   })
 }
 
