@@ -69,7 +69,7 @@ fn take_on(caller: SignedIn<Text>, request: Request, board: Str, id: Str) -> Res
   })
 }
 
-// Every refusal is the same, since its reason may be another member's business.
+// Every rejection is the same, since its reason may be another member's business.
 fn claim_late(edit state: State, edit tx: Tx, member: Member, id: Str) -> Response {
   claim if fails { identical(state, old state) and identical(tx, old tx) }
 
@@ -110,7 +110,7 @@ fn record_answer(
   // A member who never approached the contact learns nothing from the reply.
   claim if member.own_job(old state, id) returns had
       and had.status is :offered | :passed | :lapsed {
-    if wrong_status() returns refusal { fails refusal }
+    if wrong_status() returns rejection { fails rejection }
   }
 
   job = member.own_job(state, id)

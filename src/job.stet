@@ -84,7 +84,7 @@ const late_claim_window = 24h * 14
 // The timer may be late, so a job whose deadline has passed is timed out here first.
 pub fn Job.after(self, event: Event, now: Moment) -> Job? {
   claim if @status is :refused { result is none }
-  claim if result is some(job) { job.account == @account and job.is_same_ask(self) }
+  claim if result is some(job) { job.account == @account and job.is_same_job(self) }
   claim if result is some(job) and event is not :claim_late { job.comes_from(self) }
   claim if result is some(job) and event is :claim_late { job.is_late_claim_of(self) }
   claim if result?.status is some(:agreed(name)) { event == :agree(name) }
@@ -100,16 +100,16 @@ pub fn Job.after(self, event: Event, now: Moment) -> Job? {
   Job { ..self, status: try status.after(event), since: now }
 }
 
-pub spec fn Job.is_same_ask(self, earlier: Job) -> Bool {
+pub spec fn Job.is_same_job(self, earlier: Job) -> Bool {
   @introducer == earlier.introducer
     and @contact == earlier.contact
     and @target == earlier.target
     and @offered_at == earlier.offered_at
 }
 
-// It's the same ask, and hasn't started again.
+// It's the same job, and hasn't started again.
 pub spec fn Job.comes_from(self, earlier: Job) -> Bool {
-  @is_same_ask(earlier) and (earlier.status is :offered or not @status.is_under_way())
+  @is_same_job(earlier) and (earlier.status is :offered or not @status.is_under_way())
 }
 
 // An offer is overdue and yet to be lapsed if the timer is late.

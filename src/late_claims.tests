@@ -10,7 +10,7 @@ fn stored() -> List<Text> {
 }
 
 // The claim gets the one 409, and changes nothing.
-fn expect_refusal(member: Seated, job: Str) {
+fn expect_claim_rejected(member: Seated, job: Str) {
   before = stored()
   reply = member.take_on(job)
   expect reply.status() == 409
@@ -44,7 +44,7 @@ test "a job that was passed can be claimed by its member, and is then like any o
     expect reply.text_at("ask") == "Twenty minutes on invoices"
     expect fay.progress() == "under_way" and fay.get("/targets").int_at("targets.0.hops_left") == 1
     expect fay.steps(acme) == ["claimed"]
-    expect_refusal(ann, job)
+    expect_claim_rejected(ann, job)
     expect ann.post("/jobs/{job}/pass").status() == 409
 
     kill()
@@ -84,12 +84,12 @@ test "a late claim waits for a step that's claimed, and is too late if that reac
     (fay, ann, bo) = fay_ann_and_bo()
     _ = (ann.knows("pat", at: "Acme", warmth: "close"), bo.knows("quin", at: "Acme"))
     (acme, job, other) = (fay.aim_at("Acme"), ann.pass_latest(), bo.claim_latest())
-    expect_refusal(ann, job)
+    expect_claim_rejected(ann, job)
     expect ann.jobs() == ["passed pat"]
 
     if each(false, true) {
       expect bo.report(other, "agreed").status() == 200
-      expect_refusal(ann, job)
+      expect_claim_rejected(ann, job)
     } else {
       expect bo.report(other, "silent").status() == 200 and fay.progress() == "no_route"
       expect ann.take_on(job).status() == 200
@@ -120,7 +120,7 @@ test "a pass can't be claimed 14 days on" with scenarios {
   with_server(() => {
     (_, ann, _, job) = ann_has_passed()
     skip_ahead(day * 14)
-    expect_refusal(ann, job)
+    expect_claim_rejected(ann, job)
   })
 }
 
@@ -162,7 +162,7 @@ test "a late claim may start a longer chain" with scenarios {
     expect fay.progress() == "no_route"
 
     expect sam.set_favors(0).status() == 200
-    expect_refusal(ann, job)
+    expect_claim_rejected(ann, job)
     expect sam.set_favors(3).status() == 200 and ann.take_on(job).status() == 200
     expect fay.progress() == "under_way" and fay.get("/targets").int_at("targets.0.hops_left") == 2
     expect ann.report(job, "agreed").status() == 200 and sam.jobs() == ["offered pat"]
@@ -176,15 +176,15 @@ test "a late claim needs a target, and an entry that fits it" with scenarios {
     (acme, job) = (fay.aim_at("Acme"), ann.pass_latest())
 
     _ = fay.look_in(acme, ["finance"])
-    expect_refusal(ann, job)
+    expect_claim_rejected(ann, job)
     _ = fay.look_in(acme, [])
 
     expect ann.delete("/contacts/{pat}").status() == 204
-    expect_refusal(ann, job)
+    expect_claim_rejected(ann, job)
     _ = ann.knows("pat", at: "Acme", department: "sales")
 
     expect fay.delete("/targets/{acme}").status() == 204
-    expect_refusal(ann, job)
+    expect_claim_rejected(ann, job)
     _ = fay.aim_at(each("Acme", " ACME"))
 
     expect ann.take_on(job).status() == 200 and fay.progress() == "under_way"
@@ -198,11 +198,11 @@ test "a late claim starts no second approach to a person" with scenarios {
     (fay, ann, bo, job) = ann_has_passed()
     _ = (bo.knows("pat", at: "Globex"), fay.aim_at("Globex"))
     expect bo.jobs() == ["offered pat"]
-    expect_refusal(ann, job)
+    expect_claim_rejected(ann, job)
 
     if each(false, true) {
       _ = bo.claim_latest()
-      expect_refusal(ann, job)
+      expect_claim_rejected(ann, job)
     } else {
       _ = bo.pass_latest()
       expect ann.take_on(job).status() == 200
@@ -221,7 +221,7 @@ test "a late claim goes to nobody who has refused, is resting or is known alread
     }
 
     expect fay.progress() == "no_route"
-    expect_refusal(ann, job)
+    expect_claim_rejected(ann, job)
   })
 }
 
@@ -233,7 +233,7 @@ test "a member who has refused can't claim late" with scenarios {
     step = ann.report(ann.claim_latest(), "agreed").text_at("id")
     job = sam.pass_latest()
     expect fay.refuse(step).status() == 200
-    expect_refusal(sam, job)
+    expect_claim_rejected(sam, job)
   })
 }
 
@@ -243,7 +243,7 @@ test "a late claim has to be within the favors that its member offers now" with 
     _ = (ann.knows("quin", at: "Globex"), fay.aim_at("Globex"), ann.claim_latest())
     for favors in [0, 1] {
       expect ann.set_favors(favors).status() == 200
-      expect_refusal(ann, job)
+      expect_claim_rejected(ann, job)
     }
 
     expect ann.set_favors(2).status() == 200 and ann.take_on(job).status() == 200
@@ -270,7 +270,7 @@ test "a member who has left can claim late only as an adviser again, at the same
     if inviter.client.name == "fay" and address == "ann" {
       expect ann.take_on(job).status() == 200
     } else {
-      expect_refusal(ann, job)
+      expect_claim_rejected(ann, job)
     }
   })
 }

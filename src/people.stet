@@ -9,7 +9,7 @@ pub type Name = Text
 
 pub type Email = Text where is_email(it), "must be an email address"
 
-// A final dot is refused, since it would be a second spelling of the same domain.
+// A final dot is rejected, since it would be a second spelling of the same domain.
 fn is_email(text: Str) -> Bool {
   text.size <= 254 and not text.ends_with(".") and smtp.Address.parse(text) is not none
 }

@@ -4,7 +4,7 @@ test "an address is one person however it's capitalized, but only on one board" 
   expect person_id("b", "pat@acme.test") != person_id("c", "pat@acme.test")
 }
 
-test "other spellings of an address are refused" {
+test "other spellings of an address are rejected" {
   expect not is_email(each("", "pat", " pat@acme.test", "pat@acme.test.", "Pat <pat@acme.test>"))
 }
 

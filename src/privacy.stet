@@ -9,18 +9,18 @@ import ./targets { Step, Targets }
 // The routes that only the founder may read. Add a case for each new one.
 pub type Get = members | targets | steps(target: Text, wanted: Wanted)
 
-type Outcome = members(Members) | targets(Targets) | steps(Page<Step>) | refused(error.Error)
+type Outcome = members(Members) | targets(Targets) | steps(Page<Step>) | rejected(error.Error)
 
 fn outcome_of(state: State, board: Str, get: Get) -> Outcome {
   match get {
     :members => :members(roster.members_of(state, board))
     :targets => :targets(targets.targets_of(state, board))
     :steps(id, wanted) =>
-      :steps(targets.steps_of(state, board, id, wanted) catch refusal { return :refused(refusal) })
+      :steps(targets.steps_of(state, board, id, wanted) catch e { return :rejected(e) })
   }
 }
 
-// Swapping all the lists and invitations for any others changes no reply, and no refusal. This
+// Swapping all the lists and invitations for any others changes no reply, and no rejection. This
 // doesn't plan the board again, so it leaves out what she can infer from a target's progress.
 pub fn lists_change_no_reply(
   edit state: State,

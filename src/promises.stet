@@ -64,7 +64,7 @@ pub spec fn State.favors_offered(self, board: Str, member: PersonId) -> Int {
 }
 
 // Each job that was offered to the member that month uses a favor, however it ended.
-pub spec fn State.asks(
+pub spec fn State.jobs_in_month(
   self,
   board: Str,
   member: PersonId,
@@ -75,7 +75,7 @@ pub spec fn State.asks(
 }
 
 pub spec fn State.favors_used(self, board: Str, member: PersonId, month: time.Date) -> Int {
-  @asks(board, member, month).size()
+  @jobs_in_month(board, member, month).size()
 }
 
 // A job that's claimed may be over the limit, if its member has offered fewer since.
@@ -90,7 +90,7 @@ pub spec fn State.offers_fit(self, board: Str) -> Bool {
 }
 
 // A job that has been added or claimed since `before` is within its member's favors.
-pub spec fn State.ask_fits(self, before: State, key: (Text, Text)) -> Bool {
+pub spec fn State.new_favor_fits(self, before: State, key: (Text, Text)) -> Bool {
   job = @jobs.row(key) else return true
   earlier = before.jobs.row(key)
   identical(earlier, some(job))
@@ -99,7 +99,7 @@ pub spec fn State.ask_fits(self, before: State, key: (Text, Text)) -> Bool {
 }
 
 // Whoever has been asked for another favor since `before` is still within what they offer.
-pub spec fn State.asks_within_favors(self, before: State, board: Str) -> Bool {
+pub spec fn State.stays_within_favors(self, before: State, board: Str) -> Bool {
   every member: PersonId {
     every month: time.Date {
       @favors_used(board, member, month)
@@ -208,7 +208,7 @@ pub proof fn new_state_keeps_promises() { claim State {}.keeps_promises() }
 pub spec fn State.may_follow(self, before: State) -> Bool {
   opaque
   not before.keeps_promises()
-    or (@keeps_promises() and every key: (Text, Text) { @ask_fits(before, key) })
+    or (@keeps_promises() and every key: (Text, Text) { @new_favor_fits(before, key) })
 }
 
 // The job may start again: it's within its member's favors, and nobody else is approaching its

@@ -35,28 +35,28 @@ fn node_of(edit nodes: Map<PersonId, Size>, person: PersonId) -> Int {
   nodes.get_or_insert(person, next)
 }
 
-// `arrivals` is the hops to people at the company, none of whom the founder may know already. If
-// two chains cost the same, the earlier arrival wins.
-pub fn Reach.cheapest_chain(self, arrivals: [Hop]) -> Chain? {
+// `last_hops` is the hops to people at the company, none of whom the founder may know already. If
+// two chains cost the same, the earlier of those hops wins.
+pub fn Reach.cheapest_chain(self, last_hops: [Hop]) -> Chain? {
   claim if result is some(chain) {
-    any hop in @links + arrivals { hop.from == chain[0] and hop.to == chain[1] }
+    any hop in @links + last_hops { hop.from == chain[0] and hop.to == chain[1] }
   }
 
   claim if result is some(chain) {
     every i in 1..chain.size {
-      any hop in @links + arrivals { hop.to == chain[i] }
+      any hop in @links + last_hops { hop.to == chain[i] }
     }
   }
 
-  priced = arrivals.filter_map(hop => (try @total_cost(hop), hop))
+  priced = last_hops.filter_map(hop => (try @total_cost(hop), hop))
   (_, hop) = try priced.min_by(((cost, _)) => cost)
   hops = @way_to(hop.to) else ((try @way_to(hop.from)) + [hop])
   [hops[0].from] + hops.map(it => it.to)
 }
 
 // Someone at the company may be a member too, and then the cheapest way to them is known.
-fn Reach.total_cost(self, arrival: Hop) -> Int? {
-  @cost_to(arrival.to) else ((try @cost_to(arrival.from)) + arrival.cost)
+fn Reach.total_cost(self, last_hop: Hop) -> Int? {
+  @cost_to(last_hop.to) else ((try @cost_to(last_hop.from)) + last_hop.cost)
 }
 
 fn Reach.cost_to(self, member: PersonId) -> Int? { @paths.cost(try @nodes.get(member)) }

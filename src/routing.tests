@@ -2,8 +2,8 @@ fn hop(from: Str, to: Str, cost: u32) -> Hop {
   Hop { from: PersonId(from), to: PersonId(to), cost }
 }
 
-fn route(links: [Hop], arrivals: [Hop]) -> Text? {
-  chain = try Reach([PersonId("ann"), PersonId("bo")], links).cheapest_chain(arrivals)
+fn route(links: [Hop], last_hops: [Hop]) -> Text? {
+  chain = try Reach([PersonId("ann"), PersonId("bo")], links).cheapest_chain(last_hops)
   chain.map(person => Text(person)).join(" ")
 }
 
@@ -35,19 +35,19 @@ type Cost = u32 where 1 <= it <= 6
 test "no chain is cheaper than the one that's found" (
   entries: [(Introducer, Stranger, Cost, Bool)],
 ) {
-  var links = List<Hop>(), arrivals = List<Hop>(), costs = Map<(PersonId, PersonId), Int>()
+  var links = List<Hop>(), last_hops = List<Hop>(), costs = Map<(PersonId, PersonId), Int>()
   for (from, to, cost, is_at_company) in entries {
     entry = hop("{from}", "{to}", cost)
     if from == to or costs.has((entry.from, entry.to)) { continue }
     costs[(entry.from, entry.to)] = cost
     if to <= 4 { links.push(entry) }
-    if is_at_company { arrivals.push(entry) }
+    if is_at_company { last_hops.push(entry) }
   }
 
   known = [PersonId("0"), PersonId("1")]
-  goals = arrivals.map(arrival => arrival.to)
-  least = known.filter_map(start => least_cost([start], links + arrivals, goals)).min()
-  chain = Reach(known, links).cheapest_chain(arrivals) else {
+  goals = last_hops.map(last_hop => last_hop.to)
+  least = known.filter_map(start => least_cost([start], links + last_hops, goals)).min()
+  chain = Reach(known, links).cheapest_chain(last_hops) else {
     expect least is none
     return
   }

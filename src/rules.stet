@@ -99,7 +99,7 @@ fn refusals_close_routes(before: State, after: State) -> Bool {
 }
 
 fn within_favors(before: State, after: State) -> Bool {
-  claim if every key: (Text, Text) { after.ask_fits(before, key) } { result }
+  claim if every key: (Text, Text) { after.new_favor_fits(before, key) } { result }
 
   after.jobs.all_changes(before.jobs, ((board, _), earlier, new) => {
     job = new else return true

@@ -260,7 +260,8 @@ pub fn State.add_job(edit self, board: Str, id: Str, job: Job) {
     added = if key.0 == board and key.1 == job.introducer and key.2 == job.month() { 1 } else { 0 }
     @favors_used(key.0, key.1, key.2) <= (old self).favors_used(key.0, key.1, key.2) + added
   } by {
-    (earlier, later) = ((old self).asks(key.0, key.1, key.2), @asks(key.0, key.1, key.2))
+    (earlier, later) =
+      ((old self).jobs_in_month(key.0, key.1, key.2), @jobs_in_month(key.0, key.1, key.2))
     if later.has((board, id)) { no_more_rows(earlier, later, [(board, id)]) }
   }
 
@@ -268,7 +269,7 @@ pub fn State.add_job(edit self, board: Str, id: Str, job: Job) {
 }
 
 pub fn State.update_job(edit self, board: Str, id: Str, job: Job) {
-  proved require @jobs.row((board, id)) is some(earlier) and job.is_same_ask(earlier)
+  proved require @jobs.row((board, id)) is some(earlier) and job.is_same_job(earlier)
   claim @uses_no_more_favors(old self, board) by { old_jobs_use_no_more_favors(old self, self) }
   claim if (old self).jobs.row((board, id)) is some(earlier) and job.comes_from(earlier) {
     @is_edit_of(old self, board)

@@ -5,14 +5,14 @@ import ./people { PersonId, Warmth }
 import ./routing { Hop, Reach }
 import ./state { Contact, PairKey, Search, State }
 
-// How long an ask counts against asking the same person again.
+// How long a job counts against troubling the same person again.
 const memory = 24h * 90
 
 // How long someone is left in peace after they haven't answered.
 const rest = 24h * 14
 
-// What each recent ask of the person at either end adds to a hop's cost.
-const cost_per_ask = 2
+// What each recent job of the person at either end adds to a hop's cost.
+const cost_per_job = 2
 
 table base_cost(warmth: Warmth) -> Int {
   :close => 4
@@ -28,7 +28,7 @@ pub type Need = open | ready
 pub type Survey {
   pub readonly now: Moment,
   favors_left: Map<PersonId, Int> = Map(),  // of each member who offers any
-  recent_asks: Map<PersonId, Int> = Map(),  // as an introducer or as a contact
+  recent_jobs: Map<PersonId, Int> = Map(),  // as an introducer or as a contact
   known: Set<PersonId> = Set(),             // to the founder
   advisers: Set<PersonId>,                  // including those who have gone
   refused: Set<PersonId> = Set(),
@@ -138,8 +138,8 @@ fn Survey.add_job(edit self, job: Job) {
   }
 
   if @now - job.offered_at < memory {
-    @recent_asks.increment(job.introducer)
-    if job.status.was_approached() { @recent_asks.increment(job.contact) }
+    @recent_jobs.increment(job.introducer)
+    if job.status.was_approached() { @recent_jobs.increment(job.contact) }
   }
 
   age = @now - job.since
@@ -177,8 +177,8 @@ pub fn Survey.hops(self, ties: [Tie], need: Need) -> List<Hop> {
 
   ties.filter_map(tie => {
     if not @allows(tie.from, tie.to, need) { return none }
-    asks = (@recent_asks.get(tie.from) else 0) + (@recent_asks.get(tie.to) else 0)
-    Hop { from: tie.from, to: tie.to, cost: u32(base_cost(tie.warmth) + cost_per_ask * asks) }
+    jobs = (@recent_jobs.get(tie.from) else 0) + (@recent_jobs.get(tie.to) else 0)
+    Hop { from: tie.from, to: tie.to, cost: u32(base_cost(tie.warmth) + cost_per_job * jobs) }
   })
 }
 

@@ -11,7 +11,7 @@ fn cost_after(status: Status, days: Int, from: Str, to: Str) -> u32? {
   Survey(state, board, Moment.epoch() + 24h * days).hops([tie], :ready).first()?.cost
 }
 
-test "a member's favors come back with the month, and the ask is forgotten after 90 days" {
+test "a member's favors come back with the month, and the job is forgotten after 90 days" {
   expect [30, 31, 89, 90].map(days => cost_after(:passed, days, "ann", "quin")) == [none, 9, 9, 7]
 }
 

@@ -12,7 +12,7 @@ spec fn is_planning(before: State, after: State, board: Str) -> Bool {
     and same_targets(before, after)
     and after.has_same_other_boards(before, board)
     and adds_only_offers(before, after, board)
-    and after.asks_within_favors(before, board)
+    and after.stays_within_favors(before, board)
     and (after.approaches_nobody_twice(board) or not before.approaches_nobody_twice(board))
 }
 
@@ -118,13 +118,13 @@ proof fn planning_keeps_promises(before: State, edited: State, after: State, boa
       same_board_keeps_promises(before, after, other)
     }
 
-    prove every key: (Text, Text) { after.ask_fits(before, key) } by {
-      ask_fits_after_planning(before, edited, after, board, key)
+    prove every key: (Text, Text) { after.new_favor_fits(before, key) } by {
+      new_favor_fits_after_planning(before, edited, after, board, key)
     }
   }
 }
 
-proof fn ask_fits_after_planning(
+proof fn new_favor_fits_after_planning(
   before: State,
   edited: State,
   after: State,
@@ -133,7 +133,7 @@ proof fn ask_fits_after_planning(
 ) {
   require edited.is_edit_of(before, board), is_planning(edited, after, board)
   require before.is_settled(board), after.is_settled(board)
-  claim after.ask_fits(before, key)
+  claim after.new_favor_fits(before, key)
 
   prove before.offer_fits(board, key.1) and after.offer_fits(board, key.1)
 }

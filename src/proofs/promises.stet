@@ -61,7 +61,11 @@ pub proof fn old_jobs_use_no_more_favors(before: State, after: State) {
       }
     }
   } by {
-    no_more_rows(before.asks(board, member, month), after.asks(board, member, month), [])
+    no_more_rows(
+      before.jobs_in_month(board, member, month),
+      after.jobs_in_month(board, member, month),
+      [],
+    )
   }
 }
 
