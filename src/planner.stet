@@ -114,7 +114,7 @@ fn set_progress(edit state: State, board: Str, id: Str, target: Target, progress
   proved require state.targets.row((board, id)) is some(row) and target.only_progressed_from(row)
   claim is_planning(old state, state, board)
   claim if (old state).has_only_fair_plans(board)
-      and (old state).chain_keeps_clear(board, progress) {
+      and (old state).chain_spares_refusers_and_advisers(board, progress) {
     state.has_only_fair_plans(board)
   }
 
@@ -128,17 +128,17 @@ fn drop_broken_plans(
   reached: Arrivals,
   survey: Survey,
 ) -> Set<Text> {
-  proved require survey.has_seen_people(state, board)
-  claim is_planning(old state, state, board), state.chains_keep_clear(board)
+  proved require survey.has_seen_jobs(state, board), survey.has_seen_advisers(state, board)
+  claim is_planning(old state, state, board), state.chains_spare_refusers_and_advisers(board)
   claim pursues_no_arrival(state, board, reached)
-  claim every id in result { state.job_keeps_clear(board, id) }
+  claim every id in result { state.job_spares_refusers_and_advisers(board, id) }
 
   var planned = Set<Text>()
   targets = state.targets.all().under(board).to_list()
   prove every (key, _) in targets { key == (board, key.1) }
   for done, (key, target) in targets {
     invariant is_planning(old state, state, board)
-    invariant every id in planned { (old state).job_keeps_clear(board, id) }
+    invariant every id in planned { (old state).job_spares_refusers_and_advisers(board, id) }
     invariant every id: Text {
       may_stay(state, board, id, reached, survey)
         or identical(state.targets.row((board, id)), (old state).targets.row((board, id)))
@@ -165,16 +165,17 @@ fn stop_unwanted_jobs(
   survey: Survey,
   now: Moment,
 ) {
-  proved require survey.has_seen_people(state, board)
-  proved require every id in planned { state.job_keeps_clear(board, id) }
+  proved require survey.has_seen_jobs(state, board), survey.has_seen_advisers(state, board)
+  proved require every id in planned { state.job_spares_refusers_and_advisers(board, id) }
   claim is_planning(old state, state, board), only_stops_jobs(old state, state, board)
-  claim state.jobs_keep_clear(board)
+  claim state.jobs_spare_refusers_and_advisers(board)
 
   keys = state.keys_under_way(board)
   for done, key in keys {
     invariant is_planning(old state, state, board), only_stops_jobs(old state, state, board)
     invariant every i in 0..done {
-      state.under_way(board, keys[i].1) is none or (old state).job_keeps_clear(board, keys[i].1)
+      state.under_way(board, keys[i].1) is none
+        or (old state).job_spares_refusers_and_advisers(board, keys[i].1)
     }
 
     job = state.job(board, key.1)
@@ -200,8 +201,8 @@ fn may_go_on(state: State, survey: Survey, board: Str, job: Job) -> Bool {
 }
 
 fn is_worth_pursuing(state: State, survey: Survey, board: Str, search: Search, plan: Plan) -> Bool {
-  proved require survey.has_seen_people(state, board)
-  claim if result { state.job_keeps_clear(board, plan.job) }
+  proved require survey.has_seen_jobs(state, board), survey.has_seen_advisers(state, board)
+  claim if result { state.job_spares_refusers_and_advisers(board, plan.job) }
   claim if result {
     every i in 2..plan.chain.size { survey.may_approach(plan.chain[i]) }
   }
@@ -211,7 +212,7 @@ fn is_worth_pursuing(state: State, survey: Survey, board: Str, search: Search, p
   if not (job.status.is_under_way() and may_go_on(state, survey, board, job)) { return false }
 
   is_offer = job.status is :offered
-  if is_offer and not survey.is_known(job.introducer) { return false }
+  if is_offer and not survey.may_start(job.introducer) { return false }
 
   // A hop that has been claimed no longer has to be open.
   for i in (if is_offer { 1 } else { 2 })..chain.size {
@@ -282,7 +283,8 @@ fn plan_targets(edit state: State, edit tx: Tx, board: Str, reached: Arrivals) {
       :no_route
     }
 
-    prove state.has_only_fair_plans(board) and state.chain_keeps_clear(board, progress)
+    prove state.has_only_fair_plans(board)
+      and state.chain_spares_refusers_and_advisers(board, progress)
     prove shows_arrival(Target { ..target, progress }, reached)
     if progress != target.progress { set_progress(edit state, board, key.1, target, progress) }
   }
@@ -332,7 +334,7 @@ pub fn place_for(state: State, board: Str, job: Job, now: Moment) -> Place? {
   if step is some(other) and other.status is not :offered { return none }
 
   survey = Survey(state, board, now)
-  if not (may_go_on(state, survey, board, job) and survey.is_known(job.introducer)) { return none }
+  if not (may_go_on(state, survey, board, job) and survey.may_start(job.introducer)) { return none }
 
   // The target's offer is about to be withdrawn, so it doesn't keep its contact busy.
   if survey.is_busy(job.contact) and step?.contact != job.contact { return none }

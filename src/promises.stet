@@ -36,23 +36,26 @@ pub spec fn State.is_off_limits(self, board: Str, person: PersonId) -> Bool {
   @said_no(board, person) or @has_advised(board, person)
 }
 
-pub spec fn State.jobs_keep_clear(self, board: Str) -> Bool {
-  every id: Text { @job_keeps_clear(board, id) }
+pub spec fn State.jobs_spare_refusers_and_advisers(self, board: Str) -> Bool {
+  every id: Text { @job_spares_refusers_and_advisers(board, id) }
 }
 
-pub spec fn State.job_keeps_clear(self, board: Str, id: Str) -> Bool {
+// A job that's under way is to neither of those. It may be from an adviser, but not from a refuser.
+pub spec fn State.job_spares_refusers_and_advisers(self, board: Str, id: Str) -> Bool {
   job = @under_way(board, id) else return true
   not @said_no(board, job.introducer) and not @is_off_limits(board, job.contact)
 }
 
-pub spec fn State.chains_keep_clear(self, board: Str) -> Bool {
+pub spec fn State.chains_spare_refusers_and_advisers(self, board: Str) -> Bool {
   every id: Text {
-    if @targets.row((board, id)) is some(target) { @chain_keeps_clear(board, target.progress) }
+    if @targets.row((board, id)) is some(target) {
+      @chain_spares_refusers_and_advisers(board, target.progress)
+    }
   }
 }
 
 // A chain's first hop is its job, so this is about the people after those two.
-pub spec fn State.chain_keeps_clear(self, board: Str, progress: Progress) -> Bool {
+pub spec fn State.chain_spares_refusers_and_advisers(self, board: Str, progress: Progress) -> Bool {
   :pursued(plan) = progress else return true
   every i in 2..plan.chain.size { not @is_off_limits(board, plan.chain[i]) }
 }
@@ -195,7 +198,9 @@ pub spec fn State.is_settled(self, board: Str) -> Bool {
 
 pub spec fn State.has_only_fair_plans(self, board: Str) -> Bool {
   opaque
-  @jobs_keep_clear(board) and @chains_keep_clear(board) and @offers_fit(board)
+  @jobs_spare_refusers_and_advisers(board)
+    and @chains_spare_refusers_and_advisers(board)
+    and @offers_fit(board)
 }
 
 pub spec fn State.keeps_promises(self) -> Bool {

@@ -6,7 +6,7 @@ import ./people { PersonId }
 // The member `from` could approach `to`.
 pub data Hop { from: PersonId, to: PersonId, cost: u32 }
 
-// Someone whom the founder knows, and then each person to be approached in turn.
+// The member who starts it, and then each person to be approached in turn.
 pub type Chain = List<PersonId> where it.size >= 2
 
 // The cheapest way to each member. Only members can pass an introduction on, so every chain is one
@@ -17,12 +17,12 @@ pub type Reach {
   paths: graph.ShortestPaths,
 }
 
-// `known` is the members whom a chain may start from, and `links` is the hops to the others.
-pub fn Reach.new(known: [PersonId], take links: List<Hop>) -> Reach {
+// `starters` is the members whom a chain may start from, and `links` is the hops to the others.
+pub fn Reach.new(starters: [PersonId], take links: List<Hop>) -> Reach {
   claim result.links == old links
 
   var nodes = Map<PersonId, Size>()
-  starts = known.map(person => node_of(edit nodes, person))
+  starts = starters.map(person => node_of(edit nodes, person))
   edges = links.map(link => (node_of(edit nodes, link.from), node_of(edit nodes, link.to)))
   network = graph.Network.from_edges(nodes.size, edges) else panic("each edge's ends are numbered")
 

@@ -26,7 +26,7 @@ fn least_cost(so_far: [PersonId], hops: [Hop], goals: [PersonId]) -> Int? {
   onward.filter_map(next => (try least_cost(so_far + [next.to], hops, goals)) + next.cost).min()
 }
 
-// The founder knows people 0 and 1. People 2 to 4 are the other members, and 5 and 6 aren't
+// People 0 and 1 may start a chain. People 2 to 4 are the other members, and 5 and 6 aren't
 // members.
 type Introducer = Int where 0 <= it <= 4
 type Stranger = Int where 2 <= it <= 6
@@ -44,15 +44,15 @@ test "no chain is cheaper than the one that's found" (
     if is_at_company { last_hops.push(entry) }
   }
 
-  known = [PersonId("0"), PersonId("1")]
+  starters = [PersonId("0"), PersonId("1")]
   goals = last_hops.map(last_hop => last_hop.to)
-  least = known.filter_map(start => least_cost([start], links + last_hops, goals)).min()
-  chain = Reach(known, links).cheapest_chain(last_hops) else {
+  least = starters.filter_map(start => least_cost([start], links + last_hops, goals)).min()
+  chain = Reach(starters, links).cheapest_chain(last_hops) else {
     expect least is none
     return
   }
 
-  expect known.has(chain[0]) and goals.has(chain[chain.size - 1])
+  expect starters.has(chain[0]) and goals.has(chain[chain.size - 1])
   var total = 0
   for i in 1..chain.size {
     total += (costs.get((chain[i - 1], chain[i])) else panic("no such hop"))

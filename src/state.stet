@@ -97,27 +97,17 @@ pub data Removal {}
 // An adviser has had this address, and has gone. He may have come back since.
 pub data FormerAdviser {}
 
-// Everyone who is an adviser on this board, or has been.
-pub fn State.all_advisers(self, board: Str) -> Set<PersonId> {
-  claim every person: PersonId { result.has(person) == @has_advised(board, person) }
-
-  var advisers = Set<PersonId>()
-  for row in @seats.all().under(board) {
-    invariant every person: PersonId {
-      advisers.has(person)
-        == (@seats.row((board, person))?.role is some(:adviser(_))
-          and not _rest.rows_left().has((board, person)))
-    }
-
-    if row.value().role is :adviser(_) { advisers.add(row.key().1) }
+pub fn State.former_advisers_of(self, board: Str) -> Set<PersonId> {
+  claim every person: PersonId {
+    result.has(person) == (@former_advisers.row((board, person)) is not none)
   }
 
+  var advisers = Set<PersonId>()
   for row in @former_advisers.all().under(board) {
     invariant every person: PersonId {
       advisers.has(person)
-        == (@seats.row((board, person))?.role is some(:adviser(_))
-          or (@former_advisers.row((board, person)) is not none
-            and not _rest.rows_left().has((board, person))))
+        == (@former_advisers.row((board, person)) is not none
+          and not _rest.rows_left().has((board, person)))
     }
 
     advisers.add(row.key().1)

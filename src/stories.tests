@@ -271,7 +271,7 @@ fn Story.may_claim_late(self, seen: Sighting) -> Bool {
   Offer { contact, month } = @offer(seen.job)
   if @today - seen.since >= 14 or @step_of(company) is some("claimed" | "agreed") { return false }
   if @refused.has(people[who]) or @refused.has(contact) { return false }
-  if not @is_known(people[who]) or @has_met(contact) { return false }
+  if not @may_start(people[who]) or @is_known(contact) { return false }
   if @favors_used(who, month) > @favors[who] { return false }
 
   staying = @sightings.filter(it => it.job.status != "offered" or it.job.target != company)
@@ -319,7 +319,7 @@ fn Story.check_jobs(edit self) {
       Offer { contact, month } = @offer(job)
       expect approached.add(contact)
       expect not @refused.has(contact) and not @refused.has(member.client.name)
-      expect @is_known(member.client.name) and not @has_met(contact)
+      expect @may_start(member.client.name) and not @is_known(contact)
       if job.status == "offered" {
         expect jobs.count(it => @offer(it).month == month) <= @favors[who]
       }
@@ -329,7 +329,10 @@ fn Story.check_jobs(edit self) {
 
 fn Story.check_names(self) {
   for reply in @founder.founders_replies() {
-    for name in people[2..] { expect @is_known(name) or not reply.contains(name) }
+    for name in people[2..] {
+      expect @advisers.has(name) or @has_agreed(name) or not reply.contains(name)
+    }
+
     for (who, person), _ in @entries {
       was_reported = @yeses.any(yes => yes.who == who and yes.contact == person)
       expect was_reported or not reply.contains(alias(who, person))
@@ -371,10 +374,10 @@ fn Story.check_targets(self) {
 // A hop is open if it's worth waiting for, and ready if it could be offered now.
 type Need = open | ready
 
-fn Story.is_known(self, person: Str) -> Bool { @advisers.has(person) or @has_agreed(person) }
+fn Story.may_start(self, person: Str) -> Bool { @advisers.has(person) or @has_agreed(person) }
 
 // A former adviser needs no introduction either, though no chain starts from him.
-fn Story.has_met(self, person: Str) -> Bool { @is_known(person) or @former_advisers.has(person) }
+fn Story.is_known(self, person: Str) -> Bool { @may_start(person) or @former_advisers.has(person) }
 
 fn Story.was_tried(self, who: Int, person: Str) -> Bool {
   @sightings.any(
@@ -406,12 +409,12 @@ fn Story.has_a_favor_left(self, who: Int) -> Bool {
 
 fn Story.can_hop(self, who: Int, person: Str, need: Need) -> Bool {
   if @favors[who] == 0 or @refused.has(people[who]) or @refused.has(person) { return false }
-  if @has_met(person) or @was_tried(who, person) { return false }
+  if @is_known(person) or @was_tried(who, person) { return false }
   need is :open or (@has_a_favor_left(who) and not @is_busy(person))
 }
 
 fn Story.has_route(self, company: Str, need: Need) -> Bool {
-  @leads_to(people[..4].filter(member => @is_known(member)), company, need)
+  @leads_to(people[..4].filter(member => @may_start(member)), company, need)
 }
 
 fn Story.leads_to(self, take starts: List<Text>, company: Str, need: Need) -> Bool {

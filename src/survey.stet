@@ -1,5 +1,9 @@
 // What the planner needs to know about a board at one moment: which hops may be used, and what each
 // costs. A hop is *open* if it's worth waiting for, and *ready* if it could be offered right now.
+//
+// A chain *starts* with the founder, one of her advisers or a member who has agreed. She *knows*
+// all of those, and her former advisers too. Nobody is sent to someone whom she knows, or who has
+// refused. So a former adviser isn't approached, though having been one lets him start nothing.
 import ./job { Job, month_of }
 import ./people { PersonId, Warmth }
 import ./routing { Hop, Reach }
@@ -29,8 +33,8 @@ pub type Survey {
   pub readonly now: Moment,
   favors_left: Map<PersonId, Int> = Map(),  // of each member who offers any
   recent_jobs: Map<PersonId, Int> = Map(),  // as an introducer or as a contact
-  known: Set<PersonId> = Set(),             // to the founder
-  advisers: Set<PersonId>,                  // including those who have gone
+  starters: Set<PersonId> = Set(),          // the founder, her advisers and those who have agreed
+  former_advisers: Set<PersonId>,
   refused: Set<PersonId> = Set(),
   busy: Set<PersonId> = Set(),               // being approached, or resting
   tried: Set<(PersonId, PersonId)> = Set(),  // hops that lately came to nothing
@@ -38,23 +42,27 @@ pub type Survey {
 }
 
 pub fn Survey.new(state: State, board: Str, now: Moment) -> Survey {
-  claim result.has_seen_people(state, board)
+  claim result.has_seen_jobs(state, board), result.has_seen_advisers(state, board)
   claim result.now == now, result.has_seen_favors(state, board)
 
-  var survey = Survey { now, advisers: state.all_advisers(board) }
+  var survey = Survey { now, former_advisers: state.former_advisers_of(board) }
   seats = state.seats.all().under(board).to_list()
-  for ((_, member), seat) in seats {
+  for done, ((_, member), seat) in seats {
     invariant survey.has_seen_favors(state, board)
+    invariant every i in 0..done {
+      seats[i].1.role is :supporter or survey.starters.has(seats[i].0.1)
+    }
 
     if seat.favors_per_month > 0 {
       survey.favors_left[member] =
         seat.favors_per_month - state.favors_asked(board, member, month_of(now))
     }
 
-    if seat.role is not :supporter { survey.known.add(member) }
+    if seat.role is not :supporter { survey.starters.add(member) }
   }
 
   for row in state.jobs.all().under(board) {
+    invariant survey.has_seen_advisers(state, board)
     invariant every id: Text {
       if state.jobs.row((board, id)) is some(job) {
         _rest.rows_left().has((board, id)) or survey.has_seen(job)
@@ -65,7 +73,7 @@ pub fn Survey.new(state: State, board: Str, now: Moment) -> Survey {
   }
 
   for ((_, member), _) in seats {
-    if survey.known.has(member) { continue }
+    if survey.is_known(member) { continue }
     for row in state.contacts.all_with_key(it => it.person, (board, member)) {
       survey.links.push(tie_of(row.key(), row.value()))
     }
@@ -75,15 +83,21 @@ pub fn Survey.new(state: State, board: Str, now: Moment) -> Survey {
 }
 
 pub spec fn Survey.is_up_to_date(self, state: State, board: Str) -> Bool {
-  @has_seen_people(state, board) and @has_seen_favors(state, board)
-}
-
-pub spec fn Survey.has_seen_people(self, state: State, board: Str) -> Bool {
   @has_seen_jobs(state, board)
-    and every person: PersonId { @advisers.has(person) == state.has_advised(board, person) }
+    and @has_seen_advisers(state, board)
+    and @has_seen_favors(state, board)
 }
 
-spec fn Survey.has_seen_jobs(self, state: State, board: Str) -> Bool {
+// Everyone who is an adviser, or has been, counts as known.
+pub spec fn Survey.has_seen_advisers(self, state: State, board: Str) -> Bool {
+  every person: PersonId {
+    @former_advisers.has(person) == (state.former_advisers.row((board, person)) is not none)
+      and if state.has_advised(board, person) { @is_known(person) }
+  }
+}
+
+// Everyone who is being approached counts as busy, and everyone who has said no as refused.
+pub spec fn Survey.has_seen_jobs(self, state: State, board: Str) -> Bool {
   every id: Text {
     if state.jobs.row((board, id)) is some(job) { @has_seen(job) }
   }
@@ -127,6 +141,10 @@ pub fn Survey.add_offer(edit self, job: Job) {
     if (old self).has_seen(other) { @has_seen(other) }
   }
 
+  claim every person: PersonId {
+    if (old self).is_known(person) { @is_known(person) }
+  }
+
   if edit @favors_left.get(job.introducer) is some(left) { left -= 1 }
   @add_job(job)
 }
@@ -135,6 +153,10 @@ fn Survey.add_job(edit self, job: Job) {
   claim @has_seen(job)
   claim every other: Job {
     if (old self).has_seen(other) { @has_seen(other) }
+  }
+
+  claim every person: PersonId {
+    if (old self).is_known(person) { @is_known(person) }
   }
 
   if @now - job.offered_at < memory {
@@ -152,17 +174,21 @@ fn Survey.add_job(edit self, job: Job) {
       if age < rest { @busy.add(job.contact) }
     }
     :called_off => if age < rest { @busy.add(job.contact) }
-    :agreed(_) => @known.add(job.contact)
+    :agreed(_) => @starters.add(job.contact)
     :refused => @refused.add(job.contact)
   }
 }
 
-// Nobody is approached after saying no, or introduced to a founder who has met them already.
-pub fn Survey.may_approach(self, person: PersonId) -> Bool {
-  not @refused.has(person) and not @known.has(person) and not @advisers.has(person)
+// This doesn't ask whether they have refused since. `allows` has no hop from someone who has.
+pub fn Survey.may_start(self, person: PersonId) -> Bool { @starters.has(person) }
+
+pub fn Survey.is_known(self, person: PersonId) -> Bool {
+  @starters.has(person) or @former_advisers.has(person)
 }
 
-pub fn Survey.is_known(self, person: PersonId) -> Bool { @known.has(person) }
+pub fn Survey.may_approach(self, person: PersonId) -> Bool {
+  not @refused.has(person) and not @is_known(person)
+}
 
 pub fn Survey.is_busy(self, person: PersonId) -> Bool { @busy.has(person) }
 
@@ -185,7 +211,7 @@ pub fn Survey.hops(self, ties: [Tie], need: Need) -> List<Hop> {
 pub fn Survey.reach(self, need: Need) -> Reach {
   claim every hop in result.links { @allows(hop.from, hop.to, need) }
 
-  Reach(@favors_left.keys().filter(member => @known.has(member)), @hops(@links, need))
+  Reach(@favors_left.keys().filter(member => @may_start(member)), @hops(@links, need))
 }
 
 // The open ways onward from one member, whom the founder has yet to meet.

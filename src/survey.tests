@@ -1,5 +1,6 @@
 import ./job { Status }
 import ./samples { board, put_job, seat }
+import ./state { FormerAdviser }
 
 // The cost of a warm hop, some days after Ann's one favor went on a job about Pat. It's none if the
 // hop isn't ready.
@@ -35,4 +36,16 @@ test "there's no hop to someone who is being approached, has agreed or has refus
 
 test "there's no hop from someone who has refused, or who isn't a member" {
   expect cost_after(:refused, 9_999, each("pat", "eve"), "quin") is none
+}
+
+test "the founder knows a former adviser, but he starts a chain only once he has agreed" {
+  var state = State {}
+  (bo, has_agreed) = (PersonId("bo"), each(false, true))
+  seat(edit state, "bo", :supporter)
+  state.former_advisers.put((board, bo), FormerAdviser {})
+  if has_agreed { put_job(edit state, "ann", "bo", :agreed("Bo")) }
+
+  survey = Survey(state, board, Moment.epoch())
+  expect survey.is_known(bo) and not survey.may_approach(bo)
+  expect survey.may_start(bo) == has_agreed
 }

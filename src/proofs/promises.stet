@@ -16,7 +16,7 @@ proof fn one_approach_is_counted(state: State, board: Text, person: PersonId) {
 }
 
 proof fn no_job_is_counted_after_a_no(state: State, board: Text, person: PersonId) {
-  claim if state.jobs_keep_clear(board) and state.said_no(board, person) {
+  claim if state.jobs_spare_refusers_and_advisers(board) and state.said_no(board, person) {
     state.jobs.rows_with(it => it.under_way_to, (board, person)).size() == 0
       and state.jobs.rows_with(it => it.under_way_from, (board, person)).size() == 0
   }
