@@ -32,19 +32,3 @@ fn month(moment: Str) -> Text { "{month_of(time.parse(moment) else panic("not a 
 
 expect month("2027-12-31T23:59:59Z") == "2027-12-01"
 expect month("2028-01-01T00:00:00Z") == "2028-01-01"
-
-test "a saved yes keeps its company, and no other saved job has one" (sample: JobV1) {
-  acme = CompanyKey("acme")
-  yes = JobV1 { ..sample, status: :agreed("Pat"), company: acme }
-  expect JobV2.upgrade(yes).companies_at_yes == [acme]
-  expect JobV2.upgrade(JobV1 { ..yes, company: none }).companies_at_yes.is_empty()
-  expect JobV2.upgrade(JobV1 { ..yes, status: :claimed }).companies_at_yes.is_empty()
-}
-
-test "a yes from before departments is in the unknown one, at each of its companies" (
-  saved: JobV2,
-) {
-  positions = JobV3.upgrade(saved).positions_at_yes
-  expect positions.map(it => it.company) == saved.companies_at_yes
-  expect positions.all(it => it.department is :unknown)
-}

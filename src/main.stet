@@ -21,6 +21,7 @@ import ./roster
 import ./state { database }
 import ./targets
 import ./timers
+import ./upgrade
 
 // A contact's name and address can only be read for the member who listed them. That takes this
 // claim and those in access.stet.
@@ -55,7 +56,7 @@ pub fn main() {
   // Check the settings first, since opening the data may upgrade it, and that can't be undone.
   http_config.validate(host)
   with saved_state.Store = database.open() {
-    timers.review_upgraded_boards()
+    upgrade.review_boards()
     cores.each(config.core_count(port), _ => {
       http.serve(
         host,

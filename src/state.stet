@@ -1,5 +1,6 @@
-// The stored data. rules.stet has the rules that every change to it has to pass.
-part promises, rules, proofs/promises
+// The stored data. rules.stet has the rules that every change to it has to pass, and
+// upgrade/state.stet has its earlier versions.
+part promises, rules, proofs/promises, upgrade/state
 
 import time
 import server/private_rows { Private }
@@ -37,32 +38,6 @@ pub data BoardIndexes { review: store.Due }
 
 pub BoardIndexes is store.Indexes<Text, Board> {
   fn add_keys(edit self, _id: Text, board: Board) { @review.add(board.review_at) }
-}
-
-// A board with this `review_at` is planned before the server takes requests.
-pub const review_at_startup = Moment.epoch()
-
-// A first-version board's targets were planned under another rule for what's reached.
-data BoardV1 { title: Name, review_at: Moment }
-pub BoardV1 is store.Row
-
-// A second-version board's were planned when fewer company names matched.
-data BoardV2 { title: Name, review_at: Moment }
-
-pub BoardV2 is store.Row {
-  version = 2
-  fn upgrade(take old: BoardV1) -> BoardV2 {
-    _ = old.review_at
-    BoardV2 { title: old.title, review_at: review_at_startup }
-  }
-}
-
-pub Board is store.Row {
-  version = 3
-  fn upgrade(take old: BoardV2) -> Board {
-    _ = old.review_at
-    Board { title: old.title, review_at: review_at_startup }
-  }
 }
 
 pub fn next_midnight(now: Moment) -> Moment { time.date(now).start_of_day() + 24h }
@@ -136,28 +111,6 @@ pub data Contact {
   company: CompanyKey?,
   department: Department = :unknown,
   card: Private<Card>,
-}
-
-// A first-version entry's company tells the Turkish forms of i apart.
-data ContactV1 {
-  warmth: Warmth,
-  company: CompanyKey?,
-  department: Department = :unknown,
-  card: Private<Card>,
-}
-
-pub ContactV1 is store.Row
-
-pub Contact is store.Row {
-  version = 2
-  fn upgrade(take old: ContactV1) -> Contact {
-    Contact {
-      warmth: old.warmth,
-      company: old.company.map(people.with_one_i),
-      department: old.department,
-      card: old.card,
-    }
-  }
 }
 
 pub data ContactIndexes { person: Index<(Text, PersonId)>, company: Index<(Text, CompanyKey)> }

@@ -367,12 +367,6 @@ test "a board has room for 200 targets" {
   expect (broken is none) == (count == 200)
 }
 
-test "an earlier version's board is planned again at startup" (first: BoardV1, second: BoardV2) {
-  saved = each(BoardV2.upgrade(first), second)
-  expect BoardV2.upgrade(first).title == first.title
-  expect Board.upgrade(saved) == Board { title: saved.title, review_at: review_at_startup }
-}
-
 test "a target can have 20 people set aside" {
   count = each(20, 21)
   set_aside = List.filled_by(count, n => PersonId("{n}"))

@@ -1,7 +1,5 @@
 import server/scenarios { day, hour, kill, start }
-import ./samples { board }
 import ./scenes { found_board, skip_ahead, two_ways_to_pat, with_server }
-import ./state { Target }
 
 test "an offer lapses after three days, even across a restart, and goes to someone else"
     with scenarios {
@@ -58,15 +56,4 @@ test "a target that's waiting for a favor gets it as the month begins" with scen
     skip_ahead(hour)
     expect fay.log_in_again().progress() == "reached under_way"
   })
-}
-
-test "a review keeps just the oldest target for each company" {
-  var state = State {}, tx = saved_state.fake_tx("", Moment.epoch())
-  for id, company in ["Acme", "Globex", "ACME", "acme", "GLOBEX"] {
-    state.targets.put((board, "{id}"), Target { company, progress: :no_route })
-  }
-
-  state.targets.put(("other", "5"), Target { company: "aCME", progress: :no_route })
-  review(edit state, edit tx, board)
-  expect state.targets.all().values().map(it => it.company) == ["Acme", "Globex", "aCME"]
 }

@@ -2,8 +2,11 @@
 import server/scenarios {
   anonymous, becomes_true, day, hour, kill, move_clock, set_disk_fault, start, stored_rows, wait,
 }
+import server/saved_state
 import ./main
+import ./samples { board }
 import ./scenes { Seated, log_in }
+import ./state { Target }
 
 // This is from the first release (commit f8393b5).
 //
@@ -189,4 +192,15 @@ test "whatever fails during the upgrade, each board ends up with its oldest targ
     expect companies(returning("fay")) == ["YAPI KREDİ"]
     expect returning("ann").jobs() == ["offered pat"]
   })
+}
+
+test "a review keeps just the oldest target for each company" {
+  var state = State {}, tx = saved_state.fake_tx("", Moment.epoch())
+  for id, company in ["Acme", "Globex", "ACME", "acme", "GLOBEX"] {
+    state.targets.put((board, "{id}"), Target { company, progress: :no_route })
+  }
+
+  state.targets.put(("other", "5"), Target { company: "aCME", progress: :no_route })
+  timers.review(edit state, edit tx, board)
+  expect state.targets.all().values().map(it => it.company) == ["Acme", "Globex", "aCME"]
 }
