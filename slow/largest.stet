@@ -75,7 +75,7 @@ fn main() {
   supporters[0].knows("s0-0", "A contact", "C0", department: "legal")
   fay.look_in(fay.oldest_target(), ["legal"])
   passed = ann.pass_job()
-  timed("claiming a job late, for a chain of two hops", () => ann.take_on(passed))
+  timed("claiming a job late, for a chain of two hops", () => ann.claim_job(passed))
 
   timed(
     "making 98 supporters advisers",
@@ -87,7 +87,7 @@ fn main() {
   if fay.count_targets("under_way") != 200 { panic("the new advisers weren't offered jobs") }
 
   followed = supporters[1].pass_job()
-  timed("claiming a job late, in the place of an offer", () => supporters[1].take_on(followed))
+  timed("claiming a job late, in the place of an offer", () => supporters[1].claim_job(followed))
 
   timed("an adviser's leaving", () => supporters[2].leave())
   timed("removing an adviser", () => fay.remove(1))

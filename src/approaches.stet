@@ -14,7 +14,7 @@ import ./state { Ask, State, database }
 
 pub fn add_routes(edit router: http.Router<Text>) {
   router.read("GET /boards/:board/jobs", list)
-  router.write("POST /boards/:board/jobs/:id/claim", take_on)
+  router.write("POST /boards/:board/jobs/:id/claim", claim_job)
   router.write("POST /boards/:board/jobs/:id/pass", pass)
   router.write("POST /boards/:board/jobs/:id/answer", report)
 }
@@ -58,13 +58,13 @@ fn list(caller: SignedIn<Text>, request: Request, board: Str, wanted: Wanted) ->
   })
 }
 
-fn take_on(caller: SignedIn<Text>, request: Request, board: Str, id: Str) -> Response {
+fn claim_job(caller: SignedIn<Text>, request: Request, board: Str, id: Str) -> Response {
   database.write(request, caller, (state, tx) => {
     member = access.writer(state, tx, board)
-    if member.own_job(state, id).after(:take_on, tx.now) is none {
+    if member.own_job(state, id).after(:claim_in_time, tx.now) is none {
       claim_late(edit state, edit tx, member, id)
     } else {
-      advance(edit state, edit tx, member, id, :take_on)
+      advance(edit state, edit tx, member, id, :claim_in_time)
     }
   })
 }
@@ -76,8 +76,8 @@ fn claim_late(edit state: State, edit tx: Tx, member: Member, id: Str) -> Respon
   job = member.own_job(state, id).after(:claim_late, tx.now) else fail wrong_status()
   if not member.has_seat_of(job) { fail wrong_status() }
 
-  place = planner.place_for(state, member.board, job, tx.now) else fail wrong_status()
-  planner.take_up(edit state, edit tx, member.board, id, job, place)
+  late_plan = planner.plan_late_claim(state, member.board, job, tx.now) else fail wrong_status()
+  planner.save_late_claim(edit state, edit tx, member.board, id, job, late_plan)
   http.json_of(200, view(state, member, id, job))
 }
 
@@ -148,7 +148,7 @@ fn moved_on(state: State, board: Str, job: Job, event: Event, now: Moment) -> Jo
     result.account == job.account and result.comes_from(job) and job.status is not :refused
   }
 
-  claim if succeeds and result.status is :claimed { event is :take_on }
+  claim if succeeds and result.status is :claimed { event is :claim_in_time }
   claim if succeeds and result.status is :refused { job.status.was_approached() }
   claim if succeeds and result.status is :agreed(name) {
     event == :agree(name) and every position: Position {

@@ -69,7 +69,7 @@ test "a job for someone who has since been an adviser can't be claimed late" wit
     _ = (ann.knows("pat", at: "Acme"), fay.aim_at("Acme"))
     job = ann.pass_latest()
     expect fay.bring_in("pat").delete("/seat").status() == 204
-    expect ann.take_on(job).status() == 409
+    expect ann.claim_job(job).status() == 409
   })
 }
 

@@ -39,7 +39,7 @@ pub fn Status.title(self) -> Str {
   }
 }
 
-pub type Event = take_on | claim_late | pass | time_out | give_up | agree(Name) | refuse
+pub type Event = claim_in_time | claim_late | pass | time_out | give_up | agree(Name) | refuse
 
 // Returns none if the event can't happen to a job with this status.
 pub fn Status.after(self, event: Event) -> Status? {
@@ -55,7 +55,7 @@ pub fn Status.after(self, event: Event) -> Status? {
   }
 
   match (self, event) {
-    (:offered, :take_on) => :claimed
+    (:offered, :claim_in_time) => :claimed
     (:offered, :pass) => :passed
     (:offered, :time_out) => :lapsed
     (:passed | :lapsed, :claim_late) => :claimed

@@ -8,8 +8,8 @@ test "a late yes counts" {
 
 test "an offer can't be claimed once its deadline has come" (sample: Job) {
   offer = Job { ..sample, status: :offered, since: Moment.epoch() }
-  expect offer.after(:take_on, Moment.epoch() + 72h - 1ms)?.status == :claimed
-  expect offer.after(:take_on, Moment.epoch() + 72h) is none
+  expect offer.after(:claim_in_time, Moment.epoch() + 72h - 1ms)?.status == :claimed
+  expect offer.after(:claim_in_time, Moment.epoch() + 72h) is none
 }
 
 test "only a pass or a lapse can be claimed late, for less than 14 days" (sample: Job) {

@@ -12,7 +12,7 @@ fn stored() -> List<Text> {
 // The claim gets the one 409, and changes nothing.
 fn expect_claim_rejected(member: Seated, job: Str) {
   before = stored()
-  reply = member.take_on(job)
+  reply = member.claim_job(job)
   expect reply.status() == 409
   expect reply.body == `{"error":"wrong_status","message":"The job's status doesn't allow that."}`
   expect stored() == before
@@ -36,9 +36,9 @@ test "a job that was passed can be claimed by its member, and is then like any o
       fay.post("/targets", `{"company":"Acme","ask":"Twenty minutes on invoices"}`).text_at("id")
     job = ann.pass_latest()
     expect fay.progress() == "no_route"
-    expect bo.take_on(job).status() == 404 and fay.take_on(job).status() == 404
+    expect bo.claim_job(job).status() == 404 and fay.claim_job(job).status() == 404
 
-    reply = ann.take_on(job)
+    reply = ann.claim_job(job)
     expect reply.status() == 200 and reply.text_at("id") == job
     expect reply.text_at("status") == "claimed" and reply.is_time_near("deadline", day * 7)
     expect reply.text_at("ask") == "Twenty minutes on invoices"
@@ -64,7 +64,7 @@ test "a late claim withdraws its target's offer, whose favor goes to another tar
     _ = fay.aim_at("Globex")
     expect bo.jobs() == ["offered quin"] and fay.progress() == "under_way waiting"
 
-    expect ann.take_on(job).status() == 200 and bo.jobs() == ["offered raj"]
+    expect ann.claim_job(job).status() == 200 and bo.jobs() == ["offered raj"]
     expect fay.progress() == "under_way under_way" and fay.steps(acme) == ["claimed"]
   })
 }
@@ -74,7 +74,7 @@ test "the offer that's withdrawn may be for the same person" with scenarios {
     (_, ann, bo) = two_ways_to_pat()
     job = ann.pass_latest()
     expect bo.jobs() == ["offered pat"]
-    expect ann.take_on(job).status() == 200 and bo.jobs() == []
+    expect ann.claim_job(job).status() == 200 and bo.jobs() == []
   })
 }
 
@@ -92,7 +92,7 @@ test "a late claim waits for a step that's claimed, and is too late if that reac
       expect_claim_rejected(ann, job)
     } else {
       expect bo.report(other, "silent").status() == 200 and fay.progress() == "no_route"
-      expect ann.take_on(job).status() == 200
+      expect ann.claim_job(job).status() == 200
       expect fay.get("/targets").text_at("targets.0.step.status") == "claimed"
       expect fay.steps(acme) == ["silent", "claimed"]
     }
@@ -108,7 +108,7 @@ test "a lapsed offer can be claimed 13 days on, and then has a week" with scenar
     expect ann.jobs() == ["lapsed pat"]
 
     skip_ahead(day * 13)
-    expect ann.take_on(ann.latest("id")).status() == 200
+    expect ann.claim_job(ann.latest("id")).status() == 200
     skip_ahead(day * 7 - minute)
     expect ann.jobs() == ["claimed pat"]
     skip_ahead(minute)
@@ -129,7 +129,7 @@ test "an offer can be claimed between its deadline and the timer" with scenarios
     (fay, ann, bo) = two_ways_to_pat()
     job = ann.latest("id")
     move_clock(day * 3)
-    expect ann.jobs() == ["offered pat"] and ann.take_on(job).status() == 200
+    expect ann.jobs() == ["offered pat"] and ann.claim_job(job).status() == 200
     skip_ahead(hour)
     expect ann.jobs() == ["claimed pat"] and bo.jobs() == [] and fay.progress() == "under_way"
   })
@@ -148,7 +148,7 @@ test "a late claim's favor stays in the month of its offer" with scenarios {
     skip_ahead(day * 2)
     offer = ann.latest("id")
     expect ann.latest("deadline").starts_with("2028-02-04")
-    expect ann.take_on(job).status() == 200
+    expect ann.claim_job(job).status() == 200
     expect ann.jobs() == ["offered quin", "claimed pat"] and ann.latest("id") == offer
   })
 }
@@ -163,7 +163,7 @@ test "a late claim may start a longer chain" with scenarios {
 
     expect sam.set_favors(0).status() == 200
     expect_claim_rejected(ann, job)
-    expect sam.set_favors(3).status() == 200 and ann.take_on(job).status() == 200
+    expect sam.set_favors(3).status() == 200 and ann.claim_job(job).status() == 200
     expect fay.progress() == "under_way" and fay.get("/targets").int_at("targets.0.hops_left") == 2
     expect ann.report(job, "agreed").status() == 200 and sam.jobs() == ["offered pat"]
   })
@@ -187,7 +187,7 @@ test "a late claim needs a target, and an entry that fits it" with scenarios {
     expect_claim_rejected(ann, job)
     _ = fay.aim_at(each("Acme", " ACME"))
 
-    expect ann.take_on(job).status() == 200 and fay.progress() == "under_way"
+    expect ann.claim_job(job).status() == 200 and fay.progress() == "under_way"
   })
 }
 
@@ -205,7 +205,7 @@ test "a late claim starts no second approach to a person" with scenarios {
       expect_claim_rejected(ann, job)
     } else {
       _ = bo.pass_latest()
-      expect ann.take_on(job).status() == 200
+      expect ann.claim_job(job).status() == 200
     }
   })
 }
@@ -246,7 +246,7 @@ test "a late claim has to be within the favors that its member offers now" with 
       expect_claim_rejected(ann, job)
     }
 
-    expect ann.set_favors(2).status() == 200 and ann.take_on(job).status() == 200
+    expect ann.set_favors(2).status() == 200 and ann.claim_job(job).status() == 200
   })
 }
 
@@ -254,7 +254,7 @@ test "a member who has left can claim late only as an adviser again, at the same
     with scenarios {
   with_server(() => {
     (fay, ann, bo, job) = ann_has_passed()
-    expect ann.delete("/seat").status() == 204 and ann.take_on(job).status() == 404
+    expect ann.delete("/seat").status() == 204 and ann.claim_job(job).status() == 404
 
     (inviter, address) = (each(fay, bo), each("ann", "annie"))
     expect use_code(ann.client, inviter.invite(address).text_at("code")).status() == 201
@@ -264,11 +264,11 @@ test "a member who has left can claim late only as an adviser again, at the same
       other = Seated { client: sign_up("eve"), board: fay.board }
       expect use_code(other.client, fay.invite("ann").text_at("code")).status() == 201
       _ = other.knows("pat", at: "Acme")
-      expect other.take_on(job).status() == 404
+      expect other.claim_job(job).status() == 404
     }
 
     if inviter.client.name == "fay" and address == "ann" {
-      expect ann.take_on(job).status() == 200
+      expect ann.claim_job(job).status() == 200
     } else {
       expect_claim_rejected(ann, job)
     }
@@ -283,7 +283,7 @@ test "of a late claim and a claim of the offer that followed it, just one goes t
     (_, ann, bo) = two_ways_to_pat()
     (late, offer) = (ann.pass_latest(), bo.latest("id"))
     statuses = simulate(only: [], () => tasks.map_index(2, i => {
-      if i == 0 { ann.take_on(late).status() } else { bo.take_on(offer).status() }
+      if i == 0 { ann.claim_job(late).status() } else { bo.claim_job(offer).status() }
     }))
 
     jobs = (ann.jobs(), bo.jobs())
@@ -301,7 +301,7 @@ test "of late claims that come at once for one target, just one goes through" wi
     _ = bo.knows("quin", at: "Acme")
     tries = [(ann, job), (ann, job), (bo, bo.pass_latest())]
     statuses =
-      simulate(only: [], () => tasks.map_index(3, i => tries[i].0.take_on(tries[i].1).status()))
+      simulate(only: [], () => tasks.map_index(3, i => tries[i].0.claim_job(tries[i].1).status()))
     expect statuses.sorted() == [200, 409, 409]
     expect fay.steps(fay.get("/targets").text_at("targets.0.id")).sorted() == ["claimed", "passed"]
   })
@@ -311,7 +311,7 @@ test "whatever fails, a late claim is saved along with the withdrawal of the off
   with_server(() => {
     (_, ann, bo) = two_ways_to_pat()
     job = ann.pass_latest()
-    reply = simulate(() => ann.take_on(job))
+    reply = simulate(() => ann.claim_job(job))
 
     is_saved = ann.latest("status") == "claimed"
     if reply.end is :status(200) { expect is_saved }

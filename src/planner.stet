@@ -1,6 +1,7 @@
 // Keeps a board's jobs in step with what's known. Each change that could open or close a route ends
-// by calling `settle`, so nothing else offers or withdraws a job.
-part proofs/planner
+// by calling `settle`, which offers, withdraws and calls off jobs. The only other code that does
+// any of that is in late_claims.stet, where a late claim withdraws the offer that it replaces.
+part late_claims, proofs/planner
 
 import server/saved_state { Tx }
 import ./arrivals { Arrivals }
@@ -9,6 +10,7 @@ import ./people { PersonId }
 import ./routing { Chain }
 import ./state {
   Plan, Progress, Search, State, Target, old_jobs_use_no_more_favors, same_board_keeps_promises,
+  unplanned,
 }
 import ./survey { Survey, fitting_ties }
 
@@ -34,47 +36,6 @@ pub fn settle(edit state: State, edit tx: Tx, board: Str) {
   proof arrivals_outlast_planning(old state, state, board, reached)
 }
 
-// Planning never invents, changes or loses a contact's answer.
-pub spec fn same_answers(before: State, after: State) -> Bool {
-  every key: (Text, Text) {
-    (earlier, later) = (before.jobs.row(key), after.jobs.row(key))
-    identical(earlier, later) or not (is_answered(earlier) or is_answered(later))
-  }
-}
-
-spec fn is_answered(job: Job?) -> Bool { job?.status is some(:agreed(_) | :refused) }
-
-// Nor does it give back a favor, except by withdrawing an offer.
-spec fn same_used_favors(before: State, after: State) -> Bool {
-  every key: (Text, Text) {
-    if before.jobs.row(key) is some(had) and had.status is not :offered {
-      after.jobs.row(key) is some(job)
-        and job.introducer == had.introducer
-        and job.offered_at == had.offered_at
-        and job.status is not :offered
-    }
-  }
-}
-
-// Nor does it claim a job for a member.
-spec fn claims_no_job(before: State, after: State) -> Bool {
-  every key: (Text, Text) {
-    after.jobs.row(key)?.status is not some(:claimed)
-      or identical(after.jobs.row(key), before.jobs.row(key))
-  }
-}
-
-// And all that it changes in a target is the progress.
-spec fn same_targets(before: State, after: State) -> Bool {
-  every key: (Text, Text) {
-    if before.targets.row(key) is some(had) {
-      after.targets.row(key) is some(target) and target.only_progressed_from(had)
-    } else {
-      after.targets.row(key) is none
-    }
-  }
-}
-
 // ## Stopping jobs
 
 // If a member has lowered their favors, their earliest offers of the month are the ones that stay.
@@ -87,11 +48,16 @@ fn withdraw_excess_offers(edit state: State, board: Str) {
     invariant every i in left..keys.size { state.offer_fits(board, keys[i].1) }
 
     job = state.job(board, key.1)
-    favors = state.seats.get((board, job.introducer))?.favors_per_month else 0
-    if job.status is :offered and state.favors_asked(board, job.introducer, job.month()) > favors {
+    if job.status is :offered and is_over_favors(state, board, job) {
       withdraw(edit state, board, key.1)
     }
   }
+}
+
+// Whether the job's member was asked for more favors in its month than they offer now.
+fn is_over_favors(state: State, board: Str, job: Job) -> Bool {
+  favors = state.seats.get((board, job.introducer))?.favors_per_month else 0
+  state.favors_asked(board, job.introducer, job.month()) > favors
 }
 
 // Nobody has been approached yet, so the offer leaves no trace, and its favor is free again.
@@ -121,7 +87,7 @@ fn set_progress(edit state: State, board: Str, id: Str, target: Target, progress
   state.targets.put((board, id), Target { ..target, progress })
 }
 
-// Returns the ids of the jobs whose plans go on.
+// Returns the ids of the jobs whose plans go on. `plan_targets` plans the other targets afresh.
 fn drop_broken_plans(
   edit state: State,
   board: Str,
@@ -151,7 +117,7 @@ fn drop_broken_plans(
     if not reached.has(search.company) and is_worth_pursuing(state, survey, board, search, plan) {
       planned.add(plan.job)
     } else {
-      set_progress(edit state, board, key.1, target, :no_route)
+      set_progress(edit state, board, key.1, target, unplanned)
     }
   }
 
@@ -316,65 +282,4 @@ fn first_job(state: State, board: Str, target: Target, chain: Chain, now: Moment
     status: :offered,
     since: now,
   }
-}
-
-// ## Late claims
-
-// The id of the target that a job would be the step of, and the chain that it would start.
-pub data Place { target: Text, chain: Chain }
-
-// Returns none if this passed or lapsed job can't be claimed now.
-pub fn place_for(state: State, board: Str, job: Job, now: Moment) -> Place? {
-  claim if result is some(place) { is_place_for(state, board, job, place) }
-
-  (id, target) = try state.target_for(board, job.target)
-  if target.progress is :reached(_) { return none }
-
-  step = if target.progress is :pursued(plan) { some(state.job(board, plan.job)) } else { none }
-  if step is some(other) and other.status is not :offered { return none }
-
-  survey = Survey(state, board, now)
-  if not (may_go_on(state, survey, board, job) and survey.may_start(job.introducer)) { return none }
-
-  // The target's offer is about to be withdrawn, so it doesn't keep its contact busy.
-  if survey.is_busy(job.contact) and step?.contact != job.contact { return none }
-
-  // The job has had its favor all along, but its member may since have offered fewer.
-  favors = state.seats.get((board, job.introducer))?.favors_per_month else 0
-  if state.favors_asked(board, job.introducer, job.month()) > favors { return none }
-
-  Place { target: id, chain: try chain_from(state, survey, board, job, target.search()) }
-}
-
-// The cheapest chain that starts with this job. Its later hops needn't be ready.
-fn chain_from(state: State, survey: Survey, board: Str, job: Job, search: Search) -> Chain? {
-  if not state.contacts.has((board, job.introducer, job.contact)) { return none }
-  first_hop: Chain = [job.introducer, job.contact]
-  if ends_at(state, survey, board, first_hop, search) { return first_hop }
-
-  // Only a member leads further. No last hop goes to this one, or the chain would have ended there.
-  if not state.seats.has((board, job.contact)) { return none }
-  last_hops = survey.hops(fitting_ties(state, board, search), :open)
-  [job.introducer] + (try survey.reach_from(job.contact).cheapest_chain(last_hops))
-}
-
-// Saves a job that has been claimed late, in the place of any offer that its target has out.
-pub fn take_up(edit state: State, edit tx: Tx, board: Str, id: Str, job: Job, place: Place) {
-  proved require state.jobs.row((board, id)) is some(had) and job.is_late_claim_of(had)
-  proved require is_place_for(state, board, job, place)
-  claim state.may_follow(old state)
-
-  target = state.targets.get((board, place.target)) else panic("a place names a target")
-
-  // The offer is this very job if its deadline has passed and the timer is late.
-  if target.progress is :pursued(plan) and plan.job != id { withdraw(edit state, board, plan.job) }
-  state.update_job(board, id, job)
-  set_progress(edit state, board, place.target, target, :pursued(Plan {
-    job: id,
-    chain: place.chain,
-  }))
-
-  proof old_jobs_use_no_more_favors(old state, state)
-  prove if (old state).approaches_nobody_twice(board) { state.is_edit_of(old state, board) }
-  settle(edit state, edit tx, board)
 }

@@ -141,8 +141,8 @@ fn claimed_late(edit state: State, contact: Str) -> Text? {
   settle(edit state, edit tx, board)
 
   job = try state.job(board, id).after(:claim_late, tx.now)
-  place = try place_for(state, board, job, tx.now)
-  take_up(edit state, edit tx, board, id, job, place)
+  late_plan = try plan_late_claim(state, board, job, tx.now)
+  save_late_claim(edit state, edit tx, board, id, job, late_plan)
   some(:pursued(plan)) = progress(state, "Acme") else panic("the target is under way")
   expect plan.job == id and state.job(board, id).status is :claimed
   plan.chain.map(person => Text(person)).join(">")
@@ -195,7 +195,7 @@ type Move =
   | list(Lister, Person, Company, Warmth)
   | unlist(Lister, Person)
   | offer_favors(Lister, Few)
-  | take_on(Person)
+  | claim_job(Person)
   | end(Person, Ending)
 
 type Few = Int where 0 <= it <= 2
@@ -210,7 +210,7 @@ fn make_move(edit state: State, move: Move) {
       state.contacts.remove((board, PersonId(who.name), PersonId(person.name)))
     :offer_favors(who, favors) =>
       seat(edit state, who.name, if who is :sam { :supporter } else { :adviser(who.name) }, favors)
-    :take_on(person) => set_status(edit state, person.name, :claimed)
+    :claim_job(person) => set_status(edit state, person.name, :claimed)
     :end(person, :silent) => set_status(edit state, person.name, :silent)
     :end(person, :refused) => set_status(edit state, person.name, :refused)
   }

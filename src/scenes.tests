@@ -236,7 +236,7 @@ pub fn Seated.claim_latest(self) -> Text { @post("/jobs/{@latest("id")}/claim").
 // Returns the job's id.
 pub fn Seated.pass_latest(self) -> Text { @post("/jobs/{@latest("id")}/pass").text_at("id") }
 
-pub fn Seated.take_on(self, job: Str) -> Reply { @post("/jobs/{job}/claim") }
+pub fn Seated.claim_job(self, job: Str) -> Reply { @post("/jobs/{job}/claim") }
 
 pub fn Seated.report(self, job: Str, answer: Str) -> Reply {
   @post("/jobs/{job}/answer", json.object().put("answer", answer).finish())

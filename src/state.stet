@@ -309,6 +309,10 @@ pub type Progress =
   | pursued(Plan)
   | reached(Text)  // by the job with this id
 
+// For a target that's new, or whose plan has broken, until the same change plans it. Planning
+// starts afresh on any target that isn't pursued, so this needs no case of its own.
+pub const unplanned = Progress.no_route
+
 // `job` is the id of the job for the chain's first hop, which is under way.
 pub data Plan { job: Text, chain: Chain }
 

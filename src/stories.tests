@@ -248,7 +248,7 @@ fn Story.change_mind(self) {
 
   seen = sim.one_of(ended.sorted_by(it => it.since).last_items(3))
   (is_allowed, before) = (@may_claim_late(seen), @all_jobs_and_targets())
-  status = @members[seen.who].take_on(seen.job.id).status()
+  status = @members[seen.who].claim_job(seen.job.id).status()
   if is_allowed {
     expect status == 200 and @step_of(seen.job.target) == "claimed"
   } else {

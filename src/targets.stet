@@ -9,7 +9,7 @@ import ./job { Job }
 import ./pages { Page, Wanted }
 import ./people { Department, Name, PersonId }
 import ./planner
-import ./state { Ask, State, Target, database, new_ask_keeps_promises }
+import ./state { Ask, State, Target, database, new_ask_keeps_promises, unplanned }
 
 pub fn add_routes(edit router: http.Router<Text>) {
   router.read("GET /boards/:board/targets", list)
@@ -143,7 +143,7 @@ fn add(caller: SignedIn<Text>, request: Request, board: Str, new: NewTarget) -> 
       company: new.company,
       departments: in_order(new.departments),
       ask: new.ask,
-      progress: :no_route,
+      progress: unplanned,
     }
 
     if state.target_for(board, target.company) is not none {

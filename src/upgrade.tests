@@ -124,7 +124,7 @@ test "a saved pass or lapse can be claimed late, for 14 days from when it was sa
     start([])
     members = [returning("ann"), returning("bo")]
     expect members.map(it => it.latest("status")) == ["passed", "lapsed"]
-    expect members.map(it => it.take_on(it.latest("id")).status()) == replies
+    expect members.map(it => it.claim_job(it.latest("id")).status()) == replies
     expect returning("fay").progress() == progress
   })
 }

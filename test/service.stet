@@ -81,14 +81,14 @@ pub fn Member.pass_job(self) -> Text {
   id
 }
 
-pub fn Member.take_on(self, id: Str) {
+pub fn Member.claim_job(self, id: Str) {
   _ = @client.request("/boards/{@board}/jobs/{id}/claim", web.Request { method: "POST" })
 }
 
 // Claims the member's newest job, and reports this answer.
 pub fn Member.finish_job(self, answer: Str) {
   id = @newest_job()
-  @take_on(id)
+  @claim_job(id)
   _ = @client.post_json<Made>(
     "/boards/{@board}/jobs/{id}/answer",
     json.object().put("answer", answer).finish(),

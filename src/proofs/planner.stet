@@ -1,5 +1,46 @@
-// Why planning keeps the promises in promises.stet.
+// What the planner's claims mean, and why planning keeps the promises in promises.stet.
 part of planner
+
+// Planning never invents, changes or loses a contact's answer.
+pub spec fn same_answers(before: State, after: State) -> Bool {
+  every key: (Text, Text) {
+    (earlier, later) = (before.jobs.row(key), after.jobs.row(key))
+    identical(earlier, later) or not (is_answered(earlier) or is_answered(later))
+  }
+}
+
+spec fn is_answered(job: Job?) -> Bool { job?.status is some(:agreed(_) | :refused) }
+
+// Nor does it give back a favor, except by withdrawing an offer.
+spec fn same_used_favors(before: State, after: State) -> Bool {
+  every key: (Text, Text) {
+    if before.jobs.row(key) is some(had) and had.status is not :offered {
+      after.jobs.row(key) is some(job)
+        and job.introducer == had.introducer
+        and job.offered_at == had.offered_at
+        and job.status is not :offered
+    }
+  }
+}
+
+// Nor does it claim a job for a member.
+spec fn claims_no_job(before: State, after: State) -> Bool {
+  every key: (Text, Text) {
+    after.jobs.row(key)?.status is not some(:claimed)
+      or identical(after.jobs.row(key), before.jobs.row(key))
+  }
+}
+
+// And all that it changes in a target is the progress.
+spec fn same_targets(before: State, after: State) -> Bool {
+  every key: (Text, Text) {
+    if before.targets.row(key) is some(had) {
+      after.targets.row(key) is some(target) and target.only_progressed_from(had)
+    } else {
+      after.targets.row(key) is none
+    }
+  }
+}
 
 // What each stage of planning keeps to, and so the whole of it.
 spec fn is_planning(before: State, after: State, board: Str) -> Bool {
@@ -67,8 +108,8 @@ spec fn shows_arrivals(state: State, board: Str, reached: Arrivals) -> Bool {
 }
 
 // The job is within its member's favors, and only the offer that it replaces is in its way.
-pub spec fn is_place_for(state: State, board: Str, job: Job, place: Place) -> Bool {
-  target = state.targets.row((board, place.target)) else return false
+pub spec fn is_fair_late_plan(state: State, board: Str, job: Job, late_plan: LatePlan) -> Bool {
+  target = state.targets.row((board, late_plan.target)) else return false
   (if target.progress is :pursued(plan) {
     state.jobs.row((board, plan.job))?.status is some(:offered)
   })
