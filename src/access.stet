@@ -86,3 +86,14 @@ pub fn Member.own_job(self, state: State, id: Str) -> Job {
 
 // An account that has come back under another address still has its old jobs, but not their seat.
 pub fn Member.has_seat_of(self, job: Job) -> Bool { job.introducer == @person }
+
+// The founder may act on a job only while it shows a yes. Any other gets the same 404 as an id
+// that's made up.
+pub fn standing_yes(state: State, board: Str, id: Str) -> Job {
+  claim succeeds == (state.jobs.row((board, id)) is some(job) and state.is_standing_yes(board, job))
+  claim if succeeds { identical(state.jobs.row((board, id)), some(result)) }
+
+  job = state.jobs.get((board, id)) else fail error.not_found()
+  if state.as_it_stands(board, job).status is not :agreed(_) { fail error.not_found() }
+  job
+}

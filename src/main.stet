@@ -12,11 +12,13 @@ import server/saved_state
 import ./access
 import ./accounts
 import ./approaches
+import ./aside
 import ./boards
 import ./closing
 import ./contacts
 import ./invitations
 import ./privacy
+import ./refusals
 import ./roster
 import ./state { database }
 import ./targets
@@ -36,6 +38,8 @@ fn add_routes(edit router: http.Router<Text>) {
   invitations.add_routes(edit router)
   contacts.add_routes(edit router)
   targets.add_routes(edit router)
+  aside.add_routes(edit router)
+  refusals.add_routes(edit router)
   approaches.add_routes(edit router)
   timers.add_routes(edit router)
   roster.add_routes(edit router)

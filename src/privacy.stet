@@ -1,10 +1,9 @@
 // Proves that what the founder reads doesn't come from anyone's contact list or invitations.
 // Nothing calls this code.
 import error
+import ./founder_views { Members, Step, Targets, members_of, steps_of, targets_of }
 import ./pages { Page, Wanted }
-import ./roster { Members }
 import ./state { State }
-import ./targets { Step, Targets }
 
 // The routes that only the founder may read. Add a case for each new one.
 pub type Get = members | targets | steps(target: Text, wanted: Wanted)
@@ -13,10 +12,9 @@ type Outcome = members(Members) | targets(Targets) | steps(Page<Step>) | rejecte
 
 fn outcome_of(state: State, board: Str, get: Get) -> Outcome {
   match get {
-    :members => :members(roster.members_of(state, board))
-    :targets => :targets(targets.targets_of(state, board))
-    :steps(id, wanted) =>
-      :steps(targets.steps_of(state, board, id, wanted) catch e { return :rejected(e) })
+    :members => :members(members_of(state, board))
+    :targets => :targets(targets_of(state, board))
+    :steps(id, wanted) => :steps(steps_of(state, board, id, wanted) catch e { return :rejected(e) })
   }
 }
 

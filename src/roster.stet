@@ -1,13 +1,13 @@
 // The founder's list of members, and the ways for one of them to go.
 import error
-import json { Json }
 import server/http { Request, Response, SignedIn }
 import server/saved_state { Tx }
 import server/verbs { Verbs }
 import ./access
+import ./founder_views { Members, members_of }
 import ./people { PersonId }
 import ./planner
-import ./state { FormerAdviser, Removal, Seat, State, database }
+import ./state { FormerAdviser, Removal, State, database }
 
 pub fn add_routes(edit router: http.Router<Text>) {
   router.read("GET /boards/:board/members", list)
@@ -15,33 +15,11 @@ pub fn add_routes(edit router: http.Router<Text>) {
   router.write("DELETE /boards/:board/seat", leave)
 }
 
-// It leaves out the favors that a member has used, which would show who has each job.
-pub data MemberView is Json { id: Text, role: Text, name: Text?, favors_per_month: Int }
-pub data Members is Json { members: List<MemberView> }
-
 fn list(caller: SignedIn<Text>, request: Request, board: Str) -> Members {
   database.read(request, state => {
     access.viewer(state, caller, board).must_be_founder()
     members_of(state, board)
   })
-}
-
-pub fn members_of(state: State, board: Str) -> Members {
-  // The table's own order comes from their addresses, so it would help to guess those.
-  seats = state.seats.all().under(board).to_list().sorted_by(((_, seat)) => seat.id[..])
-  Members { members: seats.map((((_, person), seat)) => view(state, board, person, seat)) }
-}
-
-fn view(state: State, board: Str, person: PersonId, seat: Seat) -> MemberView {
-  claim result.id == seat.id and result.role == seat.role.title()
-  claim if result.name is some(name) { state.founder_may_see(board, person, name) }
-
-  MemberView {
-    id: seat.id,
-    role: seat.role.title(),
-    name: state.name_for_founder(board, person),
-    favors_per_month: seat.favors_per_month,
-  }
 }
 
 fn remove(caller: SignedIn<Text>, request: Request, board: Str, id: Str) -> Response {

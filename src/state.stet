@@ -250,17 +250,6 @@ pub fn State.as_it_stands(self, board: Str, job: Job) -> Job {
   Job { ..job, status: :refused, since }
 }
 
-// The founder has a name for those whom she invited herself, and those whose yes stands.
-pub fn State.name_for_founder(self, board: Str, person: PersonId) -> Name? {
-  claim if result is some(name) { @founder_may_see(board, person, name) }
-
-  if @seats.get((board, person))?.role is some(:founder(name) | :adviser(name)) { return name }
-  (key, job) = try @jobs.all_with_key(it => it.agreed, (board, person)).limit(1).to_list().first()
-  prove key == (board, key.1)
-  :agreed(name) = @as_it_stands(board, job).status else return none
-  name
-}
-
 pub fn State.favors_asked(self, board: Str, member: PersonId, month: time.Date) -> Int {
   claim result == min(@favors_used(board, member, month), 1 << 50)
 
@@ -334,6 +323,11 @@ pub fn State.target_for(self, board: Str, company: Name) -> (Text, Target)? {
   (key, target) = try rows.limit(1).to_list().first()
   prove key == (board, key.1)
   (key.1, target)
+}
+
+// Those who are set aside for the target, and haven't refused since.
+pub fn State.still_set_aside(self, board: Str, target: Target) -> List<PersonId> {
+  target.set_aside.filter(person => not @has_refused(board, person))
 }
 
 // Whether an older target is for the same company. Ids sort in the order in which they were made.

@@ -142,7 +142,7 @@ fn Story.make_move(edit self) {
       if Sim.below(2) == 0 { @leave_and_come_back(who) }
     }
     10 | 11 => @change_target(sim.one_of(companies))
-    12..=14 => @mark_a_step(who, sim.one_of(companies))
+    12..=14 => @set_aside_or_bring_back(who, sim.one_of(companies))
     15..=18 => @change_mind()
     else => @work_on_a_job(who)
   }
@@ -157,7 +157,7 @@ fn Story.change_target(edit self, company: Str) {
 }
 
 // The founder sets aside a yes or else one of this member's jobs, or undoes that.
-fn Story.mark_a_step(edit self, who: Int, company: Str) {
+fn Story.set_aside_or_bring_back(edit self, who: Int, company: Str) {
   steps = @yeses.map(yes => yes.job) + jobs_of(@members[who]).first_items(1).map(job => job.id)
   if steps.is_empty() { return }
 

@@ -121,10 +121,10 @@ pub fn Member.refuse_a_yes(self) {
 
 // Gives the target these departments, and the longest ask.
 pub fn Member.look_in(self, target: Str, departments: List<Text>) {
-  wish = json.object().put("departments", departments).put("ask", "𝒜".repeat(1_000)).finish()
+  body = json.object().put("departments", departments).put("ask", "𝒜".repeat(1_000)).finish()
   _ = @client.request("/boards/{@board}/targets/{target}", web.Request {
     method: "PUT",
-    body: :json(wish),
+    body: :json(body),
   })
 }
 
