@@ -1,5 +1,8 @@
 import server/scenarios { day }
-import ./scenes { Seated, fay_ann_and_bo, found_board, skip_ahead, two_ways_to_pat, with_server }
+import ./scenes {
+  Seated, expect_wrong_status, fay_ann_and_bo, found_board, skip_ahead, two_ways_to_pat,
+  with_server,
+}
 
 test "the founder learns each name on a chain only as that person agrees" with scenarios {
   with_server(() => {
@@ -34,7 +37,7 @@ test "a founder who offers a favor is offered her own contact" with scenarios {
     _ = (fay.knows("pat", at: "Acme"), fay.aim_at("Acme"))
     expect fay.progress() == "no_route"
     expect fay.set_favors(1).status() == 200 and fay.jobs() == ["offered pat"]
-    expect fay.report(fay.claim_latest(), "agreed").status() == 200
+    _ = fay.bring_a_yes()
     expect fay.outcomes() == ["reached pat through fay"]
   })
 }
@@ -43,7 +46,7 @@ test "correcting an entry doesn't change the name in a yes" with scenarios {
   with_server(() => {
     (fay, ann, _) = fay_ann_and_bo()
     _ = (ann.knows("pat", at: "Acme", called: "Pta"), fay.aim_at("Acme"))
-    expect ann.report(ann.claim_latest(), "agreed").status() == 200
+    _ = ann.bring_a_yes()
     _ = ann.knows("pat", at: "Acme", called: "Pat")
     expect ann.jobs() == ["agreed Pat"] and fay.outcomes() == ["reached Pta through ann"]
   })
@@ -54,12 +57,12 @@ test "an offer that's passed goes to someone else, and can't be claimed once the
   with_server(() => {
     (_, ann, bo) = two_ways_to_pat()
     id = ann.latest("id")
-    expect bo.post("/jobs/{id}/claim").status() == 404
+    expect bo.claim_job(id).status() == 404
     expect ann.report(id, "agreed").status() == 409
-    expect ann.post("/jobs/{id}/pass").status() == 200
+    expect ann.pass_job(id).status() == 200
     expect bo.latest("status") == "offered"
     _ = bo.claim_latest()
-    expect ann.post("/jobs/{id}/claim").status() == 409
+    expect ann.claim_job(id).status() == 409
   })
 }
 
@@ -92,33 +95,28 @@ test "an answer on a job that was never claimed doesn't show who has refused" wi
   with_server(() => {
     (fay, ann, bo) = two_ways_to_pat()
     (id, pat) = (ann.latest("id"), ann.latest("contact.id"))
-    expect_wrong_status(ann, id)
+    expect_answers_rejected(ann, id)
     if each(false, true) { skip_ahead(day * 3) } else { _ = ann.pass_latest() }
-    expect bo.report(bo.claim_latest(), each("agreed", "refused")).status() == 200
+    _ = bo.finish_job(each("agreed", "refused"))
 
     before = fay.get("/targets").body
-    expect_wrong_status(ann, id)
+    expect_answers_rejected(ann, id)
     expect ann.delete("/contacts/{pat}").status() == 204
-    expect_wrong_status(ann, id)
+    expect_answers_rejected(ann, id)
     expect fay.get("/targets").body == before
   })
 }
 
-fn expect_wrong_status(member: Seated, job: Str) {
-  for answer in ["agreed", "refused", "silent"] {
-    reply = member.report(job, answer)
-    expect reply.status() == 409
-    expect reply.body == `{"error":"wrong_status","message":"The job's status doesn't allow that."}`
-  }
+fn expect_answers_rejected(member: Seated, job: Str) {
+  for answer in ["agreed", "refused", "silent"] { expect_wrong_status(member.report(job, answer)) }
 }
 
 test "a yes on a job that was claimed is told when a refusal has closed the route" with scenarios {
   with_server(() => {
     (_, ann, bo) = two_ways_to_pat()
-    id = ann.claim_latest()
-    expect ann.report(id, "silent").status() == 200
+    id = ann.finish_job("silent")
     skip_ahead(day * 15)
-    expect bo.report(bo.claim_latest(), "refused").status() == 200
+    _ = bo.finish_job("refused")
     expect ann.report(id, "agreed").text_at("error") == "route_closed"
   })
 }

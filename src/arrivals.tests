@@ -32,7 +32,7 @@ test "a yes on the way to one target reaches another, whichever was added first"
       _ = fay.aim_at(if i == acme { "Acme" } else { "Globex" })
     }
 
-    expect ann.report(ann.claim_latest(), "agreed").status() == 200
+    _ = ann.bring_a_yes()
 
     outcomes = fay.outcomes()
     expect outcomes[acme] == "reached sam through ann" and outcomes[globex] == "under_way"
@@ -44,7 +44,7 @@ test "an entry made after a yes counts while it lasts, and its name stays privat
   with_server(() => {
     (fay, ann, bo) = fay_ann_and_bo()
     _ = (ann.knows("pat", at: "Acme"), fay.aim_at("Acme"))
-    expect ann.report(ann.claim_latest(), "agreed").status() == 200
+    _ = ann.bring_a_yes()
     _ = (bo.knows("quin", at: "Globex"), fay.aim_at("Globex"))
     expect bo.latest("contact.name") == "quin"
 
@@ -63,8 +63,7 @@ test "a yes keeps every company where the person was listed, until they refuse" 
     (fay, ann, bo) = fay_ann_and_bo()
     (pat, _) = (ann.knows("pat", at: "Acme"), bo.knows("pat", at: "Globex"))
     _ = (fay.aim_at("Acme"), fay.aim_at("Globex"))
-    id = ann.claim_latest()
-    expect ann.report(id, "agreed").status() == 200
+    id = ann.bring_a_yes()
     expect fay.outcomes() == [by_pat, by_pat]
 
     expect ann.delete("/contacts/{pat}").status() == 204 and bo.delete("/seat").status() == 204
@@ -90,9 +89,7 @@ test "of several yeses, a target shows the one that was offered first" with scen
     (fay, ann, bo) = fay_ann_and_bo()
     _ = (ann.knows("pat", at: "Acme"), bo.knows("quin", at: "Globex"))
     _ = (fay.aim_at("Acme"), fay.aim_at("Globex"), fay.aim_at("Initech"))
-    for member in [bo, ann] {
-      expect member.report(member.claim_latest(), "agreed").status() == 200
-    }
+    for member in [bo, ann] { _ = member.bring_a_yes() }
 
     by_quin = "reached quin through bo"
     expect fay.outcomes() == [by_pat, by_quin, "no_route"]
@@ -112,7 +109,7 @@ test "a late yes counts for where the person is listed when it's reported" with 
     (late, _) = (ann.claim_latest(), bo.knows("pat", at: "Acme", called: "Patricia"))
     expect ann.report(late, "silent").status() == 200
     skip_ahead(day * 15)
-    expect bo.report(bo.claim_latest(), "agreed").status() == 200
+    _ = bo.bring_a_yes()
 
     for member in [ann, bo] { _ = member.knows("pat", at: "Globex") }
     by_patricia = "reached Patricia through bo"
@@ -127,9 +124,8 @@ test "a yes outlasts its introducer's refusal, which takes back only their name"
     (fay, ann, _) = fay_ann_and_bo()
     sam = ann.bring_in("sam")
     _ = (ann.knows("sam", called: "Sammy"), sam.knows("pat", at: "Acme"), fay.aim_at("Acme"))
-    id = ann.claim_latest()
-    expect ann.report(id, "agreed").status() == 200
-    expect sam.report(sam.claim_latest(), "agreed").status() == 200
+    id = ann.bring_a_yes()
+    _ = sam.bring_a_yes()
     expect fay.outcomes() == ["reached pat through Sammy"]
 
     expect ann.report(id, "refused").status() == 200
@@ -140,10 +136,10 @@ test "a yes outlasts its introducer's refusal, which takes back only their name"
 test "a refusal to one member undoes a yes to another" with scenarios {
   with_server(() => {
     (fay, ann, bo) = two_ways_to_pat()
-    late = ann.claim_latest()
-    expect ann.report(late, "silent").status() == 200
+    late = ann.finish_job("silent")
     skip_ahead(day * 15)
-    expect bo.report(bo.claim_latest(), "agreed").status() == 200 and fay.progress() == "reached"
+    _ = bo.bring_a_yes()
+    expect fay.progress() == "reached"
     expect ann.report(late, "refused").status() == 200 and fay.progress() == "no_route"
   })
 }

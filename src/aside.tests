@@ -3,13 +3,6 @@ import tasks
 import server/scenarios { day, hour, kill, start, stored_rows }
 import ./scenes { Seated, fay_ann_and_bo, found_board, skip_ahead, two_ways_to_pat, with_server }
 
-// Claims the member's newest job and reports a yes. Returns the id of the job, and so of its step.
-fn bring_a_yes(member: Seated) -> Text {
-  id = member.claim_latest()
-  expect member.report(id, "agreed").status() == 200
-  id
-}
-
 test "a yes that's set aside stops counting for that target alone, until it's undone"
     with scenarios {
   with_server(() => {
@@ -17,7 +10,7 @@ test "a yes that's set aside stops counting for that target alone, until it's un
     _ = ann.knows("pat", at: "Acme", warmth: "close")
     _ = (bo.knows("quin", at: "Acme"), bo.knows("pat", at: "Globex"))
     (acme, _) = (fay.aim_at("Acme"), fay.aim_at("Globex"))
-    step = bring_a_yes(ann)
+    step = ann.bring_a_yes()
     expect fay.progress() == "reached reached"
 
     (anns_jobs, shown) = (ann.get("/jobs").body, fay.get("/targets").json_at("targets.0.step"))
@@ -52,7 +45,7 @@ test "a supporter who is set aside still introduces others, until he refuses" wi
     _ = sam.knows("pat", at: "Acme", department: "finance")
     acme = fay.aim_at("Acme", ["finance"])
     expect ann.jobs() == ["offered sam"] and fay.get("/targets").int_at("targets.0.hops_left") == 2
-    step = bring_a_yes(ann)
+    step = ann.bring_a_yes()
     expect fay.progress() == "under_way" and sam.jobs() == ["offered pat"]
 
     expect fay.look_in(acme, []) == "reached"
@@ -101,12 +94,11 @@ test "only the founder sets a step aside, only a yes, and only while the target 
 test "setting one yes aside covers all of that person's, whatever entries change" with scenarios {
   with_server(() => {
     (fay, ann, bo) = two_ways_to_pat()
-    (acme, first) = (fay.get("/targets").text_at("targets.0.id"), ann.claim_latest())
-    expect ann.report(first, "silent").status() == 200
+    (acme, first) = (fay.first_target(), ann.finish_job("silent"))
     _ = (ann.knows("quin", at: "Globex"), fay.aim_at("Globex"))
-    second = bring_a_yes(ann)
+    second = ann.bring_a_yes()
     skip_ahead(day * 15)
-    third = bring_a_yes(bo)
+    third = bo.bring_a_yes()
     for step in [third, second] { expect fay.set_aside(acme, step).status() == 200 }
     expect fay.ids_set_aside() == [second, third]
 
@@ -126,9 +118,9 @@ test "setting one yes aside covers all of that person's, whatever entries change
 test "a repeated call makes no offer, even if a rest has ended since midnight" with scenarios {
   with_server(() => {
     (fay, ann, bo) = two_ways_to_pat()
-    expect ann.report(ann.claim_latest(), "silent").status() == 200
+    _ = ann.finish_job("silent")
     (_, globex) = (ann.knows("quin", at: "Globex"), fay.aim_at("Globex"))
-    step = bring_a_yes(ann)
+    step = ann.bring_a_yes()
     expect fay.set_aside(globex, step).status() == 200
     skip_ahead(day * 14 - hour)
     skip_ahead(hour * 2)
@@ -143,7 +135,7 @@ fn many_yeses_at_acme() -> (Seated, Seated, Text, List<Text>) {
   var steps = List<Text>()
   for n in 0..21 {
     _ = (ann.knows("p{n}", at: "C{n}"), bo.knows("p{n}", at: "Acme"), fay.aim_at("C{n}"))
-    steps.push(bring_a_yes(ann))
+    steps.push(ann.bring_a_yes())
   }
 
   (fay, ann, fay.aim_at("Acme"), steps)
@@ -188,7 +180,7 @@ test "calls that come at once lose no change, and don't share the last place" wi
 test "a no, a new ask and setting aside may come in any order" with scenarios {
   with_server(() => {
     (fay, ann, _) = two_ways_to_pat()
-    (acme, step) = (fay.get("/targets").text_at("targets.0.id"), bring_a_yes(ann))
+    (acme, step) = (fay.first_target(), ann.bring_a_yes())
     replies = simulate(only: [], () => tasks.map_index(3, i => match i {
       0 => fay.set_aside(acme, step)
       1 => ann.report(step, "refused")

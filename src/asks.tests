@@ -25,7 +25,7 @@ test "the member who can reach the right department is told what the founder wan
     expect fay.put("/targets/{acme}", `{"departments":["finance"],"ask":"Ten"}`).text_at("ask")
       == "Ten"
     expect bo.latest("id") == job and bo.latest("ask") == "Ten"
-    expect not bo.post("/jobs/{job}/pass").body.contains(`"ask"`) and not shows_an_ask(bo)
+    expect not bo.pass_job(job).body.contains(`"ask"`) and not shows_an_ask(bo)
     expect fay.progress() == "no_route"
 
     changed = fay.put("/targets/{acme}", `{"departments":["unknown","finance","finance"]}`)
@@ -39,7 +39,7 @@ test "the member who can reach the right department is told what the founder wan
 test "an ask has 1 to 1,000 characters" with scenarios {
   with_server(() => {
     (fay, ann, _) = two_ways_to_pat()
-    path = "/targets/{fay.get("/targets").text_at("targets.0.id")}"
+    path = "/targets/{fay.first_target()}"
     for ask in ["?", "𝒜".repeat(1_000)] {
       expect fay.put(path, with_ask(ask)).status() == 200 and ann.latest("ask") == ask
     }
@@ -55,7 +55,7 @@ test "an ask has 1 to 1,000 characters" with scenarios {
 test "a claimed job shows the ask of whichever target its company has now" with scenarios {
   with_server(() => {
     (fay, ann, _) = two_ways_to_pat()
-    (path, job) = ("/targets/{fay.get("/targets").text_at("targets.0.id")}", ann.claim_latest())
+    (path, job) = ("/targets/{fay.first_target()}", ann.claim_latest())
     expect fay.put(path, `{"departments":["hr"],"ask":"Hiring"}`).text_at("status") == "no_route"
     expect ann.latest("ask") == "Hiring"
     expect fay.delete(path).status() == 204 and not shows_an_ask(ann)
@@ -70,8 +70,8 @@ test "changing only the ask makes no offer, even if a rest has ended since midni
     with scenarios {
   with_server(() => {
     (fay, ann, bo) = two_ways_to_pat()
-    acme = fay.get("/targets").text_at("targets.0.id")
-    expect ann.report(ann.claim_latest(), "silent").status() == 200
+    acme = fay.first_target()
+    _ = ann.finish_job("silent")
     skip_ahead(day * 14 - hour)
     skip_ahead(hour * 2)
     expect fay.put("/targets/{acme}", with_ask("A demo")).text_at("status") == "waiting"

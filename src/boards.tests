@@ -37,7 +37,7 @@ test "one account may advise two boards, and a no on one leaves the other alone"
     }
 
     offer = ann_for_gus.get("/jobs").body
-    expect ann.report(ann.claim_latest(), "refused").status() == 200
+    _ = ann.finish_job("refused")
     expect fay.progress() == "no_route" and gus.progress() == "under_way"
     expect ann_for_gus.get("/jobs").body == offer
   })

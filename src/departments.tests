@@ -51,7 +51,7 @@ test "a yes counts for the company and department of one entry, now or at the ye
     pat = ann.knows("pat", at: "Acme", department: "sales")
     _ = bo.knows("pat", at: "Globex", department: "finance")
     acme = fay.aim_at("Acme")
-    expect ann.report(ann.claim_latest(), "agreed").status() == 200
+    _ = ann.bring_a_yes()
     _ = ann.knows("pat", at: "Acme", department: "legal")
     expect fay.look_in(acme, ["sales"]) == "reached" and fay.look_in(acme, ["legal"]) == "reached"
     expect fay.look_in(acme, ["finance"]) == "no_route"

@@ -53,7 +53,7 @@ test "a former adviser whose own yes stands is offered jobs as a supporter" with
     (fay, ann, _) = fay_ann_and_bo()
     sam = ann.bring_in("sam", favors: 3)
     _ = (ann.knows("sam", at: "Initech"), fay.aim_at("Initech"))
-    step = ann.report(ann.claim_latest(), "agreed").text_at("id")
+    step = ann.bring_a_yes()
     expect fay.let_in(sam, "sam").status() == 201 and sam.delete("/seat").status() == 204
 
     expect ann.let_in(sam, "sam").text_at("role") == "supporter"

@@ -91,9 +91,9 @@ test "a new adviser keeps his jobs and his yes, and gets no fresh favors" with s
       ann.knows("sam", at: "Initech"),
     )
     for company in ["Acme", "Globex", "Initech"] { _ = fay.aim_at(company) }
-    expect ann.report(ann.claim_latest(), "agreed").status() == 200
+    _ = ann.bring_a_yes()
     expect sam.latest("contact.name") == "pat"
-    expect sam.post("/jobs/{sam.latest("id")}/pass").status() == 200
+    expect sam.pass_job(sam.latest("id")).status() == 200
 
     jobs = sam.get("/jobs").body
     expect promote(fay, sam, favors: 1).status() == 201
@@ -127,9 +127,7 @@ test "an offer to approach a new adviser is withdrawn, and his earlier no stands
     sam = ann.bring_in("sam", favors: 3)
     _ = (ann.knows("sam"), sam.knows("pat", at: "Acme"), fay.aim_at("Acme"))
     has_refused = each(false, true)
-    if has_refused {
-      expect ann.report(ann.claim_latest(), "refused").status() == 200
-    }
+    if has_refused { _ = ann.finish_job("refused") }
 
     expect promote(fay, sam).status() == 201 and not ann.get("/jobs").contains("offered")
     expect sam.get("/jobs").int_at("items.size") == if has_refused { 0 } else { 1 }
@@ -143,12 +141,10 @@ test "an adviser who leaves takes the founder's name for him, but not the one in
     sam = ann.bring_in("sam", favors: 3)
     _ = (ann.knows("sam", called: "Sammy"), sam.knows("pat", at: "Acme"), fay.aim_at("Acme"))
     (has_agreed, name) = each((false, "someone unnamed"), (true, "Sammy"))
-    if has_agreed {
-      expect ann.report(ann.claim_latest(), "agreed").status() == 200
-    }
+    if has_agreed { _ = ann.bring_a_yes() }
 
     expect promote(fay, sam).status() == 201
-    expect sam.report(sam.claim_latest(), "agreed").status() == 200
+    _ = sam.bring_a_yes()
     expect fay.outcomes() == ["reached pat through Samuel"]
 
     expect sam.delete("/seat").status() == 204
@@ -187,7 +183,7 @@ test "whatever the order of a promotion and a claim, nobody is left approaching 
     _ = (ann.knows("sam", at: "Acme"), fay.aim_at("Acme"))
     (id, code) = (ann.latest("id"), fay.invite("sam").text_at("code"))
     replies = simulate(only: [], () => tasks.map_index(3, i => {
-      if i == 0 { ann.post("/jobs/{id}/claim") } else { use_code(sam.client, code) }
+      if i == 0 { ann.claim_job(id) } else { use_code(sam.client, code) }
     }))
 
     expect replies[1..].map(reply => reply.status()).sorted() == [201, 404]

@@ -2,7 +2,8 @@
 import tasks
 import server/scenarios { day, hour, kill, minute, move_clock, start, stored_rows }
 import ./scenes {
-  Seated, fay_ann_and_bo, found_board, sign_up, skip_ahead, two_ways_to_pat, use_code, with_server,
+  Seated, expect_wrong_status, fay_ann_and_bo, found_board, sign_up, skip_ahead, two_ways_to_pat,
+  use_code, with_server,
 }
 
 fn stored() -> List<Text> {
@@ -12,9 +13,7 @@ fn stored() -> List<Text> {
 // The claim gets the one 409, and changes nothing.
 fn expect_claim_rejected(member: Seated, job: Str) {
   before = stored()
-  reply = member.claim_job(job)
-  expect reply.status() == 409
-  expect reply.body == `{"error":"wrong_status","message":"The job's status doesn't allow that."}`
+  expect_wrong_status(member.claim_job(job))
   expect stored() == before
 }
 
@@ -45,7 +44,7 @@ test "a job that was passed can be claimed by its member, and is then like any o
     expect fay.progress() == "under_way" and fay.get("/targets").int_at("targets.0.hops_left") == 1
     expect fay.steps(acme) == ["claimed"]
     expect_claim_rejected(ann, job)
-    expect ann.post("/jobs/{job}/pass").status() == 409
+    expect ann.pass_job(job).status() == 409
 
     kill()
     start([])
@@ -215,9 +214,9 @@ test "a late claim goes to nobody who has refused, is resting or is known alread
     (fay, ann, bo, job) = ann_has_passed()
     _ = bo.knows("pat", at: "Acme")
     answer = each("refused", "silent", "agreed")
-    step = bo.report(bo.claim_latest(), answer).text_at("id")
+    step = bo.finish_job(answer)
     if answer == "agreed" {
-      expect fay.set_aside(fay.get("/targets").text_at("targets.0.id"), step).status() == 200
+      expect fay.set_aside(fay.first_target(), step).status() == 200
     }
 
     expect fay.progress() == "no_route"
@@ -230,7 +229,7 @@ test "a member who has refused can't claim late" with scenarios {
     (fay, ann, _) = fay_ann_and_bo()
     sam = ann.bring_in("sam")
     _ = (ann.knows("sam"), sam.knows("pat", at: "Acme"), fay.aim_at("Acme"))
-    step = ann.report(ann.claim_latest(), "agreed").text_at("id")
+    step = ann.bring_a_yes()
     job = sam.pass_latest()
     expect fay.refuse(step).status() == 200
     expect_claim_rejected(sam, job)
@@ -303,7 +302,7 @@ test "of late claims that come at once for one target, just one goes through" wi
     statuses =
       simulate(only: [], () => tasks.map_index(3, i => tries[i].0.claim_job(tries[i].1).status()))
     expect statuses.sorted() == [200, 409, 409]
-    expect fay.steps(fay.get("/targets").text_at("targets.0.id")).sorted() == ["claimed", "passed"]
+    expect fay.steps(fay.first_target()).sorted() == ["claimed", "passed"]
   })
 }
 

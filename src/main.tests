@@ -53,7 +53,7 @@ fn set_up_customer(name: Str, yes_at: Int) -> Customer {
       0 => _ = adviser.pass_latest()
       2 => _ = adviser.claim_latest()
       _ if n == yes_at => {
-        step = adviser.report(adviser.claim_latest(), "agreed").text_at("id")
+        step = adviser.bring_a_yes()
         _ = (founder.set_aside(target, step), founder.bring_back(target, step))
         _ = founder.put("/targets/{target}", json.object().put("ask", "{name}'s ask").finish())
       }
@@ -119,7 +119,7 @@ test "nobody else can tell whom Ann is approaching" with scenarios {
     fay.try_aside_routes([bo], id)
     removal = "/members/{fay.get("/members").text_at("members.1.id")}"
     for outsider in [bo, fay] {
-      _ = (outsider.get("/members"), outsider.post("/jobs/{id}/pass"), outsider.delete(removal))
+      _ = (outsider.get("/members"), outsider.pass_job(id), outsider.delete(removal))
     }
 
     _ = anonymous().delete("/boards/{fay.board}{removal}")

@@ -14,7 +14,7 @@ test "jobs and steps come in pages of 1 to 200, newest first" with scenarios {
 
     acme = fay.aim_at("Acme")
     _ = ann.pass_latest()
-    expect ann.report(ann.claim_latest(), "silent").status() == 200
+    _ = ann.finish_job("silent")
     expect ann.jobs() == ["offered raj", "silent quin", "passed pat"]
 
     for (reader, path) in [(ann, "/jobs"), (fay, "/targets/{acme}/steps")] {

@@ -1,6 +1,6 @@
 import ./job { Status }
-import ./people { Name, PersonId, Warmth }
-import ./samples { board, know, put_job, seat }
+import ./people { PersonId, Warmth }
+import ./samples { aim_at, board, know, put_job, seat }
 
 // Sam is a member whom the founder doesn't know. Ann can reach Acme through him, and Bo can't.
 fn two_hops() -> State {
@@ -11,10 +11,6 @@ fn two_hops() -> State {
   know(edit state, "sam", "pat", at: "Acme")
   aim_at(edit state, "Acme")
   state
-}
-
-fn aim_at(edit state: State, company: Name) {
-  state.targets.put((board, company), Target { company, progress: :no_route })
 }
 
 // Settles the board, and returns the jobs that are under way, oldest first.

@@ -10,9 +10,9 @@ fn sam_agreed_to_bo() -> (Seated, Seated, Seated) {
   _ = ann.bring_in("sam", favors: 3)
   _ = (ann.knows("sam", at: "Acme", warmth: "close"), bo.knows("sam", at: "Acme"))
   _ = fay.aim_at("Acme")
-  expect ann.report(ann.claim_latest(), "silent").status() == 200
+  _ = ann.finish_job("silent")
   skip_ahead(day * 15)
-  expect bo.report(bo.claim_latest(), "agreed").status() == 200
+  _ = bo.bring_a_yes()
   (fay, ann, bo)
 }
 
@@ -22,7 +22,7 @@ test "a no on one job takes back the yes on another, and the name with it" with 
     expect ann.report(ann.latest("id"), "refused").status() == 200
 
     expect fay.progress() == "no_route"
-    expect fay.steps(fay.get("/targets").text_at("targets.0.id")) == ["refused", "refused"]
+    expect fay.steps(fay.first_target()) == ["refused", "refused"]
     expect not fay.founders_replies().any(reply => reply.contains("sam"))
     expect bo.latest("status") == "refused" and not bo.get("/jobs").contains("ann")
   })
@@ -36,7 +36,7 @@ test "a yes that's taken back is refused from the first no on, and for good" wit
     skip_ahead(day)
     expect bo.report(bo.latest("id"), each("agreed", "silent", "refused")).status() == 409
 
-    steps = fay.get("/targets/{fay.get("/targets").text_at("targets.0.id")}/steps")
+    steps = fay.get("/targets/{fay.first_target()}/steps")
     expect steps.json_at("items.0") == steps.json_at("items.1")
   })
 }
@@ -51,7 +51,7 @@ test "the founder records a no after the introducer has left, and it's final" wi
     (fay, ann, bo) = fay_ann_and_bo()
     _ = (ann.knows("pat", at: "Acme", warmth: "close"), bo.knows("quin", at: "Acme"))
     acme = fay.aim_at("Acme")
-    expect ann.report(ann.claim_latest(), "agreed").status() == 200
+    _ = ann.bring_a_yes()
     expect ann.delete("/seat").status() == 204
     expect fay.steps(acme) == ["agreed pat with an id"]
 
@@ -77,9 +77,9 @@ test "the founder's no for a supporter stops his jobs, and keeps the yes that he
     sam = ann.bring_in("sam", favors: 3)
     _ = (ann.knows("sam", at: none), sam.knows("pat", at: "Acme"), sam.knows("quin", at: "Globex"))
     (acme, _) = (fay.aim_at("Acme"), fay.aim_at("Globex"))
-    expect ann.report(ann.claim_latest(), "agreed").status() == 200
+    _ = ann.bring_a_yes()
     for_pat = sam.get("/jobs").text_at("items.1.id")
-    expect sam.post("/jobs/{for_pat}/claim").status() == 200
+    expect sam.claim_job(for_pat).status() == 200
     expect sam.report(for_pat, "agreed").status() == 200
     _ = sam.claim_latest()
 

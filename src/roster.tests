@@ -83,8 +83,7 @@ test "no member's code lets a removed account back in, for any address" with sce
     (fay, ann, _) = fay_ann_and_bo()
     sam = ann.bring_in("sam", favors: 3)
     _ = (ann.knows("pat", at: "Acme"), fay.aim_at("Acme"))
-    job = ann.claim_latest()
-    expect ann.report(job, "agreed").status() == 200
+    job = ann.bring_a_yes()
 
     first = sam.invite("annie").text_at("code")
     expect fay.remove(1).status() == 204

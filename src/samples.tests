@@ -3,7 +3,7 @@
 import server/private_rows { Private }
 import ./job { Job, Status }
 import ./people { Card, Name, PersonId, Warmth }
-import ./state { Contact, Favors, Role, Seat, State }
+import ./state { Contact, Favors, Role, Seat, State, Target, unplanned }
 
 pub const board = "board"
 
@@ -22,6 +22,11 @@ pub fn know(
   card = Private(member, Card { name, email: "{name}@example.test", company: at })
   contact = Contact { warmth, company: people.company_key(at), card }
   state.contacts.put((board, PersonId(member), PersonId(name)), contact)
+}
+
+// The target's id is its company, unless it's given. The one whose id sorts first is the oldest.
+pub fn aim_at(edit state: State, company: Name, id: Str? = none) {
+  state.targets.put((board, id else company), Target { company, progress: unplanned })
 }
 
 // Saves a job, or replaces the one between the same two people.

@@ -130,6 +130,9 @@ pub fn Seated.aim_at(self, company: Str, departments: List<Text> = []) -> Text {
   @post("/targets", body.finish()).text_at("id")
 }
 
+// The id of the oldest target.
+pub fn Seated.first_target(self) -> Text { @get("/targets").text_at("targets.0.id") }
+
 // Changes a target's departments, and returns its status.
 pub fn Seated.look_in(self, target: Str, departments: List<Text>) -> Text {
   reply = @put("/targets/{target}", json.object().put("departments", departments).finish())
@@ -230,16 +233,34 @@ pub fn Seated.founders_replies(self) -> List<Reply> {
 // A field of the member's newest job.
 pub fn Seated.latest(self, field: Str) -> Text { @get("/jobs").text_at("items.0.{field}") }
 
-// Returns the job's id.
-pub fn Seated.claim_latest(self) -> Text { @post("/jobs/{@latest("id")}/claim").text_at("id") }
-
-// Returns the job's id.
-pub fn Seated.pass_latest(self) -> Text { @post("/jobs/{@latest("id")}/pass").text_at("id") }
-
 pub fn Seated.claim_job(self, job: Str) -> Reply { @post("/jobs/{job}/claim") }
+pub fn Seated.pass_job(self, job: Str) -> Reply { @post("/jobs/{job}/pass") }
+
+// Returns the job's id.
+pub fn Seated.claim_latest(self) -> Text { @claim_job(@latest("id")).text_at("id") }
+
+// Returns the job's id.
+pub fn Seated.pass_latest(self) -> Text { @pass_job(@latest("id")).text_at("id") }
 
 pub fn Seated.report(self, job: Str, answer: Str) -> Reply {
   @post("/jobs/{job}/answer", json.object().put("answer", answer).finish())
+}
+
+// Claims the member's newest job and reports this answer. Returns the id of the job, and so of its
+// step.
+pub fn Seated.finish_job(self, answer: Str) -> Text {
+  id = @claim_latest()
+  reply = @report(id, answer)
+  expect reply.status() == 200 and reply.text_at("id") == id
+  id
+}
+
+pub fn Seated.bring_a_yes(self) -> Text { @finish_job("agreed") }
+
+// This one 409 gives no reason.
+pub fn expect_wrong_status(reply: Reply) {
+  expect reply.status() == 409
+  expect reply.body == `{"error":"wrong_status","message":"The job's status doesn't allow that."}`
 }
 
 // Returns Fay and her advisers Ann and Bo, who offer 3 favors each.

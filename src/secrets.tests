@@ -8,7 +8,7 @@ import ./scenes {
 
 // two_worlds can't make up these two requests for itself.
 fn try_to_pass(outsiders: [Seated], job: Str) {
-  for outsider in outsiders { _ = outsider.post("/jobs/{job}/pass") }
+  for outsider in outsiders { _ = outsider.pass_job(job) }
 }
 
 fn remove_member(founder: Seated, outsider: Seated, position: Int) {
@@ -90,7 +90,7 @@ test "a yes shows neither a contact's address nor who refuses the next hop" with
     )
 
     for (member, answer) in [(ann, "agreed"), (sam, "refused"), (sam, "agreed")] {
-      expect member.report(member.claim_latest(), answer).status() == 200
+      _ = member.finish_job(answer)
       _ = fay.founders_replies()
     }
 
@@ -182,8 +182,8 @@ test "nobody else can tell an entry's department, even after a yes" with scenari
         () => ann.save_contact("pat", at: "Acme", department: "legal"),
       )
 
-      id = ann.claim_latest()
-      expect ann.report(id, "agreed").status() == 200 and fay.progress() == "reached"
+      id = ann.bring_a_yes()
+      expect fay.progress() == "reached"
       try_to_pass([fay, bo], id)
       fay.try_aside_routes([bo], id)
       remove_member(fay, bo, 2)

@@ -1,6 +1,6 @@
 // These break each rule on purpose. The routes never do, so nothing else would notice if a rule
 // were weakened.
-import ./samples { board, know, put_job, seat }
+import ./samples { aim_at, board, know, put_job, seat }
 
 // Returns the name or message of the rule that stops `account` from making this edit, if any does.
 fn broken_rule(before: State, account: Str, make_edit: fn(edit State)) -> Text? {
@@ -333,22 +333,18 @@ test "only a board's founder adds, drops or changes a target, apart from its pro
     == if account == "fay" { none } else { some("only the founder changes whom a target seeks") }
 }
 
-fn aim_at(edit state: State, id: Str, company: Name) {
-  state.targets.put((board, id), Target { company, progress: :no_route })
-}
-
 test "no change gives a company a second target" {
   var before = with_founder()
-  aim_at(edit before, "1", "Acme")
-  aim_at(edit before, "2", "Globex")
-  expect broken_rule(before, "fay", state => aim_at(edit state, each("0", "2", "3"), "ACME"))
+  aim_at(edit before, "Acme", id: "1")
+  aim_at(edit before, "Globex", id: "2")
+  expect broken_rule(before, "fay", state => aim_at(edit state, "ACME", id: each("0", "2", "3")))
     == "a company has one target"
 }
 
 test "anyone may drop a target that repeats an older one, but not the older one" {
   var before = with_founder()
   for (id, company) in [("1", "Acme"), ("2", "Globex"), ("3", "ACME")] {
-    aim_at(edit before, id, company)
+    aim_at(edit before, company, id: id)
   }
 
   id = each("1", "2", "3")
@@ -359,9 +355,7 @@ test "anyone may drop a target that repeats an older one, but not the older one"
 test "a board has room for 200 targets" {
   count = each(200, 201)
   broken = broken_rule(with_founder(), "fay", state => {
-    for n in 0..count {
-      state.targets.put((board, "{n}"), Target { company: "{n}", progress: :no_route })
-    }
+    for n in 0..count { aim_at(edit state, "{n}") }
   })
 
   expect (broken is none) == (count == 200)

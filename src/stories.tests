@@ -124,9 +124,9 @@ fn Story.make_move(edit self) {
       expect member.set_favors(@favors[who]).status() == 200
     }
     3 => {
-      targets = @founder.get("/targets")
-      expect @founder.delete("/targets/{targets.text_at("targets.0.id")}").status() == 204
-      @aim_at(targets.text_at("targets.0.company"))
+      company = @founder.get("/targets").text_at("targets.0.company")
+      expect @founder.delete("/targets/{@founder.first_target()}").status() == 204
+      @aim_at(company)
     }
     4 => {
       days = [2, 8, 29][Sim.below(3)]
@@ -215,8 +215,8 @@ fn Story.work_on_a_job(edit self, who: Int) {
 
   job = jobs[Sim.below(min(jobs.size, 3))]
   if job.status == "offered" {
-    action = if Sim.below(5) == 0 { "pass" } else { "claim" }
-    expect member.post("/jobs/{job.id}/{action}").status() == 200
+    reply = if Sim.below(5) == 0 { member.pass_job(job.id) } else { member.claim_job(job.id) }
+    expect reply.status() == 200
     return
   }
 
@@ -242,7 +242,7 @@ fn Story.change_mind(self) {
   ended = @sightings.filter(it => it.job.status == "passed" or it.job.status == "lapsed")
   if ended.is_empty() or Sim.below(3) == 0 {
     offer = @sightings.first_where(it => it.job.status == "offered") else return
-    expect @members[offer.who].post("/jobs/{offer.job.id}/pass").status() == 200
+    expect @members[offer.who].pass_job(offer.job.id).status() == 200
     return
   }
 

@@ -29,8 +29,7 @@ test "a silent person is tried again after a rest, and their late answer calls t
     with scenarios {
   with_server(() => {
     (fay, ann, bo) = two_ways_to_pat()
-    id = ann.claim_latest()
-    expect ann.report(id, "silent").status() == 200
+    id = ann.finish_job("silent")
     skip_ahead(day * 13)
     expect fay.progress() == "waiting"
     skip_ahead(day * 2)
@@ -49,7 +48,7 @@ test "a target that's waiting for a favor gets it as the month begins" with scen
     ann = fay.bring_in("ann", favors: 1)
     _ = (ann.knows("pat", at: "Acme"), ann.knows("quin", at: "Globex"))
     _ = (fay.aim_at("Acme"), fay.aim_at("Globex"))
-    expect ann.report(ann.claim_latest(), "agreed").status() == 200
+    _ = ann.bring_a_yes()
 
     skip_ahead(day * 30 + hour * 14)  // A scene starts at 09:00 on March 1.
     expect fay.log_in_again().progress() == "reached waiting"

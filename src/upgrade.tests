@@ -4,7 +4,7 @@ import server/scenarios {
 }
 import server/saved_state
 import ./main
-import ./samples { board }
+import ./samples { aim_at, board }
 import ./scenes { Seated, log_in }
 import ./state { Target }
 
@@ -73,7 +73,7 @@ test "the first release's answers and jobs still count" with scenarios {
       _ = ann.knows("raj", at: "Initech")
       expect fay.outcomes() == [by_pat, by_pat, "no_route", "under_way"]
       expect not ann.get("/jobs").contains("quin")
-      expect fay.look_in(fay.get("/targets").text_at("targets.0.id"), ["unknown"]) == "reached"
+      expect fay.look_in(fay.first_target(), ["unknown"]) == "reached"
 
       expect ann.report(ann.latest("id"), "agreed").status() == 200
       expect fay.outcomes()[3] == "reached sue through ann{suffix}"
@@ -87,7 +87,7 @@ test "a no that an earlier build saved takes back the yes on another job" with s
     start([])
     (fay, bo) = (returning("fay"), returning("bo"))
     expect fay.progress() == "no_route"
-    expect fay.steps(fay.get("/targets").text_at("targets.0.id")) == ["refused", "refused"]
+    expect fay.steps(fay.first_target()) == ["refused", "refused"]
     expect not fay.founders_replies().any(reply => reply.contains("sam"))
     expect bo.latest("status") == "refused"
   })
@@ -104,9 +104,8 @@ test "what was saved before departments keeps its status, and is in the unknown 
       and bo.latest("status") == "offered"
     expect bo.latest("contact.department") == "unknown"
 
-    targets = fay.get("/targets")
-    expect targets.json_at("targets.0.departments") == "[]"
-    acme = targets.text_at("targets.0.id")
+    expect fay.get("/targets").json_at("targets.0.departments") == "[]"
+    acme = fay.first_target()
     expect fay.look_in(acme, ["unknown"]) == "reached"
       and fay.look_in(acme, ["finance"]) == "no_route"
     _ = bo.knows("pat", at: "Acme", department: "finance")
@@ -157,7 +156,7 @@ test "a job that was claimed for a target that goes at the upgrade still counts"
     start([])
     (fay, ann) = (returning("fay3"), returning("ann3"))
     expect companies(fay) == ["YAPI KREDİ", "Yapı Krédi"] and fay.progress() == "waiting no_route"
-    expect fay.steps(fay.get("/targets").text_at("targets.0.id")) == ["claimed"]
+    expect fay.steps(fay.first_target()) == ["claimed"]
     expect ann.report(ann.latest("id"), "agreed").status() == 200
     expect fay.progress() == "reached no_route"
   })
@@ -197,7 +196,7 @@ test "whatever fails during the upgrade, each board ends up with its oldest targ
 test "a review keeps just the oldest target for each company" {
   var state = State {}, tx = saved_state.fake_tx("", Moment.epoch())
   for id, company in ["Acme", "Globex", "ACME", "acme", "GLOBEX"] {
-    state.targets.put((board, "{id}"), Target { company, progress: :no_route })
+    aim_at(edit state, company, id: "{id}")
   }
 
   state.targets.put(("other", "5"), Target { company: "aCME", progress: :no_route })
