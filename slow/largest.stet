@@ -90,7 +90,7 @@ fn main() {
   timed("claiming a job late, in the place of an offer", () => supporters[1].claim_job(followed))
 
   timed("an adviser's leaving", () => supporters[2].leave())
-  timed("removing an adviser", () => fay.remove(1))
+  timed("removing an adviser", () => fay.remove("ann"))
   timed("letting her back in", () => ann.accept(fay.invite("ann", "Ann"), favors: 100))
 
   timed("closing the board", () => {

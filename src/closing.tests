@@ -10,7 +10,7 @@ test "a board closes when its founder says so, or deletes her account" with scen
     id = ann.claim_latest()
     if each(false, true) { expect ann.report(id, "refused").status() == 200 }
     code = ann.invite("sam").text_at("code")
-    expect ann.delete("").status() == 403 and fay.remove(2).status() == 204
+    expect ann.delete("").status() == 403 and fay.remove("bo").status() == 204
     reply = if each(false, true) { fay.delete_account() } else { fay.delete("") }
     expect reply.status() == 204
 

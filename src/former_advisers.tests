@@ -12,7 +12,7 @@ test "nobody is sent to an adviser who has gone, but a supporter may still be ap
     _ = (ann.knows("bo", at: "Acme"), fay.aim_at("Acme"))
     reply = match each(Going.all) {
       :leaves => bo.delete("/seat")
-      :is_removed => fay.remove(2)
+      :is_removed => fay.remove("bo")
       :deletes_account => bo.delete_account()
     }
 

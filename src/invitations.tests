@@ -1,6 +1,6 @@
 import tasks
 import server/scenarios { day, stored_rows, wait }
-import ./scenes { Seated, fay_ann_and_bo, found_board, sign_up, use_code, with_server }
+import ./scenes { fay_ann_and_bo, found_board, sign_up, use_code, with_server }
 
 test "the founder's guests are advisers, and theirs are supporters" with scenarios {
   with_server(() => {
@@ -47,16 +47,12 @@ test "nobody gets a second seat, or takes over someone else's" with scenarios {
   with_server(() => {
     fay = found_board("fay")
     ann = fay.bring_in("ann")
-    expect use_code(ann.client, fay.invite("bo").text_at("code")).status() == 409
-    expect use_code(sign_up("eve"), ann.invite("fay").text_at("code")).status() == 409
+    expect fay.let_in(ann, "bo").status() == 409
+    expect ann.let_in(fay.newcomer("eve"), "fay").status() == 409
   })
 }
 
 // ## A supporter becomes an adviser
-
-fn promote(fay: Seated, sam: Seated, favors: Int = 3) -> scenarios.Reply {
-  use_code(sam.client, fay.invite("sam", called: "Samuel").text_at("code"), favors)
-}
 
 test "a supporter who accepts the founder's invitation is an adviser, in the same seat"
     with scenarios {
@@ -76,7 +72,8 @@ test "a supporter who accepts the founder's invitation is an adviser, in the sam
       == `{"id":"ID","role":"adviser","name":"Samuel","favors_per_month":2}`.replace("ID", id)
     expect sam.latest("contact.name") == "pat" and sam.latest("status") == "offered"
 
-    expect use_code(sam.client, code).status() == 404 and promote(fay, sam).status() == 409
+    expect use_code(sam.client, code).status() == 404
+      and fay.let_in(sam, "sam", called: "Samuel").status() == 409
     expect use_code(sign_up("tess"), for_tess).text_at("role") == "supporter"
   })
 }
@@ -96,7 +93,7 @@ test "a new adviser keeps his jobs and his yes, and gets no fresh favors" with s
     expect sam.pass_job(sam.latest("id")).status() == 200
 
     jobs = sam.get("/jobs").body
-    expect promote(fay, sam, favors: 1).status() == 201
+    expect fay.let_in(sam, "sam", favors: 1, called: "Samuel").status() == 201
     expect sam.get("/jobs").body == jobs
     expect fay.outcomes() == ["no_route", "waiting", "reached sam through ann"]
   })
@@ -108,7 +105,7 @@ test "an approach to a new adviser stops, and his late no still closes his route
     sam = ann.bring_in("sam", favors: 3)
     _ = (ann.knows("sam", at: "Acme"), sam.knows("pat", at: "Globex"), fay.aim_at("Acme"))
     id = ann.claim_latest()
-    expect promote(fay, sam).status() == 201
+    expect fay.let_in(sam, "sam", called: "Samuel").status() == 201
     expect ann.latest("status") == "called_off" and fay.progress() == "no_route"
     _ = fay.aim_at("Globex")
     expect sam.latest("contact.name") == "pat" and sam.latest("status") == "offered"
@@ -129,7 +126,8 @@ test "an offer to approach a new adviser is withdrawn, and his earlier no stands
     has_refused = each(false, true)
     if has_refused { _ = ann.finish_job("refused") }
 
-    expect promote(fay, sam).status() == 201 and not ann.get("/jobs").contains("offered")
+    expect fay.let_in(sam, "sam", called: "Samuel").status() == 201
+      and not ann.get("/jobs").contains("offered")
     expect sam.get("/jobs").int_at("items.size") == if has_refused { 0 } else { 1 }
   })
 }
@@ -143,7 +141,7 @@ test "an adviser who leaves takes the founder's name for him, but not the one in
     (has_agreed, name) = each((false, "someone unnamed"), (true, "Sammy"))
     if has_agreed { _ = ann.bring_a_yes() }
 
-    expect promote(fay, sam).status() == 201
+    expect fay.let_in(sam, "sam", called: "Samuel").status() == 201
     _ = sam.bring_a_yes()
     expect fay.outcomes() == ["reached pat through Samuel"]
 

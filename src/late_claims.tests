@@ -2,8 +2,8 @@
 import tasks
 import server/scenarios { day, hour, kill, minute, move_clock, start, stored_rows }
 import ./scenes {
-  Seated, expect_wrong_status, fay_ann_and_bo, found_board, sign_up, skip_ahead, two_ways_to_pat,
-  use_code, with_server,
+  Seated, expect_wrong_status, fay_ann_and_bo, found_board, skip_ahead, two_ways_to_pat,
+  with_server,
 }
 
 fn stored() -> List<Text> {
@@ -256,12 +256,12 @@ test "a member who has left can claim late only as an adviser again, at the same
     expect ann.delete("/seat").status() == 204 and ann.claim_job(job).status() == 404
 
     (inviter, address) = (each(fay, bo), each("ann", "annie"))
-    expect use_code(ann.client, inviter.invite(address).text_at("code")).status() == 201
+    expect inviter.let_in(ann, address).status() == 201
     _ = ann.knows("pat", at: "Acme")
     if address == "annie" {
       // Someone else takes her old seat, and lists the same person.
-      other = Seated { client: sign_up("eve"), board: fay.board }
-      expect use_code(other.client, fay.invite("ann").text_at("code")).status() == 201
+      other = fay.newcomer("eve")
+      expect fay.let_in(other, "ann").status() == 201
       _ = other.knows("pat", at: "Acme")
       expect other.claim_job(job).status() == 404
     }

@@ -5,7 +5,7 @@ import server/access_test { Customer }
 import server/request_search
 import server/scenarios { anonymous }
 import server/two_worlds
-import ./scenes { aside_routes, found_board, two_ways_to_pat, with_server }
+import ./scenes { Seated, aside_routes, found_board, two_ways_to_pat, with_server }
 
 test "members who list the same person at once get one job between them" with scenarios {
   with_server(() => {
@@ -66,9 +66,9 @@ fn set_up_customer(name: Str, yes_at: Int) -> Customer {
     founder.invite("{name}-guest"),
     founder.bring_in("{name}-gone"),
   )
-  _ = founder.delete("/members/{founder.get("/members").text_at("members.3.id")}")
+  _ = founder.remove("{name}-gone")
   expect founder.bring_in("{name}-deleted").delete_account().status() == 204
-  spare_id = founder.get("/members").text_at("members.2.id")
+  spare_id = founder.member_id("{name}-spare")
   removal = founder.client.new_request("DELETE", "/boards/{founder.board}/members/{spare_id}", "")
   Customer {
     people: [founder.client, adviser.client],
@@ -117,11 +117,11 @@ test "nobody else can tell whom Ann is approaching" with scenarios {
     )
     id = ann.claim_latest()
     fay.try_aside_routes([bo], id)
-    removal = "/members/{fay.get("/members").text_at("members.1.id")}"
+    anns_id = fay.member_id("ann")
     for outsider in [bo, fay] {
-      _ = (outsider.get("/members"), outsider.pass_job(id), outsider.delete(removal))
+      _ = (outsider.get("/members"), outsider.pass_job(id), outsider.remove_id(anns_id))
     }
 
-    _ = anonymous().delete("/boards/{fay.board}{removal}")
+    _ = Seated { ..fay, client: anonymous() }.remove_id(anns_id)
   }, except: aside_routes)
 }

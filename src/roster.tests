@@ -1,8 +1,6 @@
 import tasks
 import server/scenarios { kill, start, stored_rows }
-import ./scenes {
-  Seated, fay_ann_and_bo, found_board, sign_up, two_ways_to_pat, use_code, with_server,
-}
+import ./scenes { fay_ann_and_bo, found_board, two_ways_to_pat, unnamed, use_code, with_server }
 
 test "a supporter has no name on the founder's list until they agree" with scenarios {
   with_server(() => {
@@ -23,9 +21,8 @@ test "a removed member's offer moves on, and their codes stop working" with scen
   with_server(() => {
     (fay, ann, bo) = two_ways_to_pat()
     codes = [ann.invite("eve"), bo.invite("ann")].map(reply => reply.text_at("code"))
-    path = "/members/{fay.get("/members").text_at("members.1.id")}"
-    expect bo.delete(path).status() == 403
-    expect fay.delete(path).status() == 204
+    expect bo.remove_id(fay.member_id("ann")).status() == 403
+    expect fay.remove("ann").status() == 204
 
     expect ann.get("/jobs").status() == 404 and bo.latest("status") == "offered"
     for code in codes { expect use_code(ann.client, code).status() == 404 }
@@ -38,7 +35,7 @@ test "leaving frees neither the person who was approached nor the favor" with sc
     (fay, ann, _) = two_ways_to_pat()
     _ = ann.claim_latest()
     expect ann.delete("/seat").status() == 204
-    expect use_code(ann.client, fay.invite("ann").text_at("code"), favors: 1).status() == 201
+    expect fay.let_in(ann, "ann", favors: 1).status() == 201
     expect ann.get("/contacts").int_at("items.size") == 0
 
     _ = (ann.knows("quin", at: "Globex"), fay.aim_at("Globex"))
@@ -49,7 +46,7 @@ test "leaving frees neither the person who was approached nor the favor" with sc
 test "the founder can't remove herself" with scenarios {
   with_server(() => {
     (fay, _, _) = fay_ann_and_bo()
-    reply = fay.remove(0)
+    reply = fay.remove("fay")
     expect reply.status() == 409 and reply.text_at("error") == "is_founder"
     expect fay.get("").text_at("role") == "founder"
   })
@@ -61,7 +58,7 @@ test "a removed member who is invited back can report a yes on the job that was 
     (fay, ann, bo) = fay_ann_and_bo()
     _ = (ann.knows("pat", at: "Acme", warmth: "close"), bo.knows("pat", at: "Acme"))
     (_, job) = (fay.aim_at("Acme"), ann.claim_latest())
-    expect fay.remove(1).status() == 204
+    expect fay.remove("ann").status() == 204
     kill()
     start([])
     expect fay.progress() == "waiting" and bo.jobs() == []
@@ -86,7 +83,7 @@ test "no member's code lets a removed account back in, for any address" with sce
     job = ann.bring_a_yes()
 
     first = sam.invite("annie").text_at("code")
-    expect fay.remove(1).status() == 204
+    expect fay.remove("ann").status() == 204
     codes = [first, sam.invite("ann").text_at("code"), sam.invite("bo").text_at("code")]
     kill()
     start([])
@@ -98,7 +95,7 @@ test "no member's code lets a removed account back in, for any address" with sce
     expect stored_rows("seats") + stored_rows("invitations") == before
     expect ann.report(job, "refused").status() == 404 and fay.progress() == "reached"
 
-    eve = Seated { client: sign_up("eve"), board: fay.board }
+    eve = fay.newcomer("eve")
     expect use_code(eve.client, first).status() == 201 and eve.jobs() == []
     expect found_board("gus").bring_in("hal").let_in(ann, "ann").status() == 201
   })
@@ -107,7 +104,7 @@ test "no member's code lets a removed account back in, for any address" with sce
 test "the founder's invitation ends a removal, and leaving by choice isn't one" with scenarios {
   with_server(() => {
     (fay, ann, bo) = fay_ann_and_bo()
-    expect fay.remove(1).status() == 204
+    expect fay.remove("ann").status() == 204
 
     // It has to be accepted, and to give her a seat.
     code = fay.invite(each("ann", "annie")).text_at("code")
@@ -116,7 +113,7 @@ test "the founder's invitation ends a removal, and leaving by choice isn't one" 
 
     expect ann.delete("/seat").status() == 204
     expect bo.let_in(ann, "ann").text_at("role") == "supporter"
-    expect fay.remove(2).status() == 204 and bo.let_in(ann, "ann").status() == 403
+    expect fay.remove(unnamed).status() == 204 and bo.let_in(ann, "ann").status() == 403
   })
 }
 
@@ -125,7 +122,7 @@ test "a code that's used as its holder is removed doesn't keep her on the board"
     (fay, ann, bo) = fay_ann_and_bo()
     code = bo.invite("annie").text_at("code")
     statuses = simulate(only: [], () => tasks.map_index(2, i => {
-      if i == 0 { fay.remove(1).status() } else { use_code(ann.client, code).status() }
+      if i == 0 { fay.remove("ann").status() } else { use_code(ann.client, code).status() }
     }))
 
     expect statuses == [204, 403] or statuses == [204, 409]

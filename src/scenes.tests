@@ -76,22 +76,46 @@ pub fn use_code(client: TestClient, code: Str, favors: Int = 5) -> Reply {
   client.post("/invitations/accept", body)
 }
 
-// Invites someone, who signs up and accepts.
-pub fn Seated.bring_in(self, name: Str, favors: Int = 5) -> Seated {
-  client = sign_up(name)
-  expect use_code(client, @invite(name).text_at("code"), favors).status() == 201
-  Seated { client, board: @board }
+// Someone who signs up, and has yet to get a seat on this board.
+pub fn Seated.newcomer(self, name: Str) -> Seated {
+  Seated { client: sign_up(name), board: @board }
 }
 
 // Invites an address, and `member` uses the code from the account that they have.
-pub fn Seated.let_in(self, member: Seated, address: Str, favors: Int = 3) -> Reply {
-  use_code(member.client, @invite(address).text_at("code"), favors)
+pub fn Seated.let_in(
+  self,
+  member: Seated,
+  address: Str,
+  favors: Int = 3,
+  called: Str? = none,
+) -> Reply {
+  use_code(member.client, @invite(address, called).text_at("code"), favors)
 }
 
-// The founder removes the member at this place in her list, where she is first.
-pub fn Seated.remove(self, place: Int) -> Reply {
-  @delete("/members/{@get("/members").text_at("members.{place}.id")}")
+// Invites someone, who signs up and accepts.
+pub fn Seated.bring_in(self, name: Str, favors: Int = 5) -> Seated {
+  member = @newcomer(name)
+  expect @let_in(member, name, favors).status() == 201
+  member
 }
+
+// This stands for the name of a member whom the founder has none for.
+pub const unnamed = "someone unnamed"
+
+data Member { id: Text, name: Text = unnamed }
+data Members is Json { members: List<Member> }
+
+// The id of the one member who has this name on the founder's list.
+pub fn Seated.member_id(self, name: Str) -> Text {
+  list = json.try_decode<Members>(@get("/members").body) else panic("the founder has a list")
+  [member] = list.members.filter(it => it.name == name) else panic("just one member has that name")
+  member.id
+}
+
+pub fn Seated.remove_id(self, member: Str) -> Reply { @delete("/members/{member}") }
+
+// The founder removes the member who has this name on her list.
+pub fn Seated.remove(self, name: Str) -> Reply { @remove_id(@member_id(name)) }
 
 // Lists a contact, and returns their id.
 pub fn Seated.knows(
@@ -157,7 +181,7 @@ pub fn Seated.progress(self) -> Text {
   List.filled_by(reply.int_at("targets.size"), i => reply.text_at("targets.{i}.status")).join(" ")
 }
 
-data Step { contact: Text = "someone unnamed", introducer: Text = "someone unnamed" }
+data Step { contact: Text = unnamed, introducer: Text = unnamed }
 data Target { status: Text, step: Step? }
 data Targets is Json { targets: List<Target> }
 

@@ -2,18 +2,16 @@
 // it is sent anything different, by any route.
 import server/scenarios { Reply, anonymous }
 import server/two_worlds
-import ./scenes {
-  Seated, aside_routes, email_of, fay_ann_and_bo, found_board, sign_up, use_code, with_server,
-}
+import ./scenes { Seated, aside_routes, fay_ann_and_bo, found_board, unnamed, with_server }
 
 // two_worlds can't make up these two requests for itself.
 fn try_to_pass(outsiders: [Seated], job: Str) {
   for outsider in outsiders { _ = outsider.pass_job(job) }
 }
 
-fn remove_member(founder: Seated, outsider: Seated, position: Int) {
-  path = "/members/{founder.get("/members").text_at("members.{position}.id")}"
-  expect outsider.delete(path).status() == 403 and founder.delete(path).status() == 204
+fn expect_only_founder_removes(founder: Seated, outsider: Seated, name: Str) {
+  id = founder.member_id(name)
+  expect outsider.remove_id(id).status() == 403 and founder.remove_id(id).status() == 204
 }
 
 test "nobody else can tell who a supporter is, if they haven't agreed" with scenarios {
@@ -21,13 +19,13 @@ test "nobody else can tell who a supporter is, if they haven't agreed" with scen
   refuses = each(false, true)
   two_worlds.run(with_server, worlds => {
     fay = found_board("fay")
-    (ann, bo, client) = (fay.bring_in("ann"), fay.bring_in("bo"), sign_up("supporter"))
+    (ann, bo, supporter) = (fay.bring_in("ann"), fay.bring_in("bo"), fay.newcomer("supporter"))
     _ = fay.aim_at("Acme")
     _ = worlds.secretly_either(
       owner: ann.client,
       outsiders: [fay.client, bo.client],
-      () => bring_in_as(ann, client, "samira"),
-      () => bring_in_as(ann, client, "tessa"),
+      () => bring_in_as(ann, supporter, "samira"),
+      () => bring_in_as(ann, supporter, "tessa"),
     )
 
     expect fay.get("/targets").int_at("targets.0.hops_left") == 2
@@ -41,7 +39,7 @@ test "nobody else can tell who a supporter is, if they haven't agreed" with scen
 
     try_to_pass([fay, bo], id)
     fay.try_aside_routes([bo], id)
-    remove_member(fay, bo, 3)
+    expect_only_founder_removes(fay, bo, unnamed)
   }, except: aside_routes)
 }
 
@@ -51,27 +49,27 @@ test "the founder can't tell whether the address that she has invited is a suppo
   set_time_limit(20m)
   two_worlds.run(with_server, worlds => {
     fay = found_board("fay")
-    (ann, bo, client) = (fay.bring_in("ann"), fay.bring_in("bo"), sign_up("supporter"))
+    (ann, bo, supporter) = (fay.bring_in("ann"), fay.bring_in("bo"), fay.newcomer("supporter"))
     _ = fay.aim_at("Acme")
     _ = worlds.secretly_either(
       owner: ann.client,
       outsiders: [fay.client],
-      () => bring_in_as(ann, client, "samira"),
-      () => bring_in_as(ann, client, "tessa"),
+      () => bring_in_as(ann, supporter, "samira"),
+      () => bring_in_as(ann, supporter, "tessa"),
     )
 
     expect fay.invite("samira").status() == 201
     _ = fay.founders_replies()
     try_to_pass([fay], ann.claim_latest())
     fay.try_aside_routes([], ann.latest("id"))
-    remove_member(fay, bo, 2)
+    expect_only_founder_removes(fay, bo, "bo")
   }, except: aside_routes)
 }
 
 // The supporter joins under this name's address, and lists someone at Acme.
-fn bring_in_as(inviter: Seated, client: scenarios.TestClient, name: Str) -> Reply {
-  expect use_code(client, inviter.invite(name).text_at("code")).status() == 201
-  _ = Seated { client, board: inviter.board }.knows("{name}-friend", at: "Acme")
+fn bring_in_as(inviter: Seated, supporter: Seated, name: Str) -> Reply {
+  expect inviter.let_in(supporter, name, favors: 5).status() == 201
+  _ = supporter.knows("{name}-friend", at: "Acme")
   inviter.save_contact(name)
 }
 
@@ -101,7 +99,7 @@ test "a yes shows neither a contact's address nor who refuses the next hop" with
       fay.try_aside_routes([ann, bo], job)
     }
 
-    remove_member(fay, bo, 3)
+    expect_only_founder_removes(fay, bo, "sam")
   }, except: aside_routes)
 }
 
@@ -138,7 +136,7 @@ test "nobody else can tell that Bo also lists someone who agreed" with scenarios
     _ = (fay.founders_replies(), bo.get("/contacts"))
     try_to_pass([fay, ann], ann.latest("id"))
     fay.try_aside_routes([ann], ann.latest("id"))
-    remove_member(fay, ann, 2)
+    expect_only_founder_removes(fay, ann, "bo")
   }, except: aside_routes)
 }
 
@@ -186,7 +184,7 @@ test "nobody else can tell an entry's department, even after a yes" with scenari
       expect fay.progress() == "reached"
       try_to_pass([fay, bo], id)
       fay.try_aside_routes([bo], id)
-      remove_member(fay, bo, 2)
+      expect_only_founder_removes(fay, bo, "bo")
     },
     except: aside_routes + ["PUT /boards/:board/targets/:id"],
   )

@@ -4,7 +4,7 @@ import json { Json }
 import sim
 import time
 import server/scenarios { checkpoint, day }
-import ./scenes { Seated, found_board, skip_ahead, use_code, with_server }
+import ./scenes { Seated, found_board, skip_ahead, unnamed, with_server }
 
 // The first four are members, and the first two are always advisers.
 const people: List<Text> = ["annika", "boris", "samira", "tessa", "patrick", "quinn", "rajiv"]
@@ -189,9 +189,9 @@ fn Story.refuse_a_step(edit self, who: Int) {
 }
 
 fn Story.accept_founders_invitation(edit self, who: Int) {
-  (code, favors) = (@founder.invite(people[who]).text_at("code"), Sim.below(4))
+  favors = Sim.below(4)
   was_supporter = @advisers.add(people[who])
-  expect use_code(@members[who].client, code, favors).status()
+  expect @founder.let_in(@members[who], people[who], favors).status()
     == if was_supporter { 201 } else { 409 }
   if was_supporter { @favors[who] = favors }
 }
@@ -202,8 +202,7 @@ fn Story.leave_and_come_back(edit self, who: Int) {
   @entries.retain(((lister, _), _) => lister != who)
   if who >= 2 and @advisers.swap_remove(people[who]) { @former_advisers.add(people[who]) }
   inviter = if who < 2 { @founder } else { @members[who - 2] }
-  code = inviter.invite(people[who]).text_at("code")
-  expect use_code(member.client, code, @favors[who]).status() == 201
+  expect inviter.let_in(member, people[who], @favors[who]).status() == 201
   @check_targets()
   @fill_list(who)
 }
@@ -344,7 +343,7 @@ fn Story.check_names(self) {
 // her.
 fn Story.known_as(self, who: Int) -> Text {
   if @advisers.has(people[who]) { return people[who] }
-  yes = first_offered(@yeses.filter(it => it.contact == people[who])) else return "someone unnamed"
+  yes = first_offered(@yeses.filter(it => it.contact == people[who])) else return unnamed
   alias(yes.who, yes.contact)
 }
 

@@ -43,7 +43,7 @@ fn main() {
 
   sam.knows("ann", name: "Ann", company: "ıİ".repeat(100))
   fay.aim_at("Ii".repeat(100))
-  fay.remove(1)
+  fay.remove("ann")
   if fay.count_targets("no_route") != 2 { panic("a former adviser is being approached") }
   sam.knows("quin", name: "Quin", company: "ıİ".repeat(100))
   if fay.count_targets("under_way") != 1 { panic("the forms of i aren't one letter") }

@@ -140,11 +140,13 @@ pub fn Member.bring_back(self, target: Str, step: Str) {
   })
 }
 
-data Members is Json { members: List<Made> }
+data Seat { id: Text, name: Text? }
+data Members is Json { members: List<Seat> }
 
-// The founder removes the member at this place in her list.
-pub fn Member.remove(self, place: Int) {
-  id = @client.get_json<Members>("/boards/{@board}/members").members[place].id
+// The founder removes the member who has this name on her list.
+pub fn Member.remove(self, name: Str) {
+  members = @client.get_json<Members>("/boards/{@board}/members").members
+  id = members.first_where(it => it.name == name)?.id else panic("no member has that name")
   _ = @client.request("/boards/{@board}/members/{id}", web.Request { method: "DELETE" })
 }
 
