@@ -241,7 +241,7 @@ test "the list of a member who can't be asked changes nobody's jobs, and no targ
   for company in ["acme", "globex"] { aim_at(edit state, company) }
 
   // Cy offers no favors, and nobody can introduce Tess. Her entry for a member is left out, since
-  // it may give someone else a route (NOTES.md).
+  // it may give someone else a route (README.md).
   seat(edit state, "cy", :adviser("cy"), favors: 0)
   seat(edit state, "tess", :supporter)
   var with_lists = copy state
